@@ -1,0 +1,48 @@
+import ./documents { sample }
+
+fn refusal(xml: Str) -> Text {
+  _ = Caaml.parse(xml) catch problem { return problem.reason }
+  "accepted"
+}
+
+test "values come back as they were written" {
+  profile = Caaml.parse(sample().xml().replace("<thickness>1<", `<thickness uom="mm"> 10 <`))
+  expect profile.site == "Bowl" and profile.direction == "top down"
+  expect profile.time == "2026-12-04T09:30:00"
+  expect profile.snow_height == Measure { number: "100", unit: "cm" }
+  expect profile.layers.filter_map(layer => layer.primary_grain) == ["DF", "SH", "RG"]
+  expect profile.layers[1].thickness == Measure { number: "10", unit: "mm" }
+  expect profile.layers[1].comment == "name: Dec hoar"
+  expect profile.layers[0].comment is none
+  expect profile.tests.size == 1 and profile.tests[0].score == "12"
+}
+
+test "a namespace prefix and other people's elements make no difference" {
+  plain = sample().xml()
+  prefixed = plain.replace("<", "<c:").replace("<c:/", "</c:").replace("xmlns", "xmlns:c")
+  extended = plain.replace("<locRef>", `<locRef><name xmlns="urn:other">No</name>`)
+  expect Caaml.parse(prefixed) == Caaml.parse(plain)
+  expect Caaml.parse(extended) == Caaml.parse(plain)
+}
+
+test "a file is read in the encoding that it declares" {
+  latin_1 = sample().xml().bytes.replace("Bowl", ['F', 0xf6, 'h', 'n'])
+  expect Caaml.parse(concat([`<?xml version="1.0" encoding="ISO-8859-1"?>`, latin_1])).site
+    == "Föhn"
+}
+
+test "what isn't a CAAML 6 profile is refused" {
+  xml = sample().xml()
+  expect refusal("") == "it isn't readable XML: no element found: line 1, column 0"
+  expect refusal("<html/>") == "it isn't a CAAML 6 SnowProfile"
+  expect refusal(xml.replace("v6.0.3", "v5.0")) == "it isn't a CAAML 6 SnowProfile"
+  expect refusal(xml.replace("Measurements", "")) == "SnowProfileMeasurements is missing"
+  expect refusal(`<!DOCTYPE a [<!ENTITY b "c">]>` + xml) == "a CAAML file can't have a DOCTYPE"
+  expect refusal(xml.replace("<locRef>", "<locRef><name>Ridge</name>"))
+    == "a SnowProfile has more than one locRef/name"
+}
+
+test "an encoding that can't be used is refused" {
+  encoding = each("no-such", "shift_jis", "hex")
+  expect refusal("<?xml version='1.0' encoding='{encoding}'?><a/>").starts_with("it isn't readable")
+}
