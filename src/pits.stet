@@ -1,0 +1,29 @@
+// A pit on one footing. Nothing here remembers which end it was measured from.
+import unicode
+import ./heights { Length, Span }
+import ./snow { Grain, Hardness }
+
+// A site's or a layer's name. Spellings that differ only in case or spacing have the same key.
+pub data Name { text: Text, key: Text }
+
+pub fn Name.new(written: Str) -> Name {
+  text = unicode.words(written).join(" ")
+  Name { key: unicode.name_key(text), text }
+}
+
+pub data Layer {
+  span: Span,
+  primary: Grain? = none,
+  secondary: Grain? = none,
+  hardness: Hardness? = none,
+  name: Name? = none,
+  is_of_concern: Bool = false,
+}
+
+pub data Pit {
+  site: Name,
+  dug_at: Moment,
+  label: Text,  // The date and time on the forecaster's own clock.
+  snow_height: Length,
+  layers: List<Layer>,  // From the ground up.
+} where every i in 1..layers.size { layers[i - 1].span.top <= layers[i].span.bottom }

@@ -1,0 +1,112 @@
+// Turns a CAAML document into a Pit, or says what's wrong with it.
+import time
+import ./caaml { BadProfile, Caaml, LayerRecord }
+import ./fields
+import ./heights { Direction, Ruler }
+import ./pits { Layer, Name, Pit }
+import ./snow { Grain, Hardness }
+
+table parse_direction(dir: Str) -> Direction? {
+  "top down"  => :top_down
+  "bottom up" => :bottom_up
+  else        => none
+}
+
+table parse_flag(text: Str) -> Bool? {
+  "true" or "1"  => true
+  "false" or "0" => false
+  else           => none
+}
+
+// Returns the moment and a label for it. A time with no offset is taken as UTC.
+fn parse_time(written: Str) -> (Moment, Text)? {
+  (day, rest) = written.cut('T')
+  date = try time.Date.parse(day)
+  clock = rest else return (date.start_of_day(), "{date}")
+  moment = try (time.parse(written) else time.parse("{written}Z"))
+  (moment, "{date} {clock.first_bytes("hh:mm".size)}")
+}
+
+// Finds "name: Dec 4 hoar" among a comment's lines, or its parts between semicolons.
+fn name_in(comment: Str) -> Name? {
+  for part in comment.replace("\n", ";").split(';') {
+    (label, some(rest)) = part.cut(':') else continue
+    name = Name(rest)
+    if label.trim().equals_no_case_ascii("name") and not name.key.is_empty() { return name }
+  }
+
+  none
+}
+
+fn read_hardness(record: LayerRecord) -> Hardness? {
+  whole = fields.code("hardness", record.hardness, Hardness.parse)
+  top = fields.code("hardnessTop", record.hardness_top, Hardness.parse)
+  bottom = fields.code("hardnessBottom", record.hardness_bottom, Hardness.parse)
+  if top is some(upper) and bottom is some(lower) { return Hardness.graded(upper, lower) }
+  whole else top else bottom
+}
+
+fn read_layer(record: LayerRecord, ruler: Ruler) -> Layer {
+  reading = fields.length("depthTop", record.depth_top)
+  thickness = fields.length("thickness", record.thickness)
+  span = ruler.span(reading, thickness)
+    else fail BadProfile { reason: "it isn't between the ground and the surface" }
+
+  Layer {
+    span,
+    primary: fields.code("grainFormPrimary", record.primary_grain, Grain.parse),
+    secondary: fields.code("grainFormSecondary", record.secondary_grain, Grain.parse),
+    hardness: read_hardness(record),
+    name: if record.comment is some(comment) { name_in(comment) } else { none },
+    is_of_concern: fields.code("layerOfConcern", record.concern, parse_flag) == true,
+  }
+}
+
+// Returns the layers from the ground up, whatever order they were listed in.
+fn read_layers(records: [LayerRecord], ruler: Ruler) -> List<Layer> {
+  var layers = List<Layer>(), names = Set<Text>()
+  for index, record in records {
+    layer = read_layer(record, ruler) catch problem {
+      fail BadProfile { reason: "layer {index + 1}: {problem.reason}" }
+    }
+
+    if layer.name is some(name) {
+      if names.has(name.key) {
+        fail BadProfile { reason: "two layers are named \"{name.text}\"" }
+      }
+
+      names.add(name.key)
+    }
+
+    layers.push(layer)
+  }
+
+  layers.sort_by(layer => (layer.span.bottom, layer.span.top))
+  for i in 1..layers.size {
+    (lower, upper) = (layers[i - 1].span, layers[i].span)
+
+    // Two layers of no thickness at one height don't overlap, but have no order either.
+    if lower.top > upper.bottom or lower == upper {
+      fail BadProfile { reason: "the layers {lower} and {upper} cm above the ground overlap" }
+    }
+  }
+
+  layers
+}
+
+pub fn read_pit(document: [u8]) -> Pit {
+  profile = Caaml.parse(document)
+  site = Name(fields.required("locRef/name", profile.site))
+  written_time = fields.required("timePosition", profile.time)
+  (dug_at, label) = parse_time(written_time) else fail BadProfile {
+    reason: "timePosition is \"{written_time}\", not a time such as 2026-12-04T09:30:00",
+  }
+
+  direction = parse_direction(fields.required("dir", profile.direction))
+    else fail BadProfile { reason: `dir has to be "top down" or "bottom up"` }
+
+  // This isn't guessed from the layers, since a pit may stop short of the ground.
+  snow_height = fields.length("the snow height, hS,", profile.snow_height)
+  ruler = Ruler { direction, snow_height }
+  Pit { site, dug_at, label, snow_height, layers: read_layers(profile.layers, ruler) }
+}

@@ -1,0 +1,81 @@
+import ./documents { Document, layer_xml, nested, sample }
+
+fn refusal(xml: Str) -> Text {
+  _ = read_pit(xml) catch problem { return problem.reason }
+  "accepted"
+}
+
+fn refusal_with(original: Str, replacement: Str) -> Text {
+  refusal(sample().xml().replace(original, replacement))
+}
+
+test "a pit's layers are stacked from the ground up" {
+  pit = read_pit(sample().xml())
+  expect pit.site.text == "Bowl" and pit.label == "2026-12-04 09:30" and pit.snow_height == 100
+  expect pit.layers.map(layer => "{layer.span}") == ["0-69", "69-70", "70-100"]
+  expect pit.layers[1].name?.text == "Dec hoar" and pit.layers[1].primary?.code == "SH"
+}
+
+test "a layer's grains and hardness may be left out or graded" {
+  graded = nested("hardnessTop", "F") + nested("hardnessBottom", "1F")
+  more = graded + nested("grainFormSecondary", "FC") + nested("layerOfConcern", "true")
+  layers = [layer_xml("0", "10", "", "n/a"), layer_xml("20", "10", "RG", "", more)]
+  pit = read_pit(Document { layers }.xml())
+  expect pit.layers[1] == Layer { span: heights.Span { bottom: 90, top: 100 } }
+  expect pit.layers[0].hardness?.code == "F/1F" and pit.layers[0].secondary?.code == "FC"
+  expect pit.layers[0].is_of_concern
+}
+
+test "a time keeps the forecaster's date, and is ordered by its offset" {
+  expect parse_time("2026-12-04T23:30:00-07:00")
+    == time.parse("2026-12-05T06:30:00Z").map(moment => (moment, Text("2026-12-04 23:30")))
+  expect parse_time("2026-12-04") is some((_, "2026-12-04"))
+  expect parse_time(each("", "2026-02-30", "2026-12-04T", "2026-12-04T25:00:00")) is none
+}
+
+test "a name is found in a comment" {
+  expect name_in("3 mm; Name:  Dec  4 hoar \nupright")?.text == "Dec 4 hoar"
+  expect name_in(each("", "name:", "no name: yet", "Dec 4 hoar")) is none
+  expect Name("FÖHN  crust").key == Name("föhn crust").key
+}
+
+test "a mistake is refused with its place" {
+  expect refusal_with(">SH<", ">XX<") == `layer 2: grainFormPrimary has the unknown code "XX"`
+  expect refusal_with(">4F<", ">5F<") == `layer 1: hardness has the unknown code "5F"`
+  expect refusal_with(">69<", ">70<") == "layer 3: it isn't between the ground and the surface"
+  expect refusal_with(">69<", "><") == "layer 3: thickness is missing"
+  expect refusal_with(">69<", ">-1<")
+    == `layer 3: thickness is "-1 cm", not 0 to 1000 m in mm, cm or m`
+  expect refusal_with(">1<", ">2<") == "the layers 0-69 and 68-70 cm above the ground overlap"
+  expect refusal_with(">100<", "><") == "the snow height, hS, is missing"
+  expect refusal_with("Bowl", " ") == "locRef/name is missing"
+  expect refusal_with("top down", "sideways") == `dir has to be "top down" or "bottom up"`
+  expect refusal_with("2026-12-04T09:30:00", "today")
+    == `timePosition is "today", not a time such as 2026-12-04T09:30:00`
+}
+
+test "depths that are labeled as heights are refused" {
+  expect refusal_with("top down", "bottom up")
+    == "layer 1: it isn't between the ground and the surface"
+}
+
+test "layers that can't be told apart are refused" {
+  name = nested("metaData/comment", "name: A")
+  twins = [layer_xml("0", "1", "SH", "F", name), layer_xml("5", "1", "SH", "F", name)]
+  expect refusal(Document { layers: twins }.xml()) == `two layers are named "A"`
+
+  films = [layer_xml("5", "0", "SH", "F"), layer_xml("5", "0", "IF", "I")]
+  expect refusal(Document { layers: films }.xml())
+    == "the layers 95-95 and 95-95 cm above the ground overlap"
+}
+
+test "a damaged file is read or refused, without a crash" (position: u16, byte: u8) {
+  var document = sample().xml().into_bytes()
+  document[Int(position) % document.size] = byte
+  pit = read_pit(document) catch problem {
+    expect not problem.reason.is_empty()
+    return
+  }
+
+  expect pit.layers.size == 3
+}
