@@ -2,6 +2,7 @@
 import unicode
 import ./heights { Length, Span }
 import ./snow { Grain, Hardness }
+import ./stability { TestResult }
 
 // A site's or a layer's name. Spellings that differ only in case or spacing have the same key.
 pub data Name { text: Text, key: Text }
@@ -26,4 +27,5 @@ pub data Pit {
   label: Text,  // The date and time on the forecaster's own clock.
   snow_height: Length,
   layers: List<Layer>,  // From the ground up.
+  tests: List<TestResult>,
 } where every i in 1..layers.size { layers[i - 1].span.top <= layers[i].span.bottom }

@@ -1,10 +1,11 @@
 // Turns a CAAML document into a Pit, or says what's wrong with it.
 import time
-import ./caaml { BadProfile, Caaml, LayerRecord }
+import ./caaml { BadProfile, Caaml, LayerRecord, TestRecord }
 import ./fields
 import ./heights { Direction, Ruler }
 import ./pits { Layer, Name, Pit }
 import ./snow { Grain, Hardness }
+import ./stability { TestResult }
 
 table parse_direction(dir: Str) -> Direction? {
   "top down"  => :top_down
@@ -94,6 +95,17 @@ fn read_layers(records: [LayerRecord], ruler: Ruler) -> List<Layer> {
   layers
 }
 
+fn read_tests(records: [TestRecord], ruler: Ruler) -> List<TestResult> {
+  var tests = List<TestResult>()
+  for index, record in records {
+    tests.push(TestResult.read(record, ruler)) catch problem {
+      fail BadProfile { reason: "test {index + 1}: {problem.reason}" }
+    }
+  }
+
+  tests
+}
+
 pub fn read_pit(document: [u8]) -> Pit {
   profile = Caaml.parse(document)
   site = Name(fields.required("locRef/name", profile.site))
@@ -108,5 +120,6 @@ pub fn read_pit(document: [u8]) -> Pit {
   // This isn't guessed from the layers, since a pit may stop short of the ground.
   snow_height = fields.length("the snow height, hS,", profile.snow_height)
   ruler = Ruler { direction, snow_height }
-  Pit { site, dug_at, label, snow_height, layers: read_layers(profile.layers, ruler) }
+  layers = read_layers(profile.layers, ruler)
+  Pit { site, dug_at, label, snow_height, layers, tests: read_tests(profile.tests, ruler) }
 }

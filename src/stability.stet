@@ -1,0 +1,59 @@
+// Stability tests, in the shorthand that forecasters write in their field books.
+import ./caaml { BadProfile, TestRecord }
+import ./fields
+import ./heights { Length, Ruler, Span }
+
+// `failed_at` is a height above the ground, or none if the column held.
+pub data TestResult { notation: Text, failed_at: Length? }
+
+// The prefix of a test's score, and what's written when nothing fails.
+table shorthand(element: Str) -> (Str, Str)? {
+  "ComprTest"       => ("CT", "CTN")
+  "ExtColumnTest"   => ("ECT", "ECTX")
+  "RBlockTest"      => ("RB", "RB7")
+  "ShovelShearTest" => ("ST", "STN")
+  "DeepTapTest"     => ("DT", "DTN")
+  "PropSawTest"     => ("PST", "PST no failure")
+  else              => none
+}
+
+fn failure_notation(record: TestRecord, prefix: Str) -> Text {
+  score = record.score else ""
+  var words: List<Text> = ["{prefix}{score.trim_prefix(prefix)}"]
+  if record.cut_length is not none {
+    cut = fields.length("cutLength", record.cut_length)
+    column = fields.length("columnLength", record.column_length)
+    words.push("{heights.show(cut)}/{heights.show(column)}")
+  }
+
+  for detail in [record.propagation, record.release, record.character] {
+    if detail is some(word) { words.push(word) }
+  }
+
+  words.join(" ")
+}
+
+// A test with no shorthand goes by its element's name, so that its failure isn't lost.
+pub fn TestResult.read(record: TestRecord, ruler: Ruler) -> TestResult {
+  unknown_held = "{record.element} no failure"
+  (prefix, held) = shorthand(record.element) else (record.element[..], unknown_held[..])
+  if record.has_no_failure and record.depth_top is none {
+    return TestResult { notation: held, failed_at: none }
+  }
+
+  height = ruler.height(fields.length("depthTop", record.depth_top))
+    else fail BadProfile { reason: "it isn't between the ground and the surface" }
+  TestResult { notation: failure_notation(record, prefix), failed_at: height }
+}
+
+// CAAML places a failure by the top of the layer that failed. But observers also note a thin
+// layer's failure at its base, so a failure on a boundary concerns the layers on both sides.
+pub type Contact = within_layer | at_base
+
+pub fn TestResult.contact(self, span: Span) -> Contact? {
+  claim (result is not none) == (@failed_at is some(height) and span.bottom <= height <= span.top)
+
+  height = try @failed_at
+  if height < span.bottom or height > span.top { return none }
+  if height == span.bottom and height < span.top { :at_base } else { :within_layer }
+}

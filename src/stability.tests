@@ -1,0 +1,44 @@
+import ./documents { Document, failure_xml, nested }
+import ./reading
+
+fn read_result(xml: Str) -> TestResult {
+  reading.read_pit(Document { layers: [], tests: [xml] }.xml()).tests[0]
+}
+
+fn notation(element: Str, results: [(Str, Str)]) -> Text {
+  xml = results.map(((name, value)) => nested(name, value)).join("")
+  read_result(failure_xml(element, "30", xml)).notation
+}
+
+test "each kind of test is written in its shorthand" {
+  expect notation("ComprTest", [("testScore", "12"), ("fractureCharacter", "SP")]) == "CT12 SP"
+  expect notation("ComprTest", [("testScore", "CTV")]) == "CTV"
+  expect notation("ExtColumnTest", [("testScore", "ECTP14")]) == "ECTP14"
+  expect notation("RBlockTest", [("testScore", "RB3"), ("releaseType", "WB")]) == "RB3 WB"
+  expect notation("ShearFrameTest", []) == "ShearFrameTest"
+
+  saw = [("cutLength", "35"), ("columnLength", "100.0"), ("fracturePropagation", "End")]
+  expect notation("PropSawTest", saw) == "PST 35/100 End"
+}
+
+test "a failure has a height, and a column that held has none" {
+  expect read_result(failure_xml("ComprTest", "30", "")).failed_at == 70
+  expect read_result(nested("ExtColumnTest/noFailure", ""))
+    == TestResult { notation: "ECTX", failed_at: none }
+}
+
+test "a failure that can't be placed is refused" {
+  expect read_result(failure_xml("ComprTest", "101", "")) fails BadProfile {
+    reason: "test 1: it isn't between the ground and the surface",
+  }
+
+  expect read_result("<ComprTest/>") fails BadProfile { reason: "test 1: depthTop is missing" }
+}
+
+test "a failure on a boundary concerns both layers" {
+  failure = TestResult { notation: "CT12", failed_at: 70 }
+  expect failure.contact(Span { bottom: 69, top: 70 }) == :within_layer
+  expect failure.contact(Span { bottom: 70, top: 70 }) == :within_layer
+  expect failure.contact(Span { bottom: 70, top: 90 }) == :at_base
+  expect failure.contact(Span { bottom: 0, top: 69 }) is none
+}
