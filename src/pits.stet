@@ -29,3 +29,8 @@ pub data Pit {
   layers: List<Layer>,  // From the ground up.
   tests: List<TestResult>,
 } where every i in 1..layers.size { layers[i - 1].span.top <= layers[i].span.bottom }
+
+// Buried surface hoar is often noted only as the second grain of the snow around it.
+pub fn Layer.is_persistent(self) -> Bool {
+  @primary?.class.is_persistent == true or @secondary?.class == :surface_hoar
+}
