@@ -16,3 +16,31 @@ pub fn layer(sketch: Str, bottom: Length = 0) -> Layer {
     name: words.get(3).map(name => Name(name)),
   }
 }
+
+// Reads layers from the ground up, with commas between them.
+pub fn stack(sketch: Str) -> List<Layer> {
+  var layers = List<Layer>()
+  for part in sketch.split(',') { layers.push(layer(part, layers.last()?.span.top else 0)) }
+  layers
+}
+
+// For generated pits. There are few choices, so that many layers look alike.
+pub table Form | code: Str {
+  rounds       | "RG"
+  fresh        | "PP"
+  decomposing  | "DF"
+  facets       | "FC"
+  hoar         | "SH"
+  crust        | "MFcr"
+}
+
+pub table Firmness | code: Str {
+  fist             | "F"
+  finger           | "1F"
+  knife            | "K"
+}
+
+pub type Thickness = Int where 1 <= it <= 40
+pub data Drawn { thickness: Thickness, form: Form, firmness: Firmness }
+
+pub fn Drawn.sketch(self) -> Text { "{@thickness} {@form.code} {@firmness.code}" }

@@ -1,0 +1,131 @@
+// Matches a new pit's layers to those already known at its site.
+//
+// The answer is the best chain of matches that climbs both lists. Each match earns points for how
+// alike its layers look, and loses some if the snow between it and the match below has changed
+// more than settling explains. So a shift of the whole pack, as from melting at its base, is paid
+// for only once. Leaving a layer unmatched is free, which allows for new snow and surface melt.
+import ./heights { Cm, Span }
+import ./likeness
+import ./pits { Layer }
+
+// How far a distance may change, in cm and as a share of itself, for `tolerance_cost` points.
+// The cost grows with the square of the change.
+const tolerance_cost = 25.0
+const settling_share = 0.25
+const swelling_share = 0.15
+const layer_slack_cm = 5.0
+const ground_slack_cm = 12.0
+
+// A layer whose top is in place but whose bottom isn't was probably split or merged by its
+// observer.
+const redrawn_cost = 20.0
+
+// A match also earns points for the snow that it accounts for. Otherwise two films of hoar could be
+// matched at the price of the whole slab beneath them.
+const points_per_cm = 0.5
+
+// A layer to look for: how it looked when it was last seen, and where it was in the previous pit.
+pub data Sought { layer: Layer, expected: Span }
+
+pub data Match { sought: Size, found: Size }
+
+pub fn Match.is_below(self, other: Match) -> Bool {
+  @sought < other.sought and @found < other.found
+}
+
+// A possible match, with the spans that it would move a layer between.
+data Candidate { pair: Match, from: Span, to: Span, points: F64 }
+
+// The best chain that ends at some candidate.
+data Chain { total: F64, previous: Size? }
+
+fn change_cost(before: Cm, after: Cm, slack_cm: F64) -> F64 {
+  share = if after < before { settling_share } else { swelling_share }
+  tolerances = F64(after - before) / (slack_cm + share * F64(before.abs()))
+  tolerance_cost * tolerances * tolerances
+}
+
+// What a candidate adds to a chain that ends at `below`, or at the ground if that's none.
+fn Candidate.gain(self, below: Candidate?) -> F64 {
+  old_base: Cm = below?.from.top else 0
+  new_base: Cm = below?.to.top else 0
+  slack_cm = if below is none { ground_slack_cm } else { layer_slack_cm }
+  by_bottom = change_cost(@from.bottom - old_base, @to.bottom - new_base, slack_cm)
+  by_top = change_cost(@from.top - old_base, @to.top - new_base, slack_cm)
+  @points - min(by_bottom, by_top + redrawn_cost)
+}
+
+fn find_candidates(known: [Sought], layers: [Layer]) -> List<Candidate> {
+  claim every candidate in result { is_sound(candidate.pair, known, layers) }
+
+  var candidates = List<Candidate>()
+  for sought, target in known {
+    for found, layer in layers {
+      looks = likeness.score(target.layer, layer) else continue
+      shared_snow = min(target.layer.span.thickness(), layer.span.thickness())
+      points = looks + points_per_cm * F64(shared_snow)
+      pair = Match { sought, found }
+      candidates.push(Candidate { pair, from: target.expected, to: layer.span, points })
+    }
+  }
+
+  candidates
+}
+
+fn best_chains(candidates: [Candidate]) -> List<Chain> {
+  claim result.size == candidates.size
+  claim every at, chain in result {
+    if chain.previous is some(below) {
+      below < at and candidates[below].pair.is_below(candidates[at].pair)
+    }
+  }
+
+  var chains = List<Chain>()
+  for candidate in candidates {
+    var best = Chain { total: candidate.gain(none), previous: none }
+
+    // The longest chains come last, and once one is found most of the others can't beat it.
+    for at, chain in reverse chains {
+      if chain.total + candidate.points <= best.total { continue }
+      if not candidates[at].pair.is_below(candidate.pair) { continue }
+      total = chain.total + candidate.gain(candidates[at])
+      if total > best.total { best = Chain { total, previous: at } }
+    }
+
+    chains.push(best)
+  }
+
+  chains
+}
+
+spec fn is_sound(pair: Match, known: [Sought], layers: [Layer]) -> Bool {
+  pair.sought < known.size
+    and pair.found < layers.size
+    and not likeness.hides_weakness(known[pair.sought].layer, layers[pair.found])
+}
+
+// Both lists, and the matches, run from the ground up.
+pub fn align(known: [Sought], layers: [Layer]) -> List<Match> {
+  claim every i in 1..result.size {
+    result[i - 1].sought < result[i].sought and result[i - 1].found < result[i].found
+  }
+
+  claim every pair in result { is_sound(pair, known, layers) }
+
+  candidates = find_candidates(known, layers)
+  chains = best_chains(candidates)
+  top = chains.find_max_by(chain => chain.total) else return []
+  if chains[top].total <= 0.0 { return [] }
+
+  var matches = List<Match>(), next: Size? = top
+  while next is some(at) {
+    invariant if next is some(below) and matches.size > 0 {
+      below < candidates.size and candidates[below].pair.is_below(matches[0])
+    }
+
+    matches.insert(0, candidates[at].pair)
+    next = chains[at].previous
+  }
+
+  matches
+}

@@ -1,0 +1,77 @@
+import ./sketches { Drawn, stack }
+
+fn sought_in(sketch: Str) -> List<Sought> {
+  stack(sketch).map(layer => Sought { layer, expected: layer.span })
+}
+
+// Writes each match as its two positions, counted from the ground.
+fn matched(before: Str, after: Str) -> Text {
+  align(sought_in(before), stack(after)).map(pair => "{pair.sought}>{pair.found}").join(" ")
+}
+
+test "new snow is left unmatched, though it looks like the old surface" {
+  expect matched("50 RG P, 1 SH F, 25 PP F", "48 RG P, 1 SH F, 15 DF 4F, 25 PP F") == "0>0 1>1 2>2"
+}
+
+test "a settled layer isn't taken for the one whose height it has sunk to" {
+  before = "80 RG 1F, 1 SH F, 19 DF 4F, 1 SH F, 20 PP F"
+  expect matched(before, "68 RG P, 1 SH F, 11 RG 1F, 1 SH F, 12 DF 4F") == "0>0 1>1 2>2 3>3 4>4"
+  expect matched(before, "68 RG P, 12 RG 1F, 1 SH F, 12 DF 4F") == "0>0 2>1 3>2 4>3"
+}
+
+test "fresh hoar on new snow isn't taken for the hoar that was buried" {
+  expect matched("100 RG P, 1 SH F", "95 RG P, 15 DF F, 1 SH F") == "0>0"
+}
+
+test "melting takes layers from the top or the bottom, and wets the rest" {
+  before = "20 DH F, 40 RG P, 2 IF I, 30 RG 1F, 20 DF 4F"
+  expect matched(before, "20 DH F, 38 RG P, 2 IF I, 12 MF 4F") == "0>0 1>1 2>2 3>3"
+  expect matched(before, "35 MF 1F, 2 IF I, 28 RG 1F, 15 RG 1F") == "1>0 2>1 3>2 4>3"
+}
+
+test "a slab that's recorded in two parts doesn't lose the layer above it" {
+  expect matched("90 RG P, 1 SH F", "40 RG P, 46 RG P, 1 SH F") == "0>1 1>2"
+  expect matched("40 RG P, 50 RG P, 1 SH F", "86 RG P, 1 SH F") == "1>0 2>1"
+}
+
+test "of two layers that have changed places, only one is matched" {
+  expect matched("50 RG P, 1 SH F, 1 IF I", "50 RG P, 2 IF I, 1 SH F") == "0>0 1>2"
+}
+
+type FewLayers = List<Drawn> where 1 <= it.size <= 5
+
+fn sketch_of(layers: [Drawn]) -> Text { layers.map(layer => layer.sketch()).join(",") }
+
+test "a pit that hasn't changed matches itself" (layers: FewLayers) {
+  expected = List.filled_by(layers.size, at => "{at}>{at}").join(" ")
+  expect matched(sketch_of(layers), sketch_of(layers)) == expected
+}
+
+fn best_total_above(candidates: [Candidate], below: Candidate?) -> F64 {
+  var best = 0.0
+  for next in candidates {
+    if below?.pair is some(pair)
+        and (next.pair.sought <= pair.sought or next.pair.found <= pair.found) {
+      continue
+    }
+
+    best = max(best, next.gain(below) + best_total_above(candidates, next))
+  }
+
+  best
+}
+
+test "the search does as well as trying every chain" (before: FewLayers, after: FewLayers) {
+  (known, layers) = (sought_in(sketch_of(before)), stack(sketch_of(after)))
+  candidates = find_candidates(known, layers)
+  var total = 0.0, below: Candidate? = none
+  for pair in align(known, layers) {
+    chosen = candidates.first_where(
+      each => each.pair.sought == pair.sought and each.pair.found == pair.found
+    ) else panic("a match is one of the candidates")
+    total += chosen.gain(below)
+    below = chosen
+  }
+
+  expect (total - best_total_above(candidates, none)).abs() < 1e-9
+}
