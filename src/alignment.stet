@@ -45,10 +45,17 @@ fn change_cost(before: Cm, after: Cm, slack_cm: F64) -> F64 {
   tolerance_cost * tolerances * tolerances
 }
 
+// The heights that a candidate's move is measured from, before and after. A layer that went missing
+// inside a thicker one is measured from that one's bottom, since its top was other snow.
+fn Candidate.base(self, below: Candidate?) -> (Cm, Cm) {
+  lower = below else return (0, 0)
+  was_inside = @from.bottom < lower.from.top
+  if was_inside { (lower.from.bottom, lower.to.bottom) } else { (lower.from.top, lower.to.top) }
+}
+
 // What a candidate adds to a chain that ends at `below`, or at the ground if that's none.
 fn Candidate.gain(self, below: Candidate?) -> F64 {
-  old_base: Cm = below?.from.top else 0
-  new_base: Cm = below?.to.top else 0
+  (old_base, new_base) = @base(below)
   slack_cm = if below is none { ground_slack_cm } else { layer_slack_cm }
   by_bottom = change_cost(@from.bottom - old_base, @to.bottom - new_base, slack_cm)
   by_top = change_cost(@from.top - old_base, @to.top - new_base, slack_cm)

@@ -1,4 +1,4 @@
-import ./sketches { Drawn, stack }
+import ./sketches { DrawnPit, sketch_of, stack }
 
 fn sought_in(sketch: Str) -> List<Sought> {
   stack(sketch).map(layer => Sought { layer, expected: layer.span })
@@ -38,11 +38,7 @@ test "of two layers that have changed places, only one is matched" {
   expect matched("50 RG P, 1 SH F, 1 IF I", "50 RG P, 2 IF I, 1 SH F") == "0>0 1>2"
 }
 
-type FewLayers = List<Drawn> where 1 <= it.size <= 5
-
-fn sketch_of(layers: [Drawn]) -> Text { layers.map(layer => layer.sketch()).join(",") }
-
-test "a pit that hasn't changed matches itself" (layers: FewLayers) {
+test "a pit that hasn't changed matches itself" (layers: DrawnPit) {
   expected = List.filled_by(layers.size, at => "{at}>{at}").join(" ")
   expect matched(sketch_of(layers), sketch_of(layers)) == expected
 }
@@ -61,7 +57,7 @@ fn best_total_above(candidates: [Candidate], below: Candidate?) -> F64 {
   best
 }
 
-test "the search does as well as trying every chain" (before: FewLayers, after: FewLayers) {
+test "the search does as well as trying every chain" (before: DrawnPit, after: DrawnPit) {
   (known, layers) = (sought_in(sketch_of(before)), stack(sketch_of(after)))
   candidates = find_candidates(known, layers)
   var total = 0.0, below: Candidate? = none

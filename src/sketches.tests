@@ -1,6 +1,6 @@
 // Builds pits for the tests from a line of shorthand.
 import ./heights { Length, Span }
-import ./pits { Layer, Name }
+import ./pits { Layer, Name, Pit }
 import ./snow { Grain, Hardness }
 
 // Reads "2 FC/SH 4F A": the thickness, the grains, the hardness and perhaps a name.
@@ -24,6 +24,20 @@ pub fn stack(sketch: Str) -> List<Layer> {
   layers
 }
 
+pub fn weekly_pits(sketches: [Text]) -> List<Pit> {
+  List.filled_by(sketches.size, week => {
+    layers = stack(sketches[week])
+    Pit {
+      site: Name("Bowl"),
+      dug_at: Moment.epoch() + 168h * week,
+      label: "week {week + 1}",
+      snow_height: layers[layers.size - 1].span.top,
+      layers,
+      tests: [],
+    }
+  })
+}
+
 // For generated pits. There are few choices, so that many layers look alike.
 pub table Form | code: Str {
   rounds       | "RG"
@@ -44,3 +58,7 @@ pub type Thickness = Int where 1 <= it <= 40
 pub data Drawn { thickness: Thickness, form: Form, firmness: Firmness }
 
 pub fn Drawn.sketch(self) -> Text { "{@thickness} {@form.code} {@firmness.code}" }
+
+pub type DrawnPit = List<Drawn> where 1 <= it.size <= 5
+
+pub fn sketch_of(layers: [Drawn]) -> Text { layers.map(layer => layer.sketch()).join(",") }
