@@ -15,6 +15,46 @@ pub data Track { sightings: List<Sighting>, latest: Sought }
 
 // The pits are in the order they were added, and the tracks run from the ground up.
 pub type Site { pub readonly pits: List<Pit> = [], pub readonly tracks: List<Track> = [] }
+  claim every track in @tracks {
+    track.sightings.size == @pits.size and is_never_dropped(track)
+  }
+  claim every pit in 0..@pits.size { never_cross(@tracks, pit) }
+  claim every pit in 0..@pits.size { holds_layers(@tracks, pit, @pits[pit].layers.size) }
+
+// The position of a track's layer in a pit, if it was located there.
+pub spec fn position_in(track: Track, pit: Int) -> Int? {
+  if track.sightings.get(pit) is some(:located(position)) { position } else { none }
+}
+
+// Of two tracks, the lower has the lower layer. This holds in every pit, so they can't cross.
+spec fn never_cross(tracks: [Track], pit: Int) -> Bool {
+  every upper in 0..tracks.size {
+    every lower in 0..upper {
+      if position_in(tracks[lower], pit) is some(a) and position_in(tracks[upper], pit) is some(b) {
+        a < b
+      }
+    }
+  }
+}
+
+// The tracks hold each of a pit's first `count` layers, and no others.
+spec fn holds_layers(tracks: [Track], pit: Int, count: Int) -> Bool {
+  (every position in 0..count {
+    any track in tracks { position_in(track, pit) == position }
+  })
+    and every track in tracks {
+      if position_in(track, pit) is some(position) { position < count }
+    }
+}
+
+// Once a layer has been seen, every later pit has it as located or unlocated.
+spec fn is_never_dropped(track: Track) -> Bool {
+  every later in 0..track.sightings.size {
+    every earlier in 0..later {
+      if track.sightings[later] is :not_yet_seen { track.sightings[earlier] is :not_yet_seen }
+    }
+  }
+}
 
 pub fn Site.new() -> Site { Site {} }
 
@@ -36,11 +76,46 @@ fn Track.unlocated(self, expected: Span) -> Track {
 
 fn is_centered_lower(a: Span, b: Span) -> Bool { a.bottom + a.top <= b.bottom + b.top }
 
+// For an earlier pit, `merged` has the same layers as the first `count` tracks.
+spec fn carries_over(merged: [Track], tracks: [Track], count: Int, pit: Int) -> Bool {
+  (every at in 0..count {
+    any track in merged { position_in(track, pit) == position_in(tracks[at], pit) }
+  })
+    and every track in merged {
+      position_in(track, pit) is none
+        or any at in 0..count { position_in(track, pit) == position_in(tracks[at], pit) }
+    }
+}
+
 // Merges a pit's layers into the tracks. Between two matches, the tracks that weren't found and the
 // layers that are new go in order of height.
 fn Site.merged_tracks(self, layers: [Layer], matches: [Match], settling: Settling) -> List<Track> {
+  proved require every i in 1..matches.size { matches[i - 1].is_below(matches[i]) }
+  proved require every pair in matches { pair.sought < @tracks.size and pair.found < layers.size }
+
+  claim every track in result {
+    track.sightings.size == @pits.size + 1 and is_never_dropped(track)
+  }
+
+  claim every pit in 0..=@pits.size { never_cross(result, pit) }
+  claim every pit in 0..@pits.size { holds_layers(result, pit, @pits[pit].layers.size) }
+  claim holds_layers(result, @pits.size, layers.size)
+
   var merged = List<Track>(), sought: Size = 0, found: Size = 0, matched: Size = 0
   while sought < @tracks.size or found < layers.size {
+    invariant sought <= @tracks.size and found <= layers.size and matched <= matches.size
+    invariant if matched < matches.size {
+      sought <= matches[matched].sought and found <= matches[matched].found
+    }
+
+    invariant every track in merged {
+      track.sightings.size == @pits.size + 1 and is_never_dropped(track)
+    }
+
+    invariant every pit in 0..=@pits.size { never_cross(merged, pit) }
+    invariant holds_layers(merged, @pits.size, found)
+    invariant every pit in 0..@pits.size { carries_over(merged, @tracks, sought, pit) }
+
     next = matches.get(matched) else Match { sought: @tracks.size, found: layers.size }
     if sought < next.sought {
       expected = settling.span(@tracks[sought].latest.expected)
