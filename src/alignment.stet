@@ -6,7 +6,7 @@
 // for only once. Leaving a layer unmatched is free, which allows for new snow and surface melt.
 import ./heights { Cm, Span }
 import ./likeness
-import ./pits { Layer }
+import ./pits { Layer, Name }
 
 // How far a distance may change, in cm and as a share of itself, for `tolerance_cost` points.
 // The cost grows with the square of the change.
@@ -24,8 +24,16 @@ const redrawn_cost = 20.0
 // matched at the price of the whole slab beneath them.
 const points_per_cm = 0.5
 
-// A layer to look for: how it looked when it was last seen, and where it was in the previous pit.
-pub data Sought { layer: Layer, expected: Span }
+// The forecaster's word outweighs any number of matches by looks.
+const name_points = 1e12
+
+// A layer to look for: how it looked when it was last seen, where it was in the previous pit, and
+// the name that any pit has given it.
+pub data Sought { layer: Layer, expected: Span, name: Name? }
+
+pub fn Sought.new(layer: Layer) -> Sought {
+  Sought { layer, expected: layer.span, name: layer.name }
+}
 
 pub data Match { sought: Size, found: Size }
 
@@ -62,15 +70,29 @@ fn Candidate.gain(self, below: Candidate?) -> F64 {
   @points - min(by_bottom, by_top + redrawn_cost)
 }
 
+fn is_same_name(a: Name?, b: Name?) -> Bool {
+  a is some(first) and b is some(second) and first.key == second.key
+}
+
+// Returns none if the two can't be the same layer. `is_spoken_for` says that one of them has a
+// namesake on the other side.
+fn match_points(target: Sought, layer: Layer, is_spoken_for: Bool) -> F64? {
+  if is_same_name(target.name, layer.name) { return name_points }
+  if is_spoken_for or (target.name is not none and layer.name is not none) { return none }
+
+  shared_snow = min(target.layer.span.thickness(), layer.span.thickness())
+  (try likeness.score(target.layer, layer)) + points_per_cm * F64(shared_snow)
+}
+
 fn find_candidates(known: [Sought], layers: [Layer]) -> List<Candidate> {
   claim every candidate in result { is_sound(candidate.pair, known, layers) }
 
   var candidates = List<Candidate>()
+  is_known_by_name = layers.map(layer => known.any(target => is_same_name(target.name, layer.name)))
   for sought, target in known {
+    is_named_here = layers.any(layer => is_same_name(target.name, layer.name))
     for found, layer in layers {
-      looks = likeness.score(target.layer, layer) else continue
-      shared_snow = min(target.layer.span.thickness(), layer.span.thickness())
-      points = looks + points_per_cm * F64(shared_snow)
+      points = match_points(target, layer, is_named_here or is_known_by_name[found]) else continue
       pair = Match { sought, found }
       candidates.push(Candidate { pair, from: target.expected, to: layer.span, points })
     }
@@ -108,7 +130,15 @@ fn best_chains(candidates: [Candidate]) -> List<Chain> {
 spec fn is_sound(pair: Match, known: [Sought], layers: [Layer]) -> Bool {
   pair.sought < known.size
     and pair.found < layers.size
-    and not likeness.hides_weakness(known[pair.sought].layer, layers[pair.found])
+    and may_be_matched(known[pair.sought], layers[pair.found])
+}
+
+spec fn may_be_matched(target: Sought, layer: Layer) -> Bool {
+  if target.name is some(known_as) and layer.name is some(called) {
+    return known_as.key == called.key
+  }
+
+  not likeness.hides_weakness(target.layer, layer)
 }
 
 // Both lists, and the matches, run from the ground up.

@@ -1,8 +1,6 @@
 import ./sketches { DrawnPit, sketch_of, stack }
 
-fn sought_in(sketch: Str) -> List<Sought> {
-  stack(sketch).map(layer => Sought { layer, expected: layer.span })
-}
+fn sought_in(sketch: Str) -> List<Sought> { stack(sketch).map(layer => Sought(layer)) }
 
 // Writes each match as its two positions, counted from the ground.
 fn matched(before: Str, after: Str) -> Text {
@@ -36,6 +34,16 @@ test "a slab that's recorded in two parts doesn't lose the layer above it" {
 
 test "of two layers that have changed places, only one is matched" {
   expect matched("50 RG P, 1 SH F, 1 IF I", "50 RG P, 2 IF I, 1 SH F") == "0>0 1>2"
+}
+
+test "a name that's given twice makes a match, whatever the layers look like" {
+  expect matched("50 RG P, 1 SH F A, 9 RG P", "20 RG P, 5 MF P a, 25 RG P, 1 SH F") == "0>0 1>1 2>2"
+}
+
+test "layers with different names aren't matched, but a name may be given late or just once" {
+  expect matched("50 RG P, 1 SH F A", "50 RG P, 1 SH F B") == "0>0"
+  expect matched("50 RG P, 1 SH F", "50 RG P, 1 SH F B") == "0>0 1>1"
+  expect matched("50 RG P, 1 SH F A", "50 RG P, 1 SH F") == "0>0 1>1"
 }
 
 test "a pit that hasn't changed matches itself" (layers: DrawnPit) {

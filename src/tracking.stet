@@ -60,13 +60,13 @@ pub fn Site.new() -> Site { Site {} }
 
 fn Track.new(earlier_pits: Size, layer: Layer) -> Track {
   sightings = List.filled(earlier_pits, Sighting.not_yet_seen)
-  Track { sightings, latest: Sought { layer, expected: layer.span } }
+  Track { sightings, latest: Sought(layer) }
 }
 
 fn Track.located(self, position: Size, layer: Layer) -> Track {
   Track {
     sightings: @sightings + [:located(position)],
-    latest: Sought { layer, expected: layer.span },
+    latest: Sought { ..Sought(layer), name: @latest.name else layer.name },
   }
 }
 

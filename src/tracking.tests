@@ -41,6 +41,15 @@ test "a pit that stops short of the ground leaves the deep layers unlocated" {
   expect tracks.map(track => track.sightings.map(mark).join("")) == ["0?0", "1?1", "202", "313"]
 }
 
+test "a name is remembered through pits that don't repeat it" {
+  expect tracked(["50 RG P, 1 SH F A", "50 RG P, 1 SH F", "50 RG P, 2 RG P A"]) == ["000", "111"]
+}
+
+test "not even names can make layers cross" {
+  expect tracked(["50 RG P, 1 SH F A, 9 FC F B", "50 RG P, 9 FC F B, 1 SH F A"])
+    == ["00", "1?", "21", ".2"]
+}
+
 test "pits are grouped by site and put in order of time" {
   var season = weekly_pits(["10 RG P", "20 RG P", "30 RG P"])
   season[1].site = Name("Aspen")
