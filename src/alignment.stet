@@ -27,12 +27,12 @@ const points_per_cm = 0.5
 // The forecaster's word outweighs any number of matches by looks.
 const name_points = 1e12
 
-// A layer to look for: how it looked when it was last seen, where it was in the previous pit, and
-// the name that any pit has given it.
-pub data Sought { layer: Layer, expected: Span, name: Name? }
+// A layer to look for: how and when it was last seen, where it was in the previous pit, and the
+// name that any pit has given it.
+pub data Sought { layer: Layer, seen_at: Moment, expected: Span, name: Name? }
 
-pub fn Sought.new(layer: Layer) -> Sought {
-  Sought { layer, expected: layer.span, name: layer.name }
+pub fn Sought.new(layer: Layer, seen_at: Moment) -> Sought {
+  Sought { layer, seen_at, expected: layer.span, name: layer.name }
 }
 
 pub data Match { sought: Size, found: Size }
@@ -76,15 +76,16 @@ fn is_same_name(a: Name?, b: Name?) -> Bool {
 
 // Returns none if the two can't be the same layer. `is_spoken_for` says that one of them has a
 // namesake on the other side.
-fn match_points(target: Sought, layer: Layer, is_spoken_for: Bool) -> F64? {
+fn match_points(target: Sought, layer: Layer, dug_at: Moment, is_spoken_for: Bool) -> F64? {
   if is_same_name(target.name, layer.name) { return name_points }
   if is_spoken_for or (target.name is not none and layer.name is not none) { return none }
 
   shared_snow = min(target.layer.span.thickness(), layer.span.thickness())
-  (try likeness.score(target.layer, layer)) + points_per_cm * F64(shared_snow)
+  looks = try likeness.score(target.layer, layer, dug_at - target.seen_at)
+  looks + points_per_cm * F64(shared_snow)
 }
 
-fn find_candidates(known: [Sought], layers: [Layer]) -> List<Candidate> {
+fn find_candidates(known: [Sought], layers: [Layer], dug_at: Moment) -> List<Candidate> {
   claim every candidate in result { is_sound(candidate.pair, known, layers) }
 
   var candidates = List<Candidate>()
@@ -92,7 +93,8 @@ fn find_candidates(known: [Sought], layers: [Layer]) -> List<Candidate> {
   for sought, target in known {
     is_named_here = layers.any(layer => is_same_name(target.name, layer.name))
     for found, layer in layers {
-      points = match_points(target, layer, is_named_here or is_known_by_name[found]) else continue
+      is_spoken_for = is_named_here or is_known_by_name[found]
+      points = match_points(target, layer, dug_at, is_spoken_for) else continue
       pair = Match { sought, found }
       candidates.push(Candidate { pair, from: target.expected, to: layer.span, points })
     }
@@ -142,14 +144,14 @@ spec fn may_be_matched(target: Sought, layer: Layer) -> Bool {
 }
 
 // Both lists, and the matches, run from the ground up.
-pub fn align(known: [Sought], layers: [Layer]) -> List<Match> {
+pub fn align(known: [Sought], layers: [Layer], dug_at: Moment) -> List<Match> {
   claim every i in 1..result.size {
     result[i - 1].sought < result[i].sought and result[i - 1].found < result[i].found
   }
 
   claim every pair in result { is_sound(pair, known, layers) }
 
-  candidates = find_candidates(known, layers)
+  candidates = find_candidates(known, layers, dug_at)
   chains = best_chains(candidates)
   top = chains.find_max_by(chain => chain.total) else return []
   if chains[top].total <= 0.0 { return [] }

@@ -1,10 +1,16 @@
 import ./sketches { DrawnPit, sketch_of, stack }
 
-fn sought_in(sketch: Str) -> List<Sought> { stack(sketch).map(layer => Sought(layer)) }
+fn next_week() -> Moment { Moment.epoch() + 168h }
+
+fn sought_in(sketch: Str) -> List<Sought> {
+  stack(sketch).map(layer => Sought(layer, Moment.epoch()))
+}
 
 // Writes each match as its two positions, counted from the ground.
 fn matched(before: Str, after: Str) -> Text {
-  align(sought_in(before), stack(after)).map(pair => "{pair.sought}>{pair.found}").join(" ")
+  align(sought_in(before), stack(after), next_week())
+    .map(pair => "{pair.sought}>{pair.found}")
+    .join(" ")
 }
 
 test "new snow is left unmatched, though it looks like the old surface" {
@@ -67,9 +73,9 @@ fn best_total_above(candidates: [Candidate], below: Candidate?) -> F64 {
 
 test "the search does as well as trying every chain" (before: DrawnPit, after: DrawnPit) {
   (known, layers) = (sought_in(sketch_of(before)), stack(sketch_of(after)))
-  candidates = find_candidates(known, layers)
+  candidates = find_candidates(known, layers, next_week())
   var total = 0.0, below: Candidate? = none
-  for pair in align(known, layers) {
+  for pair in align(known, layers, next_week()) {
     chosen = candidates.first_where(
       each => each.pair.sought == pair.sought and each.pair.found == pair.found
     ) else panic("a match is one of the candidates")

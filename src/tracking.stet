@@ -58,15 +58,18 @@ spec fn is_never_dropped(track: Track) -> Bool {
 
 pub fn Site.new() -> Site { Site {} }
 
-fn Track.new(earlier_pits: Size, layer: Layer) -> Track {
-  sightings = List.filled(earlier_pits, Sighting.not_yet_seen)
-  Track { sightings, latest: Sought(layer) }
+fn Track.new(earlier_pits: Size, pit: Pit, position: Size) -> Track {
+  Track {
+    sightings: List.filled(earlier_pits, Sighting.not_yet_seen) + [:located(position)],
+    latest: Sought(pit.layers[position], pit.dug_at),
+  }
 }
 
-fn Track.located(self, position: Size, layer: Layer) -> Track {
+fn Track.located(self, pit: Pit, position: Size) -> Track {
+  seen = Sought(pit.layers[position], pit.dug_at)
   Track {
     sightings: @sightings + [:located(position)],
-    latest: Sought { ..Sought(layer), name: @latest.name else layer.name },
+    latest: Sought { ..seen, name: @latest.name else seen.name },
   }
 }
 
@@ -89,9 +92,11 @@ spec fn carries_over(merged: [Track], tracks: [Track], count: Int, pit: Int) -> 
 
 // Merges a pit's layers into the tracks. Between two matches, the tracks that weren't found and the
 // layers that are new go in order of height.
-fn Site.merged_tracks(self, layers: [Layer], matches: [Match], settling: Settling) -> List<Track> {
+fn Site.merged_tracks(self, added: Pit, matches: [Match], settling: Settling) -> List<Track> {
   proved require every i in 1..matches.size { matches[i - 1].is_below(matches[i]) }
-  proved require every pair in matches { pair.sought < @tracks.size and pair.found < layers.size }
+  proved require every pair in matches {
+    pair.sought < @tracks.size and pair.found < added.layers.size
+  }
 
   claim every track in result {
     track.sightings.size == @pits.size + 1 and is_never_dropped(track)
@@ -99,11 +104,11 @@ fn Site.merged_tracks(self, layers: [Layer], matches: [Match], settling: Settlin
 
   claim every pit in 0..=@pits.size { never_cross(result, pit) }
   claim every pit in 0..@pits.size { holds_layers(result, pit, @pits[pit].layers.size) }
-  claim holds_layers(result, @pits.size, layers.size)
+  claim holds_layers(result, @pits.size, added.layers.size)
 
   var merged = List<Track>(), sought: Size = 0, found: Size = 0, matched: Size = 0
-  while sought < @tracks.size or found < layers.size {
-    invariant sought <= @tracks.size and found <= layers.size and matched <= matches.size
+  while sought < @tracks.size or found < added.layers.size {
+    invariant sought <= @tracks.size and found <= added.layers.size and matched <= matches.size
     invariant if matched < matches.size {
       sought <= matches[matched].sought and found <= matches[matched].found
     }
@@ -116,10 +121,10 @@ fn Site.merged_tracks(self, layers: [Layer], matches: [Match], settling: Settlin
     invariant holds_layers(merged, @pits.size, found)
     invariant every pit in 0..@pits.size { carries_over(merged, @tracks, sought, pit) }
 
-    next = matches.get(matched) else Match { sought: @tracks.size, found: layers.size }
+    next = matches.get(matched) else Match { sought: @tracks.size, found: added.layers.size }
     if sought < next.sought {
       expected = settling.span(@tracks[sought].latest.expected)
-      if found == next.found or is_centered_lower(expected, layers[found].span) {
+      if found == next.found or is_centered_lower(expected, added.layers[found].span) {
         merged.push(@tracks[sought].unlocated(expected))
         sought += 1
         continue
@@ -127,9 +132,9 @@ fn Site.merged_tracks(self, layers: [Layer], matches: [Match], settling: Settlin
     }
 
     if found < next.found {
-      merged.push(Track(@pits.size, layers[found]).located(found, layers[found]))
+      merged.push(Track(@pits.size, added, found))
     } else {
-      merged.push(@tracks[sought].located(found, layers[found]))
+      merged.push(@tracks[sought].located(added, found))
       sought += 1
       matched += 1
     }
@@ -144,9 +149,9 @@ fn Site.merged_tracks(self, layers: [Layer], matches: [Match], settling: Settlin
 // can be found again.
 pub fn Site.add(edit self, take pit: Pit) {
   known = @tracks.map(track => track.latest)
-  matches = alignment.align(known, pit.layers)
+  matches = alignment.align(known, pit.layers, pit.dug_at)
   moves = matches.map(pair => (known[pair.sought].expected, pit.layers[pair.found].span))
-  @tracks = @merged_tracks(pit.layers, matches, Settling(moves, pit.snow_height))
+  @tracks = @merged_tracks(pit, matches, Settling(moves, pit.snow_height))
   @pits.push(pit)
 }
 
