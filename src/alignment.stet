@@ -7,6 +7,7 @@
 import ./heights { Cm, Span }
 import ./likeness
 import ./pits { Layer, Name }
+import ./snow { Class }
 
 // How far a distance may change, in cm and as a share of itself, for `tolerance_cost` points.
 // The cost grows with the square of the change.
@@ -76,12 +77,18 @@ fn is_same_name(a: Name?, b: Name?) -> Bool {
 
 // Returns none if the two can't be the same layer. `is_spoken_for` says that one of them has a
 // namesake on the other side.
-fn match_points(target: Sought, layer: Layer, dug_at: Moment, is_spoken_for: Bool) -> F64? {
+fn match_points(
+  target: Sought,
+  layer: Layer,
+  bed: Class?,
+  dug_at: Moment,
+  is_spoken_for: Bool,
+) -> F64? {
   if is_same_name(target.name, layer.name) { return name_points }
   if is_spoken_for or (target.name is not none and layer.name is not none) { return none }
 
   shared_snow = min(target.layer.span.thickness(), layer.span.thickness())
-  looks = try likeness.score(target.layer, layer, dug_at - target.seen_at)
+  looks = try likeness.score(target.layer, layer, dug_at - target.seen_at, bed)
   looks + points_per_cm * F64(shared_snow)
 }
 
@@ -94,7 +101,8 @@ fn find_candidates(known: [Sought], layers: [Layer], dug_at: Moment) -> List<Can
     is_named_here = layers.any(layer => is_same_name(target.name, layer.name))
     for found, layer in layers {
       is_spoken_for = is_named_here or is_known_by_name[found]
-      points = match_points(target, layer, dug_at, is_spoken_for) else continue
+      bed = layers.get(found - 1)?.primary?.class
+      points = match_points(target, layer, bed, dug_at, is_spoken_for) else continue
       pair = Match { sought, found }
       candidates.push(Candidate { pair, from: target.expected, to: layer.span, points })
     }

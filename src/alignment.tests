@@ -25,6 +25,7 @@ test "a settled layer isn't taken for the one whose height it has sunk to" {
 
 test "fresh hoar on new snow isn't taken for the hoar that was buried" {
   expect matched("100 RG P, 1 SH F", "95 RG P, 15 DF F, 1 SH F") == "0>0"
+  expect matched("50 RG P, 57 PP F, 1 SH F", "48 RG P, 31 DF 4F, 32 PP F, 1 SH F") == "0>0 1>1"
 }
 
 test "melting takes layers from the top or the bottom, and wets the rest" {

@@ -8,7 +8,10 @@ const marker_points = 130.0
 
 const unrecorded_grain_cost = 40.0
 const secondary_grain_cost = 15.0
+
 const outlived_cost = 70.0
+const fresh_lifetime = 24h * 7
+const decomposing_lifetime = 24h * 28
 
 // For each step on the hand scale. Buried snow mostly hardens, unless it's melting.
 const hardening_cost = 6.0
@@ -44,24 +47,13 @@ table aging_cost(before: Class, after: Class) -> F64? {
 // Thin, unusual layers say more about where we are in the snowpack than one more slab does.
 fn is_marker(class: Class) -> Bool { class is :surface_hoar | :crust | :ice | :graupel }
 
-// Young snow doesn't stay young. Without this cost, each storm is taken for the one before it.
-fn unchanged_cost(class: Class, elapsed: Duration) -> F64 {
-  lifetime = match class {
-    :fresh => 24h * 7
-    :decomposing => 24h * 28
-    else => return 0.0
-  }
-
-  outlived_cost * min(elapsed.float_seconds() / lifetime.float_seconds(), 1.0)
-}
-
-fn grain_points(before: Grain?, after: Grain?, elapsed: Duration) -> F64? {
+fn grain_points(before: Grain?, after: Grain?) -> F64? {
   (from, to) = ((try before).class, (try after).class)
   if from != to { return ordinary_points - (try aging_cost(from, to)) }
-  if is_marker(from) { marker_points } else { ordinary_points - unchanged_cost(from, elapsed) }
+  if is_marker(from) { marker_points } else { ordinary_points }
 }
 
-fn best_grain_points(before: Layer, after: Layer, elapsed: Duration) -> F64? {
+fn best_grain_points(before: Layer, after: Layer) -> F64? {
   if before.primary is none or after.primary is none {
     return ordinary_points - unrecorded_grain_cost
   }
@@ -72,8 +64,19 @@ fn best_grain_points(before: Layer, after: Layer, elapsed: Duration) -> F64? {
     (before.secondary, after.primary, secondary_grain_cost),
   ]
   pairings
-    .filter_map(((from, to, cost)) => grain_points(from, to, elapsed).map(points => points - cost))
+    .filter_map(((from, to, cost)) => grain_points(from, to).map(points => points - cost))
     .max_by(points => points)
+}
+
+// Young snow doesn't stay young, and a layer is no older than the snow that it lies on. Without
+// this cost, each storm and the hoar on top of it are taken for the ones before.
+fn youth_cost(before: Layer, after: Layer, bed: Class?, elapsed: Duration) -> F64 {
+  (from, to) = (before.primary?.class, after.primary?.class)
+  is_fresh = to == :fresh or bed == :fresh
+  if not is_fresh and not (from == :decomposing and to == :decomposing) { return 0.0 }
+
+  lifetime = if is_fresh { fresh_lifetime } else { decomposing_lifetime }
+  outlived_cost * min(elapsed.float_seconds() / lifetime.float_seconds(), 1.0)
 }
 
 fn hardness_cost(before: Layer, after: Layer) -> F64 {
@@ -89,16 +92,19 @@ fn thickness_cost(before: Layer, after: Layer) -> F64 {
   (to / from).log2().abs() * (if to > from { thickening_cost } else { thinning_cost })
 }
 
-// Returns none if `after` can't be `before` grown older.
-pub fn score(before: Layer, after: Layer, elapsed: Duration) -> F64? {
+// Returns none if `after` can't be `before` grown older. `bed` is the snow just beneath `after`.
+pub fn score(before: Layer, after: Layer, elapsed: Duration, bed: Class? = none) -> F64? {
   claim if result is not none { not hides_weakness(before, after) }
 
   // Such a match would tell the forecaster that a weak layer had healed, on no evidence.
   keeps_weak_grains = after.is_persistent() or after.secondary?.class.is_persistent == true
   if before.is_persistent() and not keeps_weak_grains { return none }
 
-  grains = try best_grain_points(before, after, elapsed)
-  points = grains - hardness_cost(before, after) - thickness_cost(before, after)
+  grains = try best_grain_points(before, after)
+  points = grains
+    - hardness_cost(before, after)
+    - thickness_cost(before, after)
+    - youth_cost(before, after, bed, elapsed)
   if points > 0.0 { points } else { none }
 }
 
