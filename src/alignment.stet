@@ -28,6 +28,9 @@ const points_per_cm = 0.5
 // The forecaster's word outweighs any number of matches by looks.
 const name_points = 1e12
 
+// A match that adds less than this to its chain is shown as doubtful.
+const firm_points = 60.0
+
 // A layer to look for: how and when it was last seen, where it was in the previous pit, and the
 // name that any pit has given it.
 pub data Sought { layer: Layer, seen_at: Moment, expected: Span, name: Name? }
@@ -36,14 +39,16 @@ pub fn Sought.new(layer: Layer, seen_at: Moment) -> Sought {
   Sought { layer, seen_at, expected: layer.span, name: layer.name }
 }
 
-pub data Match { sought: Size, found: Size }
+// A position in each of the two lists.
+pub data Pair { sought: Size, found: Size }
 
-pub fn Match.is_below(self, other: Match) -> Bool {
-  @sought < other.sought and @found < other.found
-}
+pub data Match { pair: Pair, confidence: Confidence }
+pub type Confidence = firm | doubtful
+
+pub fn Pair.is_below(self, other: Pair) -> Bool { @sought < other.sought and @found < other.found }
 
 // A possible match, with the spans that it would move a layer between.
-data Candidate { pair: Match, from: Span, to: Span, points: F64 }
+data Candidate { pair: Pair, from: Span, to: Span, points: F64 }
 
 // The best chain that ends at some candidate.
 data Chain { total: F64, previous: Size? }
@@ -103,7 +108,7 @@ fn find_candidates(known: [Sought], layers: [Layer], dug_at: Moment) -> List<Can
       is_spoken_for = is_named_here or is_known_by_name[found]
       bed = layers.get(found - 1)?.primary?.class
       points = match_points(target, layer, bed, dug_at, is_spoken_for) else continue
-      pair = Match { sought, found }
+      pair = Pair { sought, found }
       candidates.push(Candidate { pair, from: target.expected, to: layer.span, points })
     }
   }
@@ -137,7 +142,7 @@ fn best_chains(candidates: [Candidate]) -> List<Chain> {
   chains
 }
 
-spec fn is_sound(pair: Match, known: [Sought], layers: [Layer]) -> Bool {
+spec fn is_sound(pair: Pair, known: [Sought], layers: [Layer]) -> Bool {
   pair.sought < known.size
     and pair.found < layers.size
     and may_be_matched(known[pair.sought], layers[pair.found])
@@ -153,11 +158,9 @@ spec fn may_be_matched(target: Sought, layer: Layer) -> Bool {
 
 // Both lists, and the matches, run from the ground up.
 pub fn align(known: [Sought], layers: [Layer], dug_at: Moment) -> List<Match> {
-  claim every i in 1..result.size {
-    result[i - 1].sought < result[i].sought and result[i - 1].found < result[i].found
-  }
+  claim every i in 1..result.size { result[i - 1].pair.is_below(result[i].pair) }
 
-  claim every pair in result { is_sound(pair, known, layers) }
+  claim every matched in result { is_sound(matched.pair, known, layers) }
 
   candidates = find_candidates(known, layers, dug_at)
   chains = best_chains(candidates)
@@ -167,11 +170,13 @@ pub fn align(known: [Sought], layers: [Layer], dug_at: Moment) -> List<Match> {
   var matches = List<Match>(), next: Size? = top
   while next is some(at) {
     invariant if next is some(below) and matches.size > 0 {
-      below < candidates.size and candidates[below].pair.is_below(matches[0])
+      below < candidates.size and candidates[below].pair.is_below(matches[0].pair)
     }
 
-    matches.insert(0, candidates[at].pair)
     next = chains[at].previous
+    gain = candidates[at].gain(next.map(below => candidates[below]))
+    confidence: Confidence = if gain < firm_points { :doubtful } else { :firm }
+    matches.insert(0, Match { pair: candidates[at].pair, confidence })
   }
 
   matches

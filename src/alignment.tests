@@ -9,7 +9,7 @@ fn sought_in(sketch: Str) -> List<Sought> {
 // Writes each match as its two positions, counted from the ground.
 fn matched(before: Str, after: Str) -> Text {
   align(sought_in(before), stack(after), next_week())
-    .map(pair => "{pair.sought}>{pair.found}")
+    .map(each => "{each.pair.sought}>{each.pair.found}")
     .join(" ")
 }
 
@@ -53,6 +53,16 @@ test "layers with different names aren't matched, but a name may be given late o
   expect matched("50 RG P, 1 SH F A", "50 RG P, 1 SH F") == "0>0 1>1"
 }
 
+fn hoar_confidence(after: Str) -> Confidence {
+  align(sought_in("50 RG P, 1 SH F A"), stack(after), next_week())[1].confidence
+}
+
+test "a poor likeness makes a match doubtful, unless it's named" {
+  expect hoar_confidence("50 RG P, 1 FCxr 4F") == :firm
+  expect hoar_confidence("50 RG P, 6 FC 1F") == :doubtful
+  expect hoar_confidence("50 RG P, 6 FC 1F A") == :firm
+}
+
 test "a pit that hasn't changed matches itself" (layers: DrawnPit) {
   expected = List.filled_by(layers.size, at => "{at}>{at}").join(" ")
   expect matched(sketch_of(layers), sketch_of(layers)) == expected
@@ -76,7 +86,7 @@ test "the search does as well as trying every chain" (before: DrawnPit, after: D
   (known, layers) = (sought_in(sketch_of(before)), stack(sketch_of(after)))
   candidates = find_candidates(known, layers, next_week())
   var total = 0.0, below: Candidate? = none
-  for pair in align(known, layers, next_week()) {
+  for pair in align(known, layers, next_week()).map(each => each.pair) {
     chosen = candidates.first_where(
       each => each.pair.sought == pair.sought and each.pair.found == pair.found
     ) else panic("a match is one of the candidates")

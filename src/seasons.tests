@@ -64,11 +64,11 @@ fn Tally.add_season(edit self, seed: u64) {
   for hoar in pack.filter(deposit => deposit.kind == :hoar) {
     first = season.find_where(pit => pit.truth.has(hoar)) else continue
     track = site.tracks.first_where(each => {
-      each.sightings[first] is :located(position) and season[first].truth[position] == hoar
+      each.sightings[first] is :located(position, _) and season[first].truth[position] == hoar
     }) else panic("every layer is on a track")
 
     for week in first + 1..weeks {
-      if track.sightings[week] is :located(position) {
+      if track.sightings[week] is :located(position, _) {
         if season[week].truth[position] == hoar { @followed += 1 } else { @mistaken += 1 }
       } else if season[week].truth.has(hoar) {
         @missed += 1

@@ -1,5 +1,5 @@
 // Follows every layer at one site through its pits.
-import ./alignment { Match, Sought }
+import ./alignment { Confidence, Match, Pair, Sought }
 import ./heights { Span }
 import ./pits { Layer, Pit }
 import ./settling { Settling }
@@ -7,7 +7,7 @@ import ./settling { Settling }
 // What one pit says of a layer. There's deliberately no case for a layer that has gone.
 pub type Sighting =
   | not_yet_seen
-  | located(layer: Size)  // Its position in that pit's layers.
+  | located(position: Size, Confidence)  // The position is in that pit's layers.
   | unlocated(expected: Span)
 
 // One layer through the season, with a sighting for each pit.
@@ -23,7 +23,7 @@ pub type Site { pub readonly pits: List<Pit> = [], pub readonly tracks: List<Tra
 
 // The position of a track's layer in a pit, if it was located there.
 pub spec fn position_in(track: Track, pit: Int) -> Int? {
-  if track.sightings.get(pit) is some(:located(position)) { position } else { none }
+  if track.sightings.get(pit) is some(:located(position, _)) { position } else { none }
 }
 
 // Of two tracks, the lower has the lower layer. This holds in every pit, so they can't cross.
@@ -60,15 +60,15 @@ pub fn Site.new() -> Site { Site {} }
 
 fn Track.new(earlier_pits: Size, pit: Pit, position: Size) -> Track {
   Track {
-    sightings: List.filled(earlier_pits, Sighting.not_yet_seen) + [:located(position)],
+    sightings: List.filled(earlier_pits, Sighting.not_yet_seen) + [:located(position, :firm)],
     latest: Sought(pit.layers[position], pit.dug_at),
   }
 }
 
-fn Track.located(self, pit: Pit, position: Size) -> Track {
+fn Track.located(self, pit: Pit, position: Size, confidence: Confidence) -> Track {
   seen = Sought(pit.layers[position], pit.dug_at)
   Track {
-    sightings: @sightings + [:located(position)],
+    sightings: @sightings + [:located(position, confidence)],
     latest: Sought { ..seen, name: @latest.name else seen.name },
   }
 }
@@ -93,9 +93,9 @@ spec fn carries_over(merged: [Track], tracks: [Track], count: Int, pit: Int) -> 
 // Merges a pit's layers into the tracks. Between two matches, the tracks that weren't found and the
 // layers that are new go in order of height.
 fn Site.merged_tracks(self, added: Pit, matches: [Match], settling: Settling) -> List<Track> {
-  proved require every i in 1..matches.size { matches[i - 1].is_below(matches[i]) }
-  proved require every pair in matches {
-    pair.sought < @tracks.size and pair.found < added.layers.size
+  proved require every i in 1..matches.size { matches[i - 1].pair.is_below(matches[i].pair) }
+  proved require every each in matches {
+    each.pair.sought < @tracks.size and each.pair.found < added.layers.size
   }
 
   claim every track in result {
@@ -110,7 +110,7 @@ fn Site.merged_tracks(self, added: Pit, matches: [Match], settling: Settling) ->
   while sought < @tracks.size or found < added.layers.size {
     invariant sought <= @tracks.size and found <= added.layers.size and matched <= matches.size
     invariant if matched < matches.size {
-      sought <= matches[matched].sought and found <= matches[matched].found
+      sought <= matches[matched].pair.sought and found <= matches[matched].pair.found
     }
 
     invariant every track in merged {
@@ -121,7 +121,7 @@ fn Site.merged_tracks(self, added: Pit, matches: [Match], settling: Settling) ->
     invariant holds_layers(merged, @pits.size, found)
     invariant every pit in 0..@pits.size { carries_over(merged, @tracks, sought, pit) }
 
-    next = matches.get(matched) else Match { sought: @tracks.size, found: added.layers.size }
+    next = matches.get(matched)?.pair else Pair { sought: @tracks.size, found: added.layers.size }
     if sought < next.sought {
       expected = settling.span(@tracks[sought].latest.expected)
       if found == next.found or is_centered_lower(expected, added.layers[found].span) {
@@ -134,7 +134,7 @@ fn Site.merged_tracks(self, added: Pit, matches: [Match], settling: Settling) ->
     if found < next.found {
       merged.push(Track(@pits.size, added, found))
     } else {
-      merged.push(@tracks[sought].located(added, found))
+      merged.push(@tracks[sought].located(added, found, matches[matched].confidence))
       sought += 1
       matched += 1
     }
@@ -150,7 +150,8 @@ fn Site.merged_tracks(self, added: Pit, matches: [Match], settling: Settling) ->
 pub fn Site.add(edit self, take pit: Pit) {
   known = @tracks.map(track => track.latest)
   matches = alignment.align(known, pit.layers, pit.dug_at)
-  moves = matches.map(pair => (known[pair.sought].expected, pit.layers[pair.found].span))
+  pairs = matches.map(matched => matched.pair)
+  moves = pairs.map(pair => (known[pair.sought].expected, pit.layers[pair.found].span))
   @tracks = @merged_tracks(pit, matches, Settling(moves, pit.snow_height))
   @pits.push(pit)
 }

@@ -9,7 +9,7 @@ fn tracked(sketches: [Text]) -> List<Text> {
 fn mark(sighting: Sighting) -> Text {
   match sighting {
     :not_yet_seen => "."
-    :located(position) => "{position}"
+    :located(position, _) => "{position}"
     :unlocated(_) => "?"
   }
 }
