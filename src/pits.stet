@@ -34,3 +34,17 @@ pub data Pit {
 pub fn Layer.is_persistent(self) -> Bool {
   @primary?.class.is_persistent == true or @secondary?.class == :surface_hoar
 }
+
+pub fn Pit.is_weak(self, position: Size) -> Bool {
+  layer = @layers[position]
+  has_failed = @tests.any(result => result.contact(layer.span) == :within_layer)
+  layer.name is not none or layer.is_of_concern or layer.is_persistent() or has_failed
+}
+
+// As in "RG(FC)". What wasn't recorded is a dash.
+pub fn Layer.grain_text(self) -> Text {
+  primary = @primary?.code else "-"
+  if @secondary is some(secondary) { "{primary}({secondary.code})" } else { primary }
+}
+
+pub fn Layer.hardness_text(self) -> Text { @hardness?.code else "-" }

@@ -156,6 +156,15 @@ pub fn Site.add(edit self, take pit: Pit) {
   @pits.push(pit)
 }
 
+// A layer that was weak in any pit counts as weak all season.
+pub fn Site.is_weak(self, track: Track) -> Bool {
+  for at, sighting in track.sightings {
+    if sighting is :located(position, _) and @pits[at].is_weak(position) { return true }
+  }
+
+  false
+}
+
 // Returns the sites in order of name. Pits dug at the same moment keep the order they came in.
 pub fn track_season(season: [Pit]) -> List<Site> {
   var sites = Map<Text, Site>()

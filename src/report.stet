@@ -1,0 +1,17 @@
+// Puts the whole report together.
+import printf
+import ./columns { PitsPerTable }
+import ./pits { Pit }
+import ./tracking
+
+const legend = "Heights are in cm above the ground. * is a weak layer, and ? a doubtful match.\n"
+
+pub fn season_report(season: [Pit], per_table: PitsPerTable) -> Text {
+  var sections: List<Text> = [legend]
+  for site in tracking.track_season(season) {
+    sections.push("== {printf.replace_control_chars(site.pits[0].site.text)} ==\n")
+    sections += columns.side_by_side(site, per_table)
+  }
+
+  sections.join("\n")
+}
