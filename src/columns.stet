@@ -11,9 +11,8 @@ fn cell(pit: Pit, sighting: Sighting, is_weak: Bool) -> Text {
     :not_yet_seen => ""
     :unlocated(_) => if is_weak { "unlocated" } else { "" }
     :located(position, confidence) => {
-      layer = pit.layers[position]
       doubt = if confidence == :doubtful { " ?" } else { "" }
-      "{layer.span} {layer.grain_text()} {layer.hardness_text()}{doubt}"
+      "{pit.layers[position]}{doubt}"
     }
   }
 }

@@ -48,3 +48,7 @@ pub fn Layer.grain_text(self) -> Text {
 }
 
 pub fn Layer.hardness_text(self) -> Text { @hardness?.code else "-" }
+
+pub Layer is Shown {
+  fn text(self) -> Text { "{@span} {@grain_text()} {@hardness_text()}" }
+}

@@ -1,6 +1,7 @@
 // Puts the whole report together.
 import printf
 import ./columns { PitsPerTable }
+import ./history
 import ./pits { Pit }
 import ./tracking
 
@@ -11,6 +12,8 @@ pub fn season_report(season: [Pit], per_table: PitsPerTable) -> Text {
   for site in tracking.track_season(season) {
     sections.push("== {printf.replace_control_chars(site.pits[0].site.text)} ==\n")
     sections += columns.side_by_side(site, per_table)
+    sections += history.named_layers(site)
+    sections.push(history.still_unlocated(site))
   }
 
   sections.join("\n")

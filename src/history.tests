@@ -1,0 +1,48 @@
+import ./sketches { weekly_pits }
+import ./stability { TestResult }
+
+fn site_of(season: [Pit]) -> Site { tracking.track_season(season)[0] }
+
+test "a history reaches back before the layer was named, and has only its own tests" {
+  var season = weekly_pits([
+    "50 RG P",
+    "50 RG P, 1.5 SH F",
+    "48 RG P, 30 DF 4F",
+    "47 RG P, 1 SH 4F Dec, 25 RG 1F",
+  ])
+  season[2].tests = [TestResult { notation: "CT5", failed_at: 48 }]
+  season[3].tests = [
+    TestResult { notation: "CT12 SP", failed_at: 48 },
+    TestResult { notation: "CT20", failed_at: 47 },
+    TestResult { notation: "CT3", failed_at: 49 },
+    TestResult { notation: "ECTX", failed_at: none },
+  ]
+  expect named_layers(site_of(season)).join("") == """
+    Layer 2: Dec
+    Pit     Height     Depth  Thickness  Grains  Hardness  Tests and notes
+    week 2  50-51.5        0        1.5  SH      F
+    week 3  unlocated                                      expected near 50 cm
+    week 4  47-48         25          1  SH      4F        CT12 SP, CT20 (at its base), ECTX (whole pit)
+
+    """
+  expect still_unlocated(site_of(season)) == "No weak layer is unlocated in the latest pit.\n"
+}
+
+test "weak layers that melted out or weren't dug to are listed, even with no name" {
+  var season = weekly_pits(["15 DH F, 60 RG P, 1 SH F Dec, 9 DF F", "15 DH F, 50 MF 1F"])
+  season[1] = Pit { ..season[1], layers: season[1].layers[1..] }
+  expect still_unlocated(site_of(season)) == """
+    Weak layers that are unlocated in the latest pit, and may still be there:
+        Layer  Last seen  As          Now
+    *3  Dec    week 1     75-76 SH F  expected at or above the surface
+    *1         week 1     0-15 DH F   expected near 13 cm, below the recorded layers
+
+    """
+}
+
+test "a name that couldn't be honored is pointed out" {
+  season = weekly_pits(["50 RG P, 1 SH F A, 9 FC F B", "50 RG P, 9 FC F B, 1 SH F A"])
+  sections = named_layers(site_of(season))
+  expect sections.map(section => section.contains("would make named layers cross"))
+    == [true, false, true]
+}
