@@ -31,9 +31,14 @@ const name_points = 1e12
 // A match that adds less than this to its chain is shown as doubtful.
 const firm_points = 60.0
 
-// A layer to look for: how and when it was last seen, where it was in the previous pit, and the
-// name that any pit has given it.
-pub data Sought { layer: Layer, seen_at: Moment, expected: Span, name: Name? }
+// A layer to look for.
+pub data Sought {
+  layer: Layer,  // As it was last seen.
+  seen_at: Moment,
+  expected: Span,                 // Where it was, or should have been, in the previous pit.
+  name: Name?,                    // From whichever pit named it.
+  may_have_melted: Bool = false,  // The surface has been down to it since it was last seen.
+}
 
 pub fn Sought.new(layer: Layer, seen_at: Moment) -> Sought {
   Sought { layer, seen_at, expected: layer.span, name: layer.name }
@@ -142,6 +147,11 @@ fn best_chains(candidates: [Candidate]) -> List<Chain> {
   chains
 }
 
+fn confidence_in(target: Sought, layer: Layer, gain: F64) -> Confidence {
+  if is_same_name(target.name, layer.name) { return :firm }
+  if gain < firm_points or target.may_have_melted { :doubtful } else { :firm }
+}
+
 spec fn is_sound(pair: Pair, known: [Sought], layers: [Layer]) -> Bool {
   pair.sought < known.size
     and pair.found < layers.size
@@ -175,8 +185,9 @@ pub fn align(known: [Sought], layers: [Layer], dug_at: Moment) -> List<Match> {
 
     next = chains[at].previous
     gain = candidates[at].gain(next.map(below => candidates[below]))
-    confidence: Confidence = if gain < firm_points { :doubtful } else { :firm }
-    matches.insert(0, Match { pair: candidates[at].pair, confidence })
+    pair = candidates[at].pair
+    confidence = confidence_in(known[pair.sought], layers[pair.found], gain)
+    matches.insert(0, Match { pair, confidence })
   }
 
   matches

@@ -18,7 +18,7 @@ fn test_results(pit: Pit, layer: Layer) -> List<Text> {
 }
 
 fn where_to_look(pit: Pit, expected: Span) -> Text {
-  if expected.bottom >= pit.snow_height { return "expected at or above the surface" }
+  if pit.is_above_snow(expected) { return "expected at or above the surface" }
 
   is_undug = pit.layers.all(layer => expected.bottom < layer.span.bottom)
   remark = if is_undug { ", below the recorded layers" } else { "" }

@@ -35,6 +35,8 @@ pub fn Layer.is_persistent(self) -> Bool {
   @primary?.class.is_persistent == true or @secondary?.class == :surface_hoar
 }
 
+pub fn Pit.is_above_snow(self, span: Span) -> Bool { span.bottom >= @snow_height }
+
 pub fn Pit.is_weak(self, position: Size) -> Bool {
   layer = @layers[position]
   has_failed = @tests.any(result => result.contact(layer.span) == :within_layer)

@@ -73,8 +73,12 @@ fn Track.located(self, pit: Pit, position: Size, confidence: Confidence) -> Trac
   }
 }
 
-fn Track.unlocated(self, expected: Span) -> Track {
-  Track { sightings: @sightings + [:unlocated(expected)], latest: Sought { ..@latest, expected } }
+fn Track.unlocated(self, pit: Pit, expected: Span) -> Track {
+  may_have_melted = @latest.may_have_melted or pit.is_above_snow(expected)
+  Track {
+    sightings: @sightings + [:unlocated(expected)],
+    latest: Sought { ..@latest, expected, may_have_melted },
+  }
 }
 
 fn is_centered_lower(a: Span, b: Span) -> Bool { a.bottom + a.top <= b.bottom + b.top }
@@ -125,7 +129,7 @@ fn Site.merged_tracks(self, added: Pit, matches: [Match], settling: Settling) ->
     if sought < next.sought {
       expected = settling.span(@tracks[sought].latest.expected)
       if found == next.found or is_centered_lower(expected, added.layers[found].span) {
-        merged.push(@tracks[sought].unlocated(expected))
+        merged.push(@tracks[sought].unlocated(added, expected))
         sought += 1
         continue
       }

@@ -33,6 +33,12 @@ test "a layer that seems to have melted is still only unlocated" {
   expect tracked(["50 RG P, 1 SH F, 10 DF 4F", "35 MF 1F"]) == ["00", "1?", "2?"]
 }
 
+test "hoar that appears where hoar melted out is only a doubtful match" {
+  season =
+    weekly_pits(["50 RG P, 1 SH F", "35 MF 1F", "35 MF 1F, 9 PP F", "35 MF 1F, 1 SH F, 7 DF F"])
+  expect track_season(season)[0].tracks[1].sightings[3] == :located(1, :doubtful)
+}
+
 test "a pit that stops short of the ground leaves the deep layers unlocated" {
   full = "15 DH F, 60 RG P, 1 SH F, 30 RG 1F"
   var season = weekly_pits([full, full, full])
