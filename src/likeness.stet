@@ -113,7 +113,7 @@ spec fn is_facets_or_hoar(grain: Grain?) -> Bool {
 }
 
 pub spec fn hides_weakness(before: Layer, after: Layer) -> Bool {
-  is_facets_or_hoar(before.primary)
+  (is_facets_or_hoar(before.primary) or before.secondary?.class == :surface_hoar)
     and not is_facets_or_hoar(after.primary)
     and not is_facets_or_hoar(after.secondary)
 }

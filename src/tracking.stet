@@ -152,6 +152,8 @@ fn Site.merged_tracks(self, added: Pit, matches: [Match], settling: Settling) ->
 // The pit is aligned with every track, and not just the previous pit's, so that an unlocated layer
 // can be found again.
 pub fn Site.add(edit self, take pit: Pit) {
+  claim @pits == old @pits + [old pit]
+
   known = @tracks.map(track => track.latest)
   matches = alignment.align(known, pit.layers, pit.dug_at)
   pairs = matches.map(matched => matched.pair)
