@@ -18,3 +18,22 @@
 5. Facets or hoar are never passed off as some layer that has none, unless I named it so myself.
 6. A test result is only credited to a layer that it failed in or against.
 7. A pit that can't be read is never silently left out of the report.
+
+## Other rules
+- Names of sites and layers are compared without regard to case or spacing. A layer's name applies
+  only at its own site.
+- A time with no offset is taken as UTC, and a date alone as its midnight. Pits dug at the same
+  moment go in the order of their files' names.
+- A pit may stop short of the ground, have gaps or have no layers. So its snow height is never guessed.
+- A file is refused if layers overlap, a layer or a failure is outside the snow, two layers share a
+  name, a grain or hardness code is unknown, a single element is repeated, or it has a DOCTYPE.
+- Lengths are rounded to 0.001 cm, and can't be over 1,000 m. Slope angle isn't allowed for.
+- A layer that's weak in one pit is weak all season. An unmatched layer that isn't weak gets a blank
+  cell, and is looked for again all the same.
+- A failure on a boundary makes the lower layer weak, and is in both layers' histories. The upper one
+  has it "at its base". A test with no failure is marked "whole pit". An unlocated layer gets no tests.
+- A match is doubtful if its evidence is thin, or if the surface has been down to the layer since it
+  was last seen. A match by name is never doubtful.
+- If repeated names would make layers cross, one of them isn't matched. Its name gets two histories,
+  each with a warning.
+- Layers are numbered from the ground up, and the numbers can change when a pit is added.
