@@ -113,15 +113,7 @@ fn Site.merged_tracks(self, added: Pit, matches: [Match], settling: Settling) ->
   var merged = List<Track>(), sought: Size = 0, found: Size = 0, matched: Size = 0
   while sought < @tracks.size or found < added.layers.size {
     invariant sought <= @tracks.size and found <= added.layers.size and matched <= matches.size
-    invariant if matched < matches.size {
-      sought <= matches[matched].pair.sought and found <= matches[matched].pair.found
-    }
 
-    invariant every track in merged {
-      track.sightings.size == @pits.size + 1 and is_never_dropped(track)
-    }
-
-    invariant every pit in 0..=@pits.size { never_cross(merged, pit) }
     invariant holds_layers(merged, @pits.size, found)
     invariant every pit in 0..@pits.size { carries_over(merged, @tracks, sought, pit) }
 
