@@ -1,7 +1,9 @@
+import time
 import ./documents { Document, failure_xml, layer_xml, nested, sample }
-import ./heights { Direction }
+import ./heights { Direction, Length }
 import ./reading
-import ./sketches { DrawnPit }
+import ./sketches { DrawnPit, weekly_pits }
+import ./stability { TestResult }
 
 // `named` and `failed` each pick one of the layers.
 data Dig { layers: DrawnPit, named: u8?, failed: u8 }
@@ -49,4 +51,89 @@ test "a file can't send control characters to the terminal" {
     .replace("hoar", "h&#x9b;")
     .replace(">12<", ">&#x9b;<")
   expect not season_report([reading.read_pit(xml)], 4).contains("\u{9b}")
+}
+
+fn dug(date: Str, sketch: Text, failures: [(Str, Length)] = []) -> Pit {
+  day = time.Date.parse(date) else panic("a pit is dug on a date")
+  Pit {
+    ..weekly_pits([sketch])[0],
+    dug_at: day.start_of_day(),
+    label: date,
+    tests: failures.map(((notation, failed_at)) => TestResult { notation, failed_at }),
+  }
+}
+
+test "a named layer keeps its row when it's found on the far side of a newer one" {
+  season = [
+    dug("2027-01-01", "30 RG P, 1 SH F Dec 20 hoar, 30 RG 1F"),
+    dug("2027-01-08", "30 RG P, 1 MFcr K Rain crust, 27 RG 1F"),
+    dug("2027-01-15", "30 RG P, 1 MFcr K Rain crust, 1 SH F Dec 20 hoar, 25 RG 1F"),
+  ]
+  expect season_report(season, 4) == """
+    Heights are in cm above the ground. * is a weak layer, and ? a doubtful match.
+
+    == Bowl ==
+
+        Layer          2027-01-01   2027-01-08    2027-01-15
+        (snow height)  61           58            57
+     4                 31-61 RG 1F  31-58 RG 1F   32-57 RG 1F
+    *3  Dec 20 hoar    30-31 SH F   unlocated     31-32 SH F
+    *2  Rain crust                  30-31 MFcr K  30-31 MFcr K
+     1                 0-30 RG P    0-30 RG P     0-30 RG P
+
+    Layer 3: Dec 20 hoar
+    Pit         Height     Depth  Thickness  Grains  Hardness  Tests and notes
+    2027-01-01  30-31         30          1  SH      F
+    2027-01-08  unlocated                                      expected near 31 cm
+    2027-01-15  31-32         25          1  SH      F
+
+    Layer 2: Rain crust
+    Pit         Height  Depth  Thickness  Grains  Hardness  Tests and notes
+    2027-01-08  30-31      27          1  MFcr    K
+    2027-01-15  30-31      26          1  MFcr    K
+
+    No weak layer is unlocated in the latest pit.
+
+    """
+}
+
+test "names that really cross get two histories and a warning" {
+  season = [
+    dug("2027-01-01", "30 RG P, 1 SH F Dec 20 hoar, 30 RG 1F, 1 MFcr K Rain crust"),
+    dug("2027-01-08", "29 RG P, 1 MFcr K Rain crust, 1 SH F Dec 20 hoar, 28 RG 1F"),
+  ]
+  expect season_report(season, 4) == """
+    Heights are in cm above the ground. * is a weak layer, and ? a doubtful match.
+
+    == Bowl ==
+
+        Layer          2027-01-01    2027-01-08
+        (snow height)  62            59
+    *5  Rain crust     61-62 MFcr K  unlocated
+     4                 31-61 RG 1F   31-59 RG 1F
+    *3  Dec 20 hoar    30-31 SH F    30-31 SH F
+    *2  Rain crust                   29-30 MFcr K
+     1                 0-30 RG P     0-29 RG P
+
+    Layer 5: Rain crust
+    Another layer has this name too. Joining them would make named layers cross.
+    Pit         Height     Depth  Thickness  Grains  Hardness  Tests and notes
+    2027-01-01  61-62          0          1  MFcr    K
+    2027-01-08  unlocated                                      expected at or above the surface
+
+    Layer 3: Dec 20 hoar
+    Pit         Height  Depth  Thickness  Grains  Hardness  Tests and notes
+    2027-01-01  30-31      31          1  SH      F
+    2027-01-08  30-31      28          1  SH      F
+
+    Layer 2: Rain crust
+    Another layer has this name too. Joining them would make named layers cross.
+    Pit         Height  Depth  Thickness  Grains  Hardness  Tests and notes
+    2027-01-08  29-30      29          1  MFcr    K
+
+    Weak layers that are unlocated in the latest pit, and may still be there:
+        Layer       Last seen   As            Now
+    *5  Rain crust  2027-01-01  61-62 MFcr K  expected at or above the surface
+
+    """
 }

@@ -13,7 +13,7 @@ pub fn layer(sketch: Str, bottom: Length = 0) -> Layer {
     primary: Grain.parse(primary),
     secondary: Grain.parse(secondary else ""),
     hardness: Hardness.parse(words[2]),
-    name: words.get(3).map(name => Name(name)),
+    name: if words.size > 3 { Name(words[3..].join(" ")) } else { none },
   }
 }
 
