@@ -1,5 +1,5 @@
 import ./pits { Name }
-import ./sketches { DrawnPit, sketch_of, weekly_pits }
+import ./sketches { Drawn, DrawnPit, sketch_of, weekly_pits }
 
 // Writes each track as its layer's position in each pit, with ? where it's unlocated.
 fn tracked(sketches: [Text]) -> List<Text> {
@@ -71,5 +71,56 @@ test "every pit can be read back from the tracks, in order" (drawn: DrawnSeason)
   for at, layers in drawn {
     column = site.tracks.filter_map(track => mark(track.sightings[at]).to_int())
     expect column == List.filled_by(layers.size, position => position)
+  }
+}
+
+type Label = a | b | c | d
+type LabeledPit = List<(Drawn, Label?)> where 1 <= it.size <= 5
+type LabeledSeason = List<LabeledPit> where 3 <= it.size <= 6
+
+// A file that repeats a name is refused, so only a label's first use in a pit is a name.
+fn named_sketch(layers: LabeledPit) -> Text {
+  var sketches = List<Text>(), used = List<Label>()
+  for (layer, label) in layers {
+    name = if label is some(given) and not used.has(given) { given.name } else { "" }
+    sketches.push("{layer.sketch()} {name}")
+    if label is some(given) { used.push(given) }
+  }
+
+  sketches.join(",")
+}
+
+// Whether the pits up to `last` put one track under another, directly or through other tracks.
+// In the last pit only named layers count, since a match by looks has to give way to a name.
+fn is_shown_under(site: Site, lower: Size, upper: Size, last: Size) -> Bool {
+  var reached: List<Size> = [lower], done = 0
+  while done < reached.size {
+    for pit in 0..=last {
+      :located(from, _) = site.tracks[reached[done]].sightings[pit] else continue
+      for index, track in site.tracks {
+        :located(to, _) = track.sightings[pit] else continue
+        are_named = [from, to].all(at => site.pits[pit].layers[at].name is not none)
+        if from < to and (pit < last or are_named) { reached.push_unique(index) }
+      }
+    }
+
+    done += 1
+  }
+
+  reached.has(upper)
+}
+
+test "layers of one name are kept apart only by an order that the pits show" (
+  drawn: LabeledSeason,
+) {
+  site = track_season(weekly_pits(drawn.map(pit => named_sketch(pit))))[0]
+  first_pits = site.tracks.map(track => track.sightings.count(each => each is :not_yet_seen))
+  for upper, track in site.tracks {
+    for lower in 0..upper {
+      is_apart =
+        track.latest.name is not none and track.latest.name == site.tracks[lower].latest.name
+      parted_in = max(first_pits[lower], first_pits[upper])
+      expect not is_apart or is_shown_under(site, lower, upper, parted_in)
+    }
   }
 }
