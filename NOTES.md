@@ -18,6 +18,8 @@
 5. Facets or hoar are never passed off as some layer that has none, unless I named it so myself.
 6. A test result is only credited to a layer that it failed in or against.
 7. A pit that can't be read is never silently left out of the report.
+8. Layers that I gave one name share one row and one history, unless the order in my pits rules it
+   out, directly or through other matched layers. Where an unlocated layer was expected is no such order.
 
 ## Other rules
 - Names of sites and layers are compared without regard to case or spacing. A layer's name applies
@@ -36,4 +38,6 @@
   was last seen. A match by name is never doubtful.
 - If repeated names would make layers cross, one of them isn't matched. Its name gets two histories,
   each with a warning.
+- Layers that no pit puts in order are listed by their expected heights, until a repeated name says
+  otherwise. Looks alone don't change that order, so one of them can stay unlocated until it's named again.
 - Layers are numbered from the ground up, and the numbers can change when a pit is added.

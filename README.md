@@ -44,6 +44,9 @@ Write `name: Dec 4 hoar` in the layer's comment, on a line of its own or between
 enough, in any pit, and the layer is followed both ways from there. To overrule a match, give the
 right layer the same name in the other pit. To keep two layers apart, give them different names.
 
+Layers of one name share one row and one history, unless that goes against an order that the pits
+show, directly or through other matched layers. Then each has its own history, with a warning.
+
 ## How layers are matched
 Each pit is aligned with all the layers seen so far at its site, including the unlocated ones.
 Layers are compared by grain, hardness and thickness, allowing for the way snow ages, and by their
@@ -81,6 +84,7 @@ Only tested:
 - Reading the XML, grouping pits by site and time, deciding which layers are weak, carrying a
   layer's looks and name from pit to pit, and all of the printing.
 - That the whole report is the same from either end, on generated seasons.
+- That layers of one name are kept apart only by an order that the pits show, on generated seasons.
 - That the matches are the right ones. In 300 simulated seasons with uneven snow and overlooked
   layers, buried hoar is followed correctly at least 99% of the time. The matching was developed
   against that simulation, which has no melt and is tidier than real snow.

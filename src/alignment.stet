@@ -85,6 +85,17 @@ fn is_same_name(a: Name?, b: Name?) -> Bool {
   a is some(first) and b is some(second) and first.key == second.key
 }
 
+// The pairs that share a name, in the order of `known`.
+pub fn namesakes(known: [Sought], layers: [Layer]) -> List<Pair> {
+  var pairs = List<Pair>()
+  for sought, target in known {
+    found = layers.find_where(layer => is_same_name(target.name, layer.name)) else continue
+    pairs.push(Pair { sought, found })
+  }
+
+  pairs
+}
+
 // Returns none if the two can't be the same layer. `is_spoken_for` says that one of them has a
 // namesake on the other side.
 fn match_points(
@@ -102,18 +113,28 @@ fn match_points(
   looks + points_per_cm * F64(shared_snow)
 }
 
-fn find_candidates(known: [Sought], layers: [Layer], dug_at: Moment) -> List<Candidate> {
+fn find_candidates(
+  known: [Sought],
+  layers: [Layer],
+  dug_at: Moment,
+  fixed: [Pair] = [],
+) -> List<Candidate> {
   claim every candidate in result { is_sound(candidate.pair, known, layers) }
 
   var candidates = List<Candidate>()
   is_known_by_name = layers.map(layer => known.any(target => is_same_name(target.name, layer.name)))
   for sought, target in known {
     is_named_here = layers.any(layer => is_same_name(target.name, layer.name))
+    below = fixed.last_where(pair => pair.sought <= sought)
+    above = fixed.first_where(pair => pair.sought >= sought)
     for found, layer in layers {
+      pair = Pair { sought, found }
+      if below is some(limit) and limit != pair and not limit.is_below(pair) { continue }
+      if above is some(limit) and limit != pair and not pair.is_below(limit) { continue }
+
       is_spoken_for = is_named_here or is_known_by_name[found]
       bed = layers.get(found - 1)?.primary?.class
       points = match_points(target, layer, bed, dug_at, is_spoken_for) else continue
-      pair = Pair { sought, found }
       candidates.push(Candidate { pair, from: target.expected, to: layer.span, points })
     }
   }
@@ -166,13 +187,13 @@ spec fn may_be_matched(target: Sought, layer: Layer) -> Bool {
   not likeness.hides_weakness(target.layer, layer)
 }
 
-// Both lists, and the matches, run from the ground up.
-pub fn align(known: [Sought], layers: [Layer], dug_at: Moment) -> List<Match> {
+// The lists, and the matches, run from the ground up. No match crosses one of the `fixed` pairs.
+pub fn align(known: [Sought], layers: [Layer], dug_at: Moment, fixed: [Pair] = []) -> List<Match> {
   claim every i in 1..result.size { result[i - 1].pair.is_below(result[i].pair) }
 
   claim every matched in result { is_sound(matched.pair, known, layers) }
 
-  candidates = find_candidates(known, layers, dug_at)
+  candidates = find_candidates(known, layers, dug_at, fixed)
   chains = best_chains(candidates)
   top = chains.find_max_by(chain => chain.total) else return []
   if chains[top].total <= 0.0 { return [] }

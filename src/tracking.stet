@@ -1,6 +1,7 @@
 // Follows every layer at one site through its pits.
 import ./alignment { Confidence, Match, Pair, Sought }
 import ./heights { Span }
+import ./ordering
 import ./pits { Layer, Pit }
 import ./settling { Settling }
 
@@ -141,13 +142,33 @@ fn Site.merged_tracks(self, added: Pit, matches: [Match], settling: Settling) ->
   merged
 }
 
+fn Site.reorder(edit self, order: [Size]) {
+  proved require ordering.is_allowed(order, @tracks)
+
+  @tracks = order.map(index => @tracks[index])
+}
+
+// The matches that a pit's names ask for. If they can't all be made as the tracks stand, the ones
+// that suit the rest of the pit come first.
+fn Site.named_pairs(self, pit: Pit) -> List<Pair> {
+  known = @tracks.map(track => track.latest)
+  pairs = alignment.namesakes(known, pit.layers)
+  if every i in 1..pairs.size { pairs[i - 1].is_below(pairs[i]) } { return pairs }
+
+  best = alignment.align(known, pit.layers, pit.dug_at)
+  pairs.sorted_by(pair => not best.any(matched => matched.pair == pair))
+}
+
 // The pit is aligned with every track, and not just the previous pit's, so that an unlocated layer
 // can be found again.
 pub fn Site.add(edit self, take pit: Pit) {
   claim @pits == old @pits + [old pit]
 
+  (order, fixed) = ordering.make_room(@tracks, @named_pairs(pit))
+  @reorder(order)
+
   known = @tracks.map(track => track.latest)
-  matches = alignment.align(known, pit.layers, pit.dug_at)
+  matches = alignment.align(known, pit.layers, pit.dug_at, fixed)
   pairs = matches.map(matched => matched.pair)
   moves = pairs.map(pair => (known[pair.sought].expected, pit.layers[pair.found].span))
   @tracks = @merged_tracks(pit, matches, Settling(moves, pit.snow_height))

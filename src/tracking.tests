@@ -56,6 +56,23 @@ test "not even names can make layers cross" {
     == ["00", "1?", "21", ".2"]
 }
 
+test "names that no pit had together may turn out to be in any order" {
+  last = each("ABC", "ACB", "BAC", "BCA", "CAB", "CBA")
+  together = last.char_list().map(name => "1 SH F {name}").join(",")
+  site = track_season(weekly_pits(["1 SH F A", "1 SH F B", "1 SH F C", together]))[0]
+  expect site.tracks.filter_map(track => track.latest.name?.text).join("") == last
+}
+
+test "a named layer that changes places takes along what was seen above it" {
+  expect tracked(["1 SH F A, 1 IF I", "9 DH F B", "9 DH F B, 1 SH F A, 1 IF I"])
+    == [".00", "0?1", "1?2"]
+}
+
+test "an order that's shown through another layer keeps a name apart" {
+  expect tracked(["1 SH F A, 30 RG P", "30 RG P, 1 IF I B", "1 IF I B, 1 SH F A, 30 RG P"])
+    == ["..0", "0?1", "102", ".1?"]
+}
+
 test "pits are grouped by site and put in order of time" {
   var season = weekly_pits(["10 RG P", "20 RG P", "30 RG P"])
   season[1].site = Name("Aspen")
