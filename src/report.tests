@@ -137,3 +137,122 @@ test "names that really cross get two histories and a warning" {
 
     """
 }
+
+test "buried hoar stays buried when the slabs under it are recorded as one" {
+  season = [
+    dug("2026-12-26", "20 FC 4F, 70 RG P, 10 RG 1F, 1 SH F Dec 13 hoar, 18 DF 4F"),
+    dug("2027-01-02", "20 FC 4F, 80 RG P, 1 SH 4F, 12 RG 1F, 1 SH F", [("ECTP8", 101)]),
+  ]
+  expect season_report(season, 4) == """
+    Heights are in cm above the ground. * is a weak layer, and ? a doubtful match.
+
+    == Bowl ==
+
+        Layer          2026-12-26     2027-01-02
+        (snow height)  119            114
+    *6                                113-114 SH F
+     5                 101-119 DF 4F  101-113 RG 1F
+    *4  Dec 13 hoar    100-101 SH F   100-101 SH 4F
+     3                 90-100 RG 1F
+     2                 20-90 RG P     20-100 RG P
+    *1                 0-20 FC 4F     0-20 FC 4F
+
+    Layer 4: Dec 13 hoar
+    Pit         Height   Depth  Thickness  Grains  Hardness  Tests and notes
+    2026-12-26  100-101     18          1  SH      F
+    2027-01-02  100-101     13          1  SH      4F        ECTP8
+
+    No weak layer is unlocated in the latest pit.
+
+    """
+}
+
+test "hoar that was named on the surface isn't taken for the new surface hoar" {
+  season = [
+    dug("2026-12-19", "20 FC 4F, 40 RG P, 15 RG 1F, 1 SH F Dec 19 hoar"),
+    dug("2027-01-02", "20 FC 4F, 52 RG P, 1 SH 4F, 15 RG 1F, 1 SH F", [("CT9", 73)]),
+  ]
+  expect season_report(season, 4) == """
+    Heights are in cm above the ground. * is a weak layer, and ? a doubtful match.
+
+    == Bowl ==
+
+        Layer          2026-12-19   2027-01-02
+        (snow height)  76           89
+    *6                              88-89 SH F
+     5                              73-88 RG 1F
+    *4  Dec 19 hoar    75-76 SH F   72-73 SH 4F
+     3                 60-75 RG 1F
+     2                 20-60 RG P   20-72 RG P
+    *1                 0-20 FC 4F   0-20 FC 4F
+
+    Layer 4: Dec 19 hoar
+    Pit         Height  Depth  Thickness  Grains  Hardness  Tests and notes
+    2026-12-19  75-76       0          1  SH      F
+    2027-01-02  72-73      16          1  SH      4F        CT9
+
+    No weak layer is unlocated in the latest pit.
+
+    """
+}
+
+test "named hoar isn't taken for newer hoar that has been buried too" {
+  season = [
+    dug("2026-12-19", "20 FC 4F, 40 RG P, 15 RG 1F, 1 SH F Dec 19 hoar"),
+    dug("2027-01-02", "20 FC 4F, 52 RG P, 1 SH 4F, 15 RG 1F, 1 SH F, 25 PP F", [
+      ("ECTP14", 73),
+      ("CT3", 89),
+    ]),
+  ]
+  expect season_report(season, 4) == """
+    Heights are in cm above the ground. * is a weak layer, and ? a doubtful match.
+
+    == Bowl ==
+
+        Layer          2026-12-19   2027-01-02
+        (snow height)  76           114
+     7                              89-114 PP F
+    *6                              88-89 SH F
+     5                              73-88 RG 1F
+    *4  Dec 19 hoar    75-76 SH F   72-73 SH 4F
+     3                 60-75 RG 1F
+     2                 20-60 RG P   20-72 RG P
+    *1                 0-20 FC 4F   0-20 FC 4F
+
+    Layer 4: Dec 19 hoar
+    Pit         Height  Depth  Thickness  Grains  Hardness  Tests and notes
+    2026-12-19  75-76       0          1  SH      F
+    2027-01-02  72-73      41          1  SH      4F        ECTP14
+
+    No weak layer is unlocated in the latest pit.
+
+    """
+}
+
+test "hoar that has really been uncovered is followed to the surface" {
+  season = [
+    dug("2026-12-26", "20 FC 4F, 70 RG P, 10 RG 1F, 1 SH F Dec 13 hoar, 18 DF 4F"),
+    dug("2027-01-02", "20 FC 4F, 78 RG P, 1 SH F"),
+  ]
+  expect season_report(season, 4) == """
+    Heights are in cm above the ground. * is a weak layer, and ? a doubtful match.
+
+    == Bowl ==
+
+        Layer          2026-12-26     2027-01-02
+        (snow height)  119            99
+     5                 101-119 DF 4F
+    *4  Dec 13 hoar    100-101 SH F   98-99 SH F
+     3                 90-100 RG 1F
+     2                 20-90 RG P     20-98 RG P
+    *1                 0-20 FC 4F     0-20 FC 4F
+
+    Layer 4: Dec 13 hoar
+    Pit         Height   Depth  Thickness  Grains  Hardness  Tests and notes
+    2026-12-26  100-101     18          1  SH      F
+    2027-01-02  98-99        0          1  SH      F
+
+    No weak layer is unlocated in the latest pit.
+
+    """
+}
