@@ -1,5 +1,5 @@
-import ./pits { Name }
-import ./sketches { Drawn, DrawnPit, sketch_of, weekly_pits }
+import ./pits { Layer, Name }
+import ./sketches { Drawn, DrawnPit, Thickness, sketch_of, weekly_pits }
 
 // Writes each track as its layer's position in each pit, with ? where it's unlocated.
 fn tracked(sketches: [Text]) -> List<Text> {
@@ -112,8 +112,8 @@ fn named_sketch(layers: LabeledPit) -> Text {
 fn is_shown_under(site: Site, lower: Size, upper: Size, last: Size) -> Bool {
   var reached: List<Size> = [lower], done = 0
   while done < reached.size {
-    for pit in 0..=last {
-      :located(from, _) = site.tracks[reached[done]].sightings[pit] else continue
+    for pit, sighting in site.tracks[reached[done]].sightings.first_items(last + 1) {
+      :located(from, _) = sighting else continue
       for index, track in site.tracks {
         :located(to, _) = track.sightings[pit] else continue
         are_named = [from, to].all(at => site.pits[pit].layers[at].name is not none)
@@ -140,4 +140,57 @@ test "layers of one name are kept apart only by an order that the pits show" (
       expect not is_apart or is_shown_under(site, lower, upper, parted_in)
     }
   }
+}
+
+// A drawn layer, and where it's cut in two if it's a slab and that thick.
+type CutPit = List<(Drawn, Thickness)> where 1 <= it.size <= 5
+type CutSeason = List<CutPit> where 2 <= it.size <= 5
+
+fn cut_sketch(layer: Drawn, cut: Thickness) -> Text {
+  is_slab = layer.form is :rounds | :fresh | :decomposing
+  if not is_slab or cut >= layer.thickness { return layer.sketch() }
+  sketch_of([
+    Drawn { ..layer, thickness: cut },
+    Drawn { ..layer, thickness: layer.thickness - cut },
+  ])
+}
+
+fn layer_on(site: Site, track: Track, pit: Size) -> Layer? {
+  :located(position, _) = track.sightings[pit] else return none
+  site.pits[pit].layers[position]
+}
+
+fn row_of(site: Site, pit: Size, layer: Layer) -> Size {
+  site.tracks.find_where(track => layer_on(site, track, pit) == layer)
+    else panic("every layer is on a track")
+}
+
+// Each match between facets or hoar in `site` is made in `other` too. If it would cross the matches
+// there, the layer is unlocated instead.
+fn expect_weak_matches_kept(site: Site, other: Site) {
+  for track in site.tracks {
+    var previous_row: Size? = none
+    for pit in 0..site.pits.size {
+      layer = layer_on(site, track, pit) else continue
+      if not layer.is_persistent() { continue }
+
+      row = row_of(other, pit, layer)
+      from = replace(edit previous_row, row) else continue
+      would_cross = is_shown_under(other, min(from, row), max(from, row), site.pits.size)
+      expect from == row or (would_cross and other.tracks[from].sightings[pit] is :unlocated(_))
+    }
+  }
+}
+
+fn expect_same_weak_matches(whole: [Text], in_parts: [Text]) {
+  (first, second) = (track_season(weekly_pits(whole))[0], track_season(weekly_pits(in_parts))[0])
+  expect_weak_matches_kept(first, second)
+  expect_weak_matches_kept(second, first)
+}
+
+test "cutting slabs in two doesn't change what facets and hoar are matched to" (drawn: CutSeason) {
+  expect_same_weak_matches(
+    drawn.map(pit => pit.map(((layer, _)) => layer.sketch()).join(",")),
+    drawn.map(pit => pit.map(((layer, cut)) => cut_sketch(layer, cut)).join(",")),
+  )
 }
