@@ -3,7 +3,8 @@
 // The answer is the best chain of matches that climbs both lists. Each match earns points for how
 // alike its layers look, and loses some if the snow between it and the match below has changed
 // more than settling explains. So a shift of the whole pack, as from melting at its base, is paid
-// for only once. Leaving a layer unmatched is free, which allows for new snow and surface melt.
+// for only once. Leaving a layer unmatched above the last match is free, which allows for new snow
+// and surface melt.
 import ./heights { Cm, Span }
 import ./likeness
 import ./pits { Layer, Name }
@@ -25,10 +26,21 @@ const redrawn_cost = 20.0
 // matched at the price of the whole slab beneath them.
 const points_per_cm = 0.5
 
-// The forecaster's word outweighs any number of matches by looks.
-const name_points = 1e12
+// A slab joins the one below as it comes to look like it, so in outline slabs are matched by their
+// tops. These costs are for each doubling or halving of the snow between a top and the match below.
+const top_rising_cost = 150.0
+const top_sinking_cost = 50.0
 
-// A match that adds less than this to its chain is shown as doubtful.
+// In outline, for passing over a layer that has a firm match of its own. It would have to be new in
+// old snow, or overlooked in every earlier pit. That's only likely right beside hoar, facets or a
+// crust, so there it's free.
+const passing_cost = 60.0
+
+// The forecaster's word, or a match that's already decided, outweighs any number of matches by
+// looks.
+const fixed_points = 1e12
+
+// A match with less evidence than this is shown as doubtful.
 const firm_points = 60.0
 
 // A layer to look for.
@@ -52,8 +64,19 @@ pub type Confidence = firm | doubtful
 
 pub fn Pair.is_below(self, other: Pair) -> Bool { @sought < other.sought and @found < other.found }
 
+// A pit is aligned twice: first in outline (see outline.stet), and then as it was recorded. That
+// only leaves the slabs to match. `doubted` has the layers whose match in outline was doubtful.
+pub type View = outline | recorded(doubted: List<Size>)
+
 // A possible match, with the spans that it would move a layer between.
-data Candidate { pair: Pair, from: Span, to: Span, points: F64 }
+data Candidate {
+  pair: Pair,
+  from: Span,
+  to: Span,
+  points: F64,
+  is_by_top: Bool,
+  familiar_below: Size? = none,  // The nearest layer under this one that it costs to pass over.
+}
 
 // The best chain that ends at some candidate.
 data Chain { total: F64, previous: Size? }
@@ -64,6 +87,12 @@ fn change_cost(before: Cm, after: Cm, slack_cm: F64) -> F64 {
   tolerance_cost * tolerances * tolerances
 }
 
+// An unlocated slab may have been expected under the match below it, with no snow between them.
+fn top_cost(before: Cm, after: Cm) -> F64 {
+  growth = likeness.doublings(max(before, 0), after)
+  growth.abs() * (if growth > 0.0 { top_rising_cost } else { top_sinking_cost })
+}
+
 // The heights that a candidate's move is measured from, before and after. A layer that went missing
 // inside a thicker one is measured from that one's bottom, since its top was other snow.
 fn Candidate.base(self, below: Candidate?) -> (Cm, Cm) {
@@ -72,13 +101,29 @@ fn Candidate.base(self, below: Candidate?) -> (Cm, Cm) {
   if was_inside { (lower.from.bottom, lower.to.bottom) } else { (lower.from.top, lower.to.top) }
 }
 
-// What a candidate adds to a chain that ends at `below`, or at the ground if that's none.
-fn Candidate.gain(self, below: Candidate?) -> F64 {
+// A candidate's points, less the cost of its move from `below`, or from the ground if that's none.
+fn Candidate.evidence(self, below: Candidate?) -> F64 {
   (old_base, new_base) = @base(below)
+  if @is_by_top {
+    return @points - top_cost(@from.top - old_base, @to.top - new_base)
+  }
+
   slack_cm = if below is none { ground_slack_cm } else { layer_slack_cm }
   by_bottom = change_cost(@from.bottom - old_base, @to.bottom - new_base, slack_cm)
   by_top = change_cost(@from.top - old_base, @to.top - new_base, slack_cm)
   @points - min(by_bottom, by_top + redrawn_cost)
+}
+
+// How many layers on each side of a match can be passed over at no cost.
+fn Candidate.free_neighbors(self) -> Int {
+  if @is_by_top { 0 } else { 1 }
+}
+
+// What a candidate adds to a chain that ends at `below`.
+fn Candidate.gain(self, below: Candidate?) -> F64 {
+  lowest = below.map(lower => lower.pair.found + 1 + lower.free_neighbors()) else 0
+  passes_over = @familiar_below is some(found) and found >= lowest
+  if passes_over { @evidence(below) - passing_cost } else { @evidence(below) }
 }
 
 fn is_same_name(a: Name?, b: Name?) -> Bool {
@@ -104,24 +149,48 @@ fn match_points(
   bed: Class?,
   dug_at: Moment,
   is_spoken_for: Bool,
+  is_by_top: Bool,
 ) -> F64? {
-  if is_same_name(target.name, layer.name) { return name_points }
+  if is_same_name(target.name, layer.name) { return fixed_points }
   if is_spoken_for or (target.name is not none and layer.name is not none) { return none }
 
+  elapsed = dug_at - target.seen_at
+  if is_by_top {
+    return likeness.score_tops(target.layer, layer, elapsed, bed)
+  }
+
   shared_snow = min(target.layer.span.thickness(), layer.span.thickness())
-  looks = try likeness.score(target.layer, layer, dug_at - target.seen_at, bed)
+  looks = try likeness.score(target.layer, layer, elapsed, bed)
   looks + points_per_cm * F64(shared_snow)
+}
+
+// A layer is familiar if it would be a firm match with no other to support it.
+fn with_familiar_layers(candidates: [Candidate], layer_count: Size) -> List<Candidate> {
+  claim result.size == candidates.size
+  claim every at, marked in result { marked.pair == candidates[at].pair }
+
+  var is_familiar = List.filled(layer_count, false)
+  for candidate in candidates {
+    if candidate.evidence(none) >= firm_points { is_familiar[candidate.pair.found] = true }
+  }
+
+  candidates.map(candidate => {
+    end = max(candidate.pair.found - candidate.free_neighbors(), 0)
+    Candidate { ..candidate, familiar_below: is_familiar[..end].find_last_where(each => each) }
+  })
 }
 
 fn find_candidates(
   known: [Sought],
   layers: [Layer],
   dug_at: Moment,
-  fixed: [Pair] = [],
+  view: View,
+  fixed: [Pair],
 ) -> List<Candidate> {
   claim every candidate in result { is_sound(candidate.pair, known, layers) }
 
   var candidates = List<Candidate>()
+  is_in_outline = view is :outline
   is_known_by_name = layers.map(layer => known.any(target => is_same_name(target.name, layer.name)))
   for sought, target in known {
     is_named_here = layers.any(layer => is_same_name(target.name, layer.name))
@@ -132,14 +201,20 @@ fn find_candidates(
       if below is some(limit) and limit != pair and not limit.is_below(pair) { continue }
       if above is some(limit) and limit != pair and not pair.is_below(limit) { continue }
 
+      is_fixed = below == pair
+      are_slabs = likeness.are_slabs(target.layer, layer)
+      if not (is_in_outline or is_fixed or are_slabs) { continue }
+
       is_spoken_for = is_named_here or is_known_by_name[found]
       bed = layers.get(found - 1)?.primary?.class
-      points = match_points(target, layer, bed, dug_at, is_spoken_for) else continue
-      candidates.push(Candidate { pair, from: target.expected, to: layer.span, points })
+      is_by_top = is_in_outline and are_slabs
+      earned = match_points(target, layer, bed, dug_at, is_spoken_for, is_by_top) else continue
+      points = if is_fixed { fixed_points } else { earned }
+      candidates.push(Candidate { pair, from: target.expected, to: layer.span, points, is_by_top })
     }
   }
 
-  candidates
+  if is_in_outline { with_familiar_layers(candidates, layers.size) } else { candidates }
 }
 
 fn best_chains(candidates: [Candidate]) -> List<Chain> {
@@ -168,9 +243,9 @@ fn best_chains(candidates: [Candidate]) -> List<Chain> {
   chains
 }
 
-fn confidence_in(target: Sought, layer: Layer, gain: F64) -> Confidence {
+fn confidence_in(target: Sought, layer: Layer, has_thin_evidence: Bool) -> Confidence {
   if is_same_name(target.name, layer.name) { return :firm }
-  if gain < firm_points or target.may_have_melted { :doubtful } else { :firm }
+  if has_thin_evidence or target.may_have_melted { :doubtful } else { :firm }
 }
 
 spec fn is_sound(pair: Pair, known: [Sought], layers: [Layer]) -> Bool {
@@ -188,12 +263,18 @@ spec fn may_be_matched(target: Sought, layer: Layer) -> Bool {
 }
 
 // The lists, and the matches, run from the ground up. No match crosses one of the `fixed` pairs.
-pub fn align(known: [Sought], layers: [Layer], dug_at: Moment, fixed: [Pair] = []) -> List<Match> {
+pub fn align(
+  known: [Sought],
+  layers: [Layer],
+  dug_at: Moment,
+  view: View,
+  fixed: [Pair],
+) -> List<Match> {
   claim every i in 1..result.size { result[i - 1].pair.is_below(result[i].pair) }
 
   claim every matched in result { is_sound(matched.pair, known, layers) }
 
-  candidates = find_candidates(known, layers, dug_at, fixed)
+  candidates = find_candidates(known, layers, dug_at, view, fixed)
   chains = best_chains(candidates)
   top = chains.find_max_by(chain => chain.total) else return []
   if chains[top].total <= 0.0 { return [] }
@@ -205,9 +286,11 @@ pub fn align(known: [Sought], layers: [Layer], dug_at: Moment, fixed: [Pair] = [
     }
 
     next = chains[at].previous
-    gain = candidates[at].gain(next.map(below => candidates[below]))
+    evidence = candidates[at].evidence(next.map(below => candidates[below]))
     pair = candidates[at].pair
-    confidence = confidence_in(known[pair.sought], layers[pair.found], gain)
+    has_thin_evidence =
+      evidence < firm_points or (view is :recorded(doubted) and doubted.has(pair.found))
+    confidence = confidence_in(known[pair.sought], layers[pair.found], has_thin_evidence)
     matches.insert(0, Match { pair, confidence })
   }
 

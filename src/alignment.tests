@@ -1,4 +1,5 @@
-import ./sketches { DrawnPit, sketch_of, stack }
+import ./sketches { DrawnPit, sketch_of, stack, weekly_pits }
+import ./tracking
 
 fn next_week() -> Moment { Moment.epoch() + 168h }
 
@@ -6,11 +7,17 @@ fn sought_in(sketch: Str) -> List<Sought> {
   stack(sketch).map(layer => Sought(layer, Moment.epoch()))
 }
 
+// The matches that two pits end up with, once they've been aligned in both views.
+fn aligned(before: Str, after: Str) -> List<Match> {
+  tracking.track_season(weekly_pits([before, after]))[0].tracks.filter_map(track => {
+    [:located(sought, _), :located(found, confidence)] = track.sightings else return none
+    Match { pair: Pair { sought, found }, confidence }
+  })
+}
+
 // Writes each match as its two positions, counted from the ground.
 fn matched(before: Str, after: Str) -> Text {
-  align(sought_in(before), stack(after), next_week())
-    .map(each => "{each.pair.sought}>{each.pair.found}")
-    .join(" ")
+  aligned(before, after).map(each => "{each.pair.sought}>{each.pair.found}").join(" ")
 }
 
 test "new snow is left unmatched, though it looks like the old surface" {
@@ -39,6 +46,23 @@ test "a slab that's recorded in two parts doesn't lose the layer above it" {
   expect matched("40 RG P, 50 RG P, 1 SH F", "86 RG P, 1 SH F") == "1>0 2>1"
 }
 
+test "hoar isn't taken for newer hoar when the slab under it hardens into the one below" {
+  (older, younger, newest) = (each(20, 40, 100), each(6, 15, 30), each(8, 15, 25))
+  before = "20 FC 4F, {older} RG P, {younger} RG 1F, 1 SH F"
+  after = "20 FC 4F, {older + younger - each(0, 3)} RG P, 1 SH 4F, {newest} RG 1F, 1 SH F"
+  expect aligned(before, after).has(Match { pair: Pair { sought: 3, found: 2 }, confidence: :firm })
+}
+
+test "facets that are noticed late aren't taken for the slab above them" {
+  expect matched("19 FC 4F, 55 RG P, 28 DF 4F", "17 FC 4F, 51 RG P, 3 FC F, 28 DF 4F")
+    == "0>0 1>1 2>3"
+}
+
+test "ice that's noticed late isn't taken for the crust under it" {
+  expect matched("54 RG P, 2 MFcr K, 42 DF 4F", "52 RG P, 2 MFcr K, 1 IF I, 38 RG 1F")
+    == "0>0 1>1 2>3"
+}
+
 test "of two layers that have changed places, only one is matched" {
   expect matched("50 RG P, 1 SH F, 1 IF I", "50 RG P, 2 IF I, 1 SH F") == "0>0 1>2"
 }
@@ -53,9 +77,7 @@ test "layers with different names aren't matched, but a name may be given late o
   expect matched("50 RG P, 1 SH F A", "50 RG P, 1 SH F") == "0>0 1>1"
 }
 
-fn hoar_confidence(after: Str) -> Confidence {
-  align(sought_in("50 RG P, 1 SH F A"), stack(after), next_week())[1].confidence
-}
+fn hoar_confidence(after: Str) -> Confidence { aligned("50 RG P, 1 SH F A", after)[1].confidence }
 
 test "a poor likeness makes a match doubtful, unless it's named" {
   expect hoar_confidence("50 RG P, 1 FCxr 4F") == :firm
@@ -84,9 +106,10 @@ fn best_total_above(candidates: [Candidate], below: Candidate?) -> F64 {
 
 test "the search does as well as trying every chain" (before: DrawnPit, after: DrawnPit) {
   (known, layers) = (sought_in(sketch_of(before)), stack(sketch_of(after)))
-  candidates = find_candidates(known, layers, next_week())
+  view = each(View.outline, :recorded([]))
+  candidates = find_candidates(known, layers, next_week(), view, [])
   var total = 0.0, below: Candidate? = none
-  for pair in align(known, layers, next_week()).map(each => each.pair) {
+  for pair in align(known, layers, next_week(), view, []).map(each => each.pair) {
     chosen = candidates.first_where(
       each => each.pair.sought == pair.sought and each.pair.found == pair.found
     ) else panic("a match is one of the candidates")

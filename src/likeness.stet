@@ -1,5 +1,6 @@
 // Scores how likely it is that one layer is another at a later date, by their looks alone.
 // The scores are points, and an ordinary layer that hasn't changed earns 100.
+import ./heights { Length }
 import ./pits { Layer }
 import ./snow { Class, Grain }
 
@@ -16,6 +17,12 @@ const decomposing_lifetime = 24h * 28
 // For each step on the hand scale. Buried snow mostly hardens, unless it's melting.
 const hardening_cost = 6.0
 const softening_cost = 15.0
+
+// A slab gains at least this many steps a week, until it's pencil hard. Each one that it falls
+// short by has a cost, up to the first.
+const steps_per_week = 0.5
+const settled_step = 4.0
+const stalled_cost = 60.0
 
 // For each halving or doubling. Settling thins a layer, and little but uneven ground thickens one.
 const thinning_cost = 15.0
@@ -46,6 +53,13 @@ table aging_cost(before: Class, after: Class) -> F64? {
 
 // Thin, unusual layers say more about where we are in the snowpack than one more slab does.
 fn is_marker(class: Class) -> Bool { class is :surface_hoar | :crust | :ice | :graupel }
+
+// The bulk of the snowpack, which one observer records as a single layer and another as several.
+pub fn is_slab(layer: Layer) -> Bool {
+  not layer.is_persistent() and not (layer.primary is some(grain) and is_marker(grain.class))
+}
+
+pub fn are_slabs(a: Layer, b: Layer) -> Bool { is_slab(a) and is_slab(b) }
 
 fn grain_points(before: Grain?, after: Grain?) -> F64? {
   (from, to) = ((try before).class, (try after).class)
@@ -86,26 +100,54 @@ fn hardness_cost(before: Layer, after: Layer) -> F64 {
   steps.abs() * (if is_expected { hardening_cost } else { softening_cost })
 }
 
+// Without this cost, a slab that has hardened and joined the one below is taken for the younger
+// slab that's now as soft as it was.
+fn softness_cost(before: Layer, after: Layer, elapsed: Duration) -> F64 {
+  (some(from), some(to)) = (before.hardness?.level, after.hardness?.level) else return 0.0
+  to_go = settled_step - F64(from) / F64(snow.levels_per_step)
+  weeks = elapsed.float_seconds() / (24h * 7).float_seconds()
+  expected = steps_per_week * min(weeks, max(to_go, 0.0))
+  stalled_cost * (expected - F64(to - from) / F64(snow.levels_per_step)).clamp(0.0, 1.0)
+}
+
+// How many times a thickness has doubled. It's negative for one that has shrunk.
+pub fn doublings(from: Length, to: Length) -> F64 {
+  ((F64(to) + thickness_slack_cm) / (F64(from) + thickness_slack_cm)).log2()
+}
+
+pub fn has_like_thickness(before: Layer, after: Layer) -> Bool {
+  doublings(before.span.thickness(), after.span.thickness()).abs() <= 1.0
+}
+
 fn thickness_cost(before: Layer, after: Layer) -> F64 {
-  from = F64(before.span.thickness()) + thickness_slack_cm
-  to = F64(after.span.thickness()) + thickness_slack_cm
-  (to / from).log2().abs() * (if to > from { thickening_cost } else { thinning_cost })
+  growth = doublings(before.span.thickness(), after.span.thickness())
+  growth.abs() * (if growth > 0.0 { thickening_cost } else { thinning_cost })
+}
+
+// The points for everything but thickness.
+fn looks(before: Layer, after: Layer, elapsed: Duration, bed: Class?) -> F64? {
+  // Such a match would tell the forecaster that a weak layer had healed, on no evidence.
+  keeps_weak_grains = after.is_persistent() or after.secondary?.class.is_persistent == true
+  if before.is_persistent() and not keeps_weak_grains { return none }
+
+  grains = try best_grain_points(before, after)
+  grains - hardness_cost(before, after) - youth_cost(before, after, bed, elapsed)
 }
 
 // Returns none if `after` can't be `before` grown older. `bed` is the snow just beneath `after`.
 pub fn score(before: Layer, after: Layer, elapsed: Duration, bed: Class? = none) -> F64? {
   claim if result is not none { not hides_weakness(before, after) }
 
-  // Such a match would tell the forecaster that a weak layer had healed, on no evidence.
-  keeps_weak_grains = after.is_persistent() or after.secondary?.class.is_persistent == true
-  if before.is_persistent() and not keeps_weak_grains { return none }
-
-  grains = try best_grain_points(before, after)
-  points = grains
-    - hardness_cost(before, after)
-    - thickness_cost(before, after)
-    - youth_cost(before, after, bed, elapsed)
+  points = (try looks(before, after, elapsed, bed)) - thickness_cost(before, after)
   if points > 0.0 { points } else { none }
+}
+
+// The same, for just the snow at the top of two slabs, whatever their thicknesses.
+pub fn score_tops(before: Layer, after: Layer, elapsed: Duration, bed: Class? = none) -> F64? {
+  claim if result is not none { not hides_weakness(before, after) }
+
+  points = try looks(before, after, elapsed, bed)
+  if points > 0.0 { points - softness_cost(before, after, elapsed) } else { none }
 }
 
 spec fn is_facets_or_hoar(grain: Grain?) -> Bool {

@@ -1,7 +1,8 @@
 // Follows every layer at one site through its pits.
-import ./alignment { Confidence, Match, Pair, Sought }
+import ./alignment { Confidence, Match, Pair, Sought, View }
 import ./heights { Span }
 import ./ordering
+import ./outline { Outline }
 import ./pits { Layer, Pit }
 import ./settling { Settling }
 
@@ -82,6 +83,15 @@ fn Track.unlocated(self, pit: Pit, expected: Span) -> Track {
   }
 }
 
+// The last of the pits before `end` that had the layer, and its position there.
+pub fn Track.last_seen_before(self, end: Size) -> (Size, Size)? {
+  for pit in reverse 0..end {
+    if @sightings[pit] is :located(position, _) { return (pit, position) }
+  }
+
+  none
+}
+
 fn is_centered_lower(a: Span, b: Span) -> Bool { a.bottom + a.top <= b.bottom + b.top }
 
 // For an earlier pit, `merged` has the same layers as the first `count` tracks.
@@ -148,31 +158,42 @@ fn Site.reorder(edit self, order: [Size]) {
   @tracks = order.map(index => @tracks[index])
 }
 
-// The matches that a pit's names ask for. If they can't all be made as the tracks stand, the ones
-// that suit the rest of the pit come first.
-fn Site.named_pairs(self, pit: Pit) -> List<Pair> {
-  known = @tracks.map(track => track.latest)
-  pairs = alignment.namesakes(known, pit.layers)
-  if every i in 1..pairs.size { pairs[i - 1].is_below(pairs[i]) } { return pairs }
-
-  best = alignment.align(known, pit.layers, pit.dug_at)
-  pairs.sorted_by(pair => not best.any(matched => matched.pair == pair))
-}
+fn Site.known(self) -> List<Sought> { @tracks.map(track => track.latest) }
 
 // The pit is aligned with every track, and not just the previous pit's, so that an unlocated layer
-// can be found again.
-pub fn Site.add(edit self, take pit: Pit) {
+// can be found again. Where the `wanted` matches clash, the earlier one is made.
+fn Site.add(edit self, take pit: Pit, view: View, wanted: [Pair]) {
   claim @pits == old @pits + [old pit]
 
-  (order, fixed) = ordering.make_room(@tracks, @named_pairs(pit))
+  (order, fixed) = ordering.make_room(@tracks, wanted)
   @reorder(order)
 
-  known = @tracks.map(track => track.latest)
-  matches = alignment.align(known, pit.layers, pit.dug_at, fixed)
+  known = @known()
+  matches = alignment.align(known, pit.layers, pit.dug_at, view, fixed)
   pairs = matches.map(matched => matched.pair)
   moves = pairs.map(pair => (known[pair.sought].expected, pit.layers[pair.found].span))
   @tracks = @merged_tracks(pit, matches, Settling(moves, pit.snow_height))
   @pits.push(pit)
+}
+
+// If names cross, the ones that suit the rest of the pit are joined.
+pub fn Site.add_in_outline(edit self, take pit: Pit) {
+  known = @known()
+  var named = alignment.namesakes(known, pit.layers)
+  if not every i in 1..named.size { named[i - 1].is_below(named[i]) } {
+    best = alignment.align(known, pit.layers, pit.dug_at, :outline, []).map(matched => matched.pair)
+    named.sort_by(pair => not best.has(pair))
+  }
+
+  @add(pit, :outline, named)
+}
+
+// `decided` has the matches from the pit's outline, which only give way to names.
+fn Site.add_as_recorded(edit self, take pit: Pit, decided: [Match]) {
+  pairs = decided.map(matched => matched.pair)
+  named = alignment.namesakes(@known(), pit.layers).sorted_by(pair => not pairs.has(pair))
+  doubted = decided.filter(matched => matched.confidence == :doubtful)
+  @add(pit, :recorded(doubted.map(matched => matched.pair.found)), named + pairs)
 }
 
 // A layer that was weak in any pit counts as weak all season.
@@ -184,12 +205,18 @@ pub fn Site.is_weak(self, track: Track) -> Bool {
   false
 }
 
-// Returns the sites in order of name. Pits dug at the same moment keep the order they came in.
-pub fn track_season(season: [Pit]) -> List<Site> {
-  var sites = Map<Text, Site>()
-  for pit in season.sorted_by(each => (each.site.key[..], each.dug_at)) {
-    sites.get_or_insert(pit.site.key, Site()).add(pit)
+fn track_site(dug: [Pit]) -> Site {
+  var in_outline = Outline(), site = Site()
+  for pit in dug {
+    in_outline.add(pit)
+    site.add_as_recorded(pit, in_outline.matches(site, pit))
   }
 
-  sites.values()
+  site
+}
+
+// Returns the sites in order of name. Pits dug at the same moment keep the order they came in.
+pub fn track_season(season: [Pit]) -> List<Site> {
+  in_order = season.sorted_by(pit => (pit.site.key[..], pit.dug_at))
+  in_order.chunks_by(pit => pit.site.key[..]).map(dug => track_site(dug))
 }

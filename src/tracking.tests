@@ -1,5 +1,6 @@
 import ./pits { Layer, Name }
 import ./sketches { Drawn, DrawnPit, Thickness, sketch_of, weekly_pits }
+import ./stability { TestResult }
 
 // Writes each track as its layer's position in each pit, with ? where it's unlocated.
 fn tracked(sketches: [Text]) -> List<Text> {
@@ -193,4 +194,26 @@ test "cutting slabs in two doesn't change what facets and hoar are matched to" (
     drawn.map(pit => pit.map(((layer, _)) => layer.sketch()).join(",")),
     drawn.map(pit => pit.map(((layer, cut)) => cut_sketch(layer, cut)).join(",")),
   )
+}
+
+test "a match for part of a slab doesn't stand in the way of hoar's" {
+  last: Text = "13 FC F, 1 FC 1F"
+  expect_same_weak_matches(
+    ["24 DF 1F, 6 SH 1F, 6 PP F", "25 DF F, 6 MFcr F", last],
+    ["1 DF 1F, 23 DF 1F, 6 SH 1F, 1 PP F, 5 PP F", "24 DF F, 1 DF F, 6 MFcr F", last],
+  )
+}
+
+test "a weak layer of ordinary grains is followed when the slabs under it are recorded as one" {
+  var season = weekly_pits([
+    "20 FC 4F, 70 RG P, 10 RG 1F, 3 DF F, 18 RG 4F",
+    "20 FC 4F, 80 RG P, 3 DF 4F, 12 RG 1F, 3 DF F, 15 RG 4F",
+  ])
+  match each(0..3) {
+    0 => season[0].layers[3].name = Name("Storm")
+    1 => season[0].layers[3].is_of_concern = true
+    else => season[0].tests.push(TestResult { notation: "CT3", failed_at: 103 })
+  }
+
+  expect track_season(season)[0].tracks.any(track => track.sightings.map(mark).join("") == "32")
 }

@@ -1,0 +1,82 @@
+// Follows a site's pits in outline, where neighboring slabs that look the same are one layer.
+//
+// Whether such slabs are written down as one or as several is up to the observer. A pit has the
+// same outline either way, so that's where every layer that isn't a slab gets its match.
+import ./alignment { Match, Pair }
+import ./heights { Span }
+import ./likeness
+import ./pits { Layer, Pit }
+import ./tracking { Site, Track }
+
+// For each pit, `tops` has the position of the highest recorded layer in each of the outline's.
+pub type Outline { joined: Site, tops: List<List<Size>> = [] }
+
+pub fn Outline.new() -> Outline { Outline { joined: Site() } }
+
+// A slab that the forecaster singled out stays a layer of its own.
+fn is_plain_slab(layer: Layer) -> Bool {
+  likeness.is_slab(layer) and layer.name is none and not layer.is_of_concern
+}
+
+fn are_one_slab(lower: Layer, upper: Layer) -> Bool {
+  is_plain_slab(lower)
+    and is_plain_slab(upper)
+    and lower.span.top == upper.span.bottom
+    and lower.primary?.class == upper.primary?.class
+    and lower.secondary?.class == upper.secondary?.class
+    and lower.hardness?.level == upper.hardness?.level
+}
+
+pub fn Outline.add(edit self, pit: Pit) {
+  var layers = List<Layer>(), tops = List<Size>(), start: Size = 0
+  for position, layer in pit.layers {
+    if pit.layers.get(position + 1) is some(next) and are_one_slab(layer, next) { continue }
+
+    span = Span { bottom: pit.layers[start].span.bottom, top: layer.span.top }
+    layers.push(Layer { ..layer, span })
+    tops.push(position)
+    start = position + 1
+  }
+
+  @joined.add_in_outline(Pit { ..pit, layers })
+  @tops.push(tops)
+}
+
+// Two slabs that are matched in outline only share a top. That's taken for their match if either is
+// weak, and they seem to be the same snow all through. Other slabs are better matched as recorded.
+fn is_binding(matched: Match, site: Site, pit: Pit) -> Bool {
+  track = site.tracks[matched.pair.sought]
+  (before, after) = (track.latest.layer, pit.layers[matched.pair.found])
+  if not likeness.are_slabs(before, after) { return true }
+
+  matched.confidence == :firm
+    and likeness.has_like_thickness(before, after)
+    and (pit.is_weak(matched.pair.found) or site.is_weak(track))
+}
+
+fn slabs_in(pair: Pair, site: Site, pit: Pit) -> Int {
+  layers = [site.tracks[pair.sought].latest.layer, pit.layers[pair.found]]
+  layers.count(layer => likeness.is_slab(layer))
+}
+
+// The matches that the outline has decided for its latest pit, which `site` doesn't have yet.
+// Those with slabs come last, so that a guess at part of one can't stand in the way of hoar.
+pub fn Outline.matches(self, site: Site, pit: Pit) -> List<Match> {
+  require @tops.size == site.pits.size + 1
+
+  now = site.pits.size
+  last_seen = site.tracks.map(track => track.last_seen_before(now))
+  var matches = List<Match>()
+  for track in @joined.tracks {
+    :located(position, confidence) = track.sightings[now] else continue
+    (then, earlier) = track.last_seen_before(now) else continue
+
+    // A slab may have been followed further as it was recorded than it could be in outline.
+    sought = last_seen.find((then, @tops[then][earlier])) else continue
+    matches.push(Match { pair: Pair { sought, found: @tops[now][position] }, confidence })
+  }
+
+  matches
+    .filter(matched => is_binding(matched, site, pit))
+    .sorted_by(matched => slabs_in(matched.pair, site, pit))
+}
