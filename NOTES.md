@@ -1,13 +1,7 @@
 # Notes
 
 ## Open questions
-- **How does the forecaster name a layer?** CAAML has no element for it, so a name is written in the
-  layer's comment, as `name: Dec 4 hoar`.
-- **What does `depthTop` mean in a `dir="bottom up"` profile?** It's taken as the height of the
-  layer's top above the ground. A file that means a depth by it is refused, since its surface layer
-  would be underground.
-- **Which layers are weak?** The spec doesn't say, so the net is wide: any layer that's named,
-  flagged as a concern, made of facets or hoar, or that failed in a test.
+None.
 
 ## Rules that must always hold
 1. Matched layers never cross: if one is below another in any pit, it's below it in every pit.
@@ -30,10 +24,13 @@
 - A file is refused if layers overlap, a layer or a failure is outside the snow, two layers share a
   name, a grain or hardness code is unknown, a single element is repeated, or it has a DOCTYPE.
 - Lengths are rounded to 0.001 cm, and can't be over 1,000 m. Slope angle isn't allowed for.
+- A layer is weak if it's named, flagged as a concern, made of facets or hoar, or failed in a test.
 - A layer that's weak in one pit is weak all season. An unmatched layer that isn't weak gets a blank
   cell, and is looked for again all the same.
 - A failure on a boundary makes the lower layer weak, and is in both layers' histories. The upper one
   has it "at its base". A test with no failure is marked "whole pit". An unlocated layer gets no tests.
+- A slab is any layer but facets, hoar, a crust, ice or graupel. Slabs that touch are alike if they
+  have the same classes of grain and the same hardness, and neither is named or flagged.
 - A match is doubtful if its evidence is thin, or if the surface has been down to the layer since it
   was last seen. A match by name is never doubtful.
 - If repeated names would make layers cross, one of them isn't matched. Its name gets two histories,

@@ -52,7 +52,27 @@ Each pit is aligned with all the layers seen so far at its site, including the u
 Layers are compared by grain, hardness and thickness, allowing for the way snow ages, and by their
 distance from the match below, allowing for settling. New snow and melted snow are left unmatched.
 
-The weights are judgment, and haven't been calibrated on real pits, so treat a match as a suggestion.
+Facets, hoar and crusts are matched first, with neighboring slabs of the same grain and hardness
+taken as one. So it doesn't matter to them whether you record such slabs as one or as several. The
+slabs are then matched between them, as you recorded them.
+
+**Matching is judgment, and isn't always right, even where there's no `?`.** These are the later
+sightings of hoar in 300 simulated seasons of weekly pits, with uneven snow, one thin layer in five
+overlooked, and each pit's slabs recorded either merged or split:
+
+| Slabs are pencil hard after | Sightings | Followed | Left unlocated | Matched wrongly |
+|-|-|-|-|-|
+| six weeks | 7,418 | 99.5% | 0.1% | 0.4% |
+| three weeks, so more are merged | 7,420 | 99.0% | 0.2% | 0.8% |
+
+The weights were tuned on simulations with no melt, and haven't been calibrated on real pits. In
+trials with much more uneven snow, or slabs that hardly age, 3% to 7% were matched wrongly. So treat
+a match as a suggestion, and repeat a name to settle it.
+
+How slabs are recorded can still matter in these cases:
+- A weak layer is a slab itself, or used to be one. It can't be told from a neighbor that looks the same.
+- Slabs that differ in grain or hardness are recorded as one, which loses evidence.
+- Rarely, a weak layer's match would cross an earlier match of slabs, and it's left unlocated.
 
 ## The CAAML that's read
 A CAAML 6 `SnowProfile`, parsed by Python's `xml.etree.ElementTree`. Other elements are ignored.
@@ -85,8 +105,8 @@ Only tested:
   layer's looks and name from pit to pit, and all of the printing.
 - That the whole report is the same from either end, on generated seasons.
 - That layers of one name are kept apart only by an order that the pits show, on generated seasons.
-- That the matches are the right ones. In 300 simulated seasons with uneven snow and overlooked
-  layers, buried hoar is followed correctly at least 99% of the time. The matching was developed
-  against that simulation, which has no melt and is tidier than real snow.
+- That the matches are the right ones, at least 99% of the time for hoar in the simulated seasons above.
+- That merging or splitting like slabs doesn't change the matches between facets and hoar, on
+  generated seasons.
 - Size. A thousand pits of up to 101 layers take a few seconds. The time grows steeply with the layers
-  in one pit: two pits of 500 identical layers take half a minute.
+  in one pit: two pits of 250 look-alike layers take up to 7 seconds, and of 500 a minute or two.
