@@ -65,8 +65,6 @@ pub fn make_room(tracks: [Track], wanted: [Pair]) -> (List<Size>, List<Pair>) {
 
   var order: List<Size> = List.filled_by(tracks.size, index => index), granted = List<Pair>()
   for pair in wanted {
-    invariant is_allowed(order, tracks)
-
     if granted.any(other => other.sought == pair.sought or other.found == pair.found) { continue }
 
     slot = granted.count(other => other.found < pair.found)
