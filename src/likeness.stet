@@ -1,7 +1,7 @@
 // Scores how likely it is that one layer is another at a later date, by their looks alone.
 // The scores are points, and an ordinary layer that hasn't changed earns 100.
 import ./heights { Length }
-import ./pits { Layer }
+import ./pits { Layer, is_facets_or_hoar, is_made_of_facets_or_hoar }
 import ./snow { Class, Grain }
 
 const ordinary_points = 100.0
@@ -150,12 +150,8 @@ pub fn score_tops(before: Layer, after: Layer, elapsed: Duration, bed: Class? = 
   if points > 0.0 { points - softness_cost(before, after, elapsed) } else { none }
 }
 
-spec fn is_facets_or_hoar(grain: Grain?) -> Bool {
-  grain is some(known) and known.class is :facets | :depth_hoar | :surface_hoar
-}
-
 pub spec fn hides_weakness(before: Layer, after: Layer) -> Bool {
-  (is_facets_or_hoar(before.primary) or before.secondary?.class == :surface_hoar)
+  is_made_of_facets_or_hoar(before)
     and not is_facets_or_hoar(after.primary)
     and not is_facets_or_hoar(after.secondary)
 }

@@ -2,7 +2,7 @@
 import unicode
 import ./heights { Length, Span }
 import ./snow { Grain, Hardness }
-import ./stability { TestResult }
+import ./stability { TestResult, failed_in }
 
 // A site's or a layer's name. Spellings that differ only in case or spacing have the same key.
 pub data Name { text: Text, key: Text }
@@ -30,17 +30,48 @@ pub data Pit {
   tests: List<TestResult>,
 } where every i in 1..layers.size { layers[i - 1].span.top <= layers[i].span.bottom }
 
+pub spec fn is_facets_or_hoar(grain: Grain?) -> Bool {
+  grain is some(known) and known.class is :facets | :depth_hoar | :surface_hoar
+}
+
 // Buried surface hoar is often noted only as the second grain of the snow around it.
+pub spec fn is_made_of_facets_or_hoar(layer: Layer) -> Bool {
+  is_facets_or_hoar(layer.primary) or layer.secondary?.class == :surface_hoar
+}
+
 pub fn Layer.is_persistent(self) -> Bool {
+  claim result == is_made_of_facets_or_hoar(self)
+
   @primary?.class.is_persistent == true or @secondary?.class == :surface_hoar
 }
 
 pub fn Pit.is_above_snow(self, span: Span) -> Bool { span.bottom >= @snow_height }
 
+pub spec fn is_weak_in(pit: Pit, layer: Layer) -> Bool {
+  layer.name is not none
+    or layer.is_of_concern
+    or is_made_of_facets_or_hoar(layer)
+    or any tested in pit.tests { failed_in(tested, layer.span) }
+}
+
 pub fn Pit.is_weak(self, position: Size) -> Bool {
+  claim result == is_weak_in(self, @layers[position])
+
   layer = @layers[position]
   has_failed = @tests.any(result => result.contact(layer.span) == :within_layer)
   layer.name is not none or layer.is_of_concern or layer.is_persistent() or has_failed
+}
+
+// Wherever a failure is between two layers that touch, it's held against the lower one alone.
+pub proof fn a_boundary_weakens_the_lower_layer(pit: Pit, lower: Size, tested: TestResult) {
+  require lower + 1 < pit.layers.size and pit.tests.has(tested)
+
+  spec above = pit.layers[lower + 1].span
+
+  require tested.failed_at == pit.layers[lower].span.top and tested.failed_at == above.bottom
+
+  claim pit.is_weak(lower)
+  claim if above.bottom < above.top { tested.contact(above) == :at_base }
 }
 
 // As in "RG(FC)". What wasn't recorded is a dash.

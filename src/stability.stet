@@ -50,8 +50,19 @@ pub fn TestResult.read(record: TestRecord, ruler: Ruler) -> TestResult {
 // layer's failure at its base, so a failure on a boundary concerns the layers on both sides.
 pub type Contact = within_layer | at_base
 
+// A layer's top counts as part of it, and its base doesn't, unless it has no thickness.
+pub spec fn failed_in(tested: TestResult, span: Span) -> Bool {
+  tested.failed_at is some(height) and (span.bottom < height < span.top or height == span.top)
+}
+
+pub spec fn failed_at_base(tested: TestResult, span: Span) -> Bool {
+  tested.failed_at == span.bottom and span.bottom < span.top
+}
+
 pub fn TestResult.contact(self, span: Span) -> Contact? {
   claim (result is not none) == (@failed_at is some(height) and span.bottom <= height <= span.top)
+  claim (result == :within_layer) == failed_in(self, span)
+  claim (result == :at_base) == failed_at_base(self, span)
 
   height = try @failed_at
   if height < span.bottom or height > span.top { return none }

@@ -3,7 +3,7 @@ import ./alignment { Confidence, Match, Pair, Sought, View }
 import ./heights { Span }
 import ./ordering
 import ./outline { Outline }
-import ./pits { Layer, Pit }
+import ./pits { Layer, Pit, is_weak_in }
 import ./settling { Settling }
 
 // What one pit says of a layer. There's deliberately no case for a layer that has gone.
@@ -26,6 +26,15 @@ pub type Site { pub readonly pits: List<Pit> = [], pub readonly tracks: List<Tra
 // The position of a track's layer in a pit, if it was located there.
 pub spec fn position_in(track: Track, pit: Int) -> Int? {
   if track.sightings.get(pit) is some(:located(position, _)) { position } else { none }
+}
+
+// The same, for the layer as that pit recorded it.
+pub spec fn layer_in(track: Track, dug: [Pit], pit: Int) -> Layer? {
+  if position_in(track, pit) is some(position) and dug.get(pit) is some(recorded) {
+    recorded.layers.get(position)
+  } else {
+    none
+  }
 }
 
 // Of two tracks, the lower has the lower layer. This holds in every pit, so they can't cross.
@@ -197,7 +206,15 @@ fn Site.add_as_recorded(edit self, take pit: Pit, decided: [Match]) {
 }
 
 // A layer that was weak in any pit counts as weak all season.
+pub spec fn was_ever_weak(track: Track, dug: [Pit]) -> Bool {
+  any at, pit in dug {
+    layer_in(track, dug, at) is some(layer) and is_weak_in(pit, layer)
+  }
+}
+
 pub fn Site.is_weak(self, track: Track) -> Bool {
+  claim result == was_ever_weak(track, @pits)
+
   for at, sighting in track.sightings {
     if sighting is :located(position, _) and @pits[at].is_weak(position) { return true }
   }
