@@ -4,17 +4,35 @@ import unicode
 import ./alignment { Confidence }
 import ./heights { Span }
 import ./pits { Layer, Name, Pit }
-import ./tracking { Site, Track }
+import ./stability { TestResult, failed_at_base, failed_in }
+import ./tracking { Site }
 
 // A column that held says nothing of any one layer, so it's marked as the whole pit's.
-fn test_results(pit: Pit, layer: Layer) -> List<Text> {
-  pit.tests.filter_map(result => {
-    if result.failed_at is none { return "{result.notation} (whole pit)" }
-    match try result.contact(layer.span) {
-      :within_layer => result.notation
-      :at_base => "{result.notation} (at its base)"
-    }
-  })
+fn test_note(tested: TestResult, span: Span) -> Text? {
+  claim if tested.failed_at is none {
+    result == "{tested.notation} (whole pit)"
+  } else if failed_in(tested, span) {
+    result == tested.notation
+  } else if failed_at_base(tested, span) {
+    result == "{tested.notation} (at its base)"
+  } else {
+    result is none
+  }
+
+  if tested.failed_at is none { return "{tested.notation} (whole pit)" }
+  match try tested.contact(span) {
+    :within_layer => tested.notation
+    :at_base => "{tested.notation} (at its base)"
+  }
+}
+
+fn notes_on(pit: Pit, layer: Layer, confidence: Confidence) -> List<Text> {
+  spec results = pit.tests.filter_map(tested => test_note(tested, layer.span))
+  claim result == if confidence == :doubtful { ["doubtful match"] + results } else { results }
+
+  var notes = pit.tests.filter_map(tested => test_note(tested, layer.span))
+  if confidence == :doubtful { notes.insert(0, "doubtful match") }
+  notes
 }
 
 fn where_to_look(pit: Pit, expected: Span) -> Text {
@@ -26,8 +44,9 @@ fn where_to_look(pit: Pit, expected: Span) -> Text {
 }
 
 fn located_row(pit: Pit, layer: Layer, confidence: Confidence) -> List<Text> {
-  var notes = test_results(pit, layer)
-  if confidence == :doubtful { notes.insert(0, "doubtful match") }
+  claim result.size == 7 and result[0] == pit.label and result[1] == "{layer.span}"
+  claim result[6] == notes_on(pit, layer, confidence).join(", ")
+
   [
     pit.label,
     "{layer.span}",
@@ -35,17 +54,31 @@ fn located_row(pit: Pit, layer: Layer, confidence: Confidence) -> List<Text> {
     heights.show(layer.span.thickness()),
     layer.grain_text(),
     layer.hardness_text(),
-    notes.join(", "),
+    notes_on(pit, layer, confidence).join(", "),
   ]
 }
 
-fn history_table(site: Site, track: Track) -> Text {
-  var rows: List<List<Text>> = [
-    ["Pit", "Height", "Depth", "Thickness", "Grains", "Hardness", "Tests and notes"],
-  ]
+// There's a row for every pit since the layer was first seen.
+fn history_rows(site: Site, index: Size) -> List<List<Text>> {
+  require index < site.tracks.size
 
+  spec sightings = site.tracks[index].sightings
+  spec first = site.pits.size - result.size
+  claim first >= 0
+  claim every at, pit in site.pits {
+    match sightings[at] {
+      :not_yet_seen => at < first
+      :located(position, confidence) =>
+        at >= first and result[at - first] == located_row(pit, pit.layers[position], confidence)
+      :unlocated(expected) => at >= first
+        and result[at - first]
+          == [pit.label, "unlocated", "", "", "", "", where_to_look(pit, expected)]
+    }
+  }
+
+  var rows = List<List<Text>>()
   for at, pit in site.pits {
-    match track.sightings[at] {
+    match site.tracks[index].sightings[at] {
       :not_yet_seen => {}
       :located(position, confidence) =>
         rows.push(located_row(pit, pit.layers[position], confidence))
@@ -54,7 +87,14 @@ fn history_table(site: Site, track: Track) -> Text {
     }
   }
 
-  unicode.format_table(rows, [:left, :left, :right, :right])
+  rows
+}
+
+fn history_table(site: Site, index: Size) -> Text {
+  header: List<Text> = [
+    "Pit", "Height", "Depth", "Thickness", "Grains", "Hardness", "Tests and notes",
+  ]
+  unicode.format_table([header] + history_rows(site, index), [:left, :left, :right, :right])
 }
 
 fn heading(site: Site, index: Size, name: Name) -> Text {
@@ -65,10 +105,17 @@ fn heading(site: Site, index: Size, name: Name) -> Text {
 
 // Returns a section for each named layer, from the surface down.
 pub fn named_layers(site: Site) -> List<Text> {
+  claim result.size == site.tracks.count(track => track.latest.name is not none)
+  claim every index, track in site.tracks {
+    if track.latest.name is some(name) {
+      result.has(heading(site, index, name) + history_table(site, index))
+    }
+  }
+
   var sections = List<Text>()
   for index, track in reverse site.tracks {
     name = track.latest.name else continue
-    sections.push(heading(site, index, name) + history_table(site, track))
+    sections.push(heading(site, index, name) + history_table(site, index))
   }
 
   sections
