@@ -5,7 +5,7 @@ import ./alignment { Confidence }
 import ./heights { Span }
 import ./pits { Layer, Name, Pit }
 import ./stability { TestResult, failed_at_base, failed_in }
-import ./tracking { Site }
+import ./tracking { Site, Track, was_ever_weak }
 
 // A column that held says nothing of any one layer, so it's marked as the whole pit's.
 fn test_note(tested: TestResult, span: Span) -> Text? {
@@ -121,9 +121,21 @@ pub fn named_layers(site: Site) -> List<Text> {
   sections
 }
 
-// Lists every weak layer, named or not, that the site's latest pit didn't find.
-pub fn still_unlocated(site: Site) -> Text {
-  var rows: List<List<Text>> = [["", "Layer", "Last seen", "As", "Now"]]
+spec fn is_weak_and_unlocated(site: Site, track: Track) -> Bool {
+  was_ever_weak(track, site.pits) and track.sightings.last() is some(:unlocated(_))
+}
+
+// A row for each weak layer, named or not, that the site's latest pit didn't find. Each starts with
+// the layer's number.
+fn unlocated_rows(site: Site) -> List<List<Text>> {
+  claim result.size == site.tracks.count(track => is_weak_and_unlocated(site, track))
+  claim every index, track in site.tracks {
+    if is_weak_and_unlocated(site, track) {
+      any row in result { row.first() == "*{index + 1}" }
+    }
+  }
+
+  var rows = List<List<Text>>()
   for index, track in reverse site.tracks {
     some(:unlocated(expected)) = track.sightings.last() else continue
     if not site.is_weak(track) { continue }
@@ -139,7 +151,18 @@ pub fn still_unlocated(site: Site) -> Text {
     ])
   }
 
-  if rows.size == 1 { return "No weak layer is unlocated in the latest pit.\n" }
+  rows
+}
+
+const all_clear = "No weak layer is unlocated in the latest pit.\n"
+
+pub fn still_unlocated(site: Site) -> Text {
+  claim (result == all_clear) == not site.tracks.any(track => is_weak_and_unlocated(site, track))
+
+  rows = unlocated_rows(site)
+  if rows.is_empty() { return all_clear }
+
+  header: List<Text> = ["", "Layer", "Last seen", "As", "Now"]
   "Weak layers that are unlocated in the latest pit, and may still be there:\n"
-    + unicode.format_table(rows, [:right])
+    + unicode.format_table([header] + rows, [:right])
 }
