@@ -1,0 +1,225 @@
+// Writes generated seasons as CAAML, reads the printed report back as a forecaster would, and holds
+// it to what was recorded. This covers the steps between the claims, and shares no code with them.
+import ./documents { Document, failure_xml, layer_xml, nested }
+import ./reading
+import ./report
+import ./sketches { Drawn, Form }
+
+type Label = a | b | c
+type Spot = top | inside | base
+
+// A layer that's skipped leaves a gap, or a pit that stops short of the ground.
+data Noted {
+  drawn: Drawn,
+  secondary: Form?,
+  label: Label?,
+  concern: OneInFour,
+  skip: OneInFour,
+  failure: Spot?,
+}
+
+type OneInFour = Int where 0 <= it <= 3
+type Stack = List<Noted> where it.size <= 5
+type Day = Int where 1 <= it <= 4
+data Dig { is_at_aspen: Bool, day: Day, stack: Stack, has_column_that_held: Bool }
+type Digs = List<Dig> where 1 <= it.size <= 8
+type Width = Int where 1 <= it <= 4
+
+// What's in the field book. Heights are in whole centimeters above the ground.
+data Entry { bottom: Int, top: Int, noted: Noted, name: Label? }
+data Page { site: Text, label: Text, entries: List<Entry>, failures: List<Int>, dig: Dig }
+
+fn Page.new(dig: Dig, minute: Int) -> Page {
+  var entries = List<Entry>(), failures = List<Int>(), top = 0
+  for noted in dig.stack {
+    bottom = top
+    top += noted.drawn.thickness + 1
+    match noted.failure {
+      some(:top) => failures.push(top)
+      some(:inside) => failures.push(top - 1)
+      some(:base) => failures.push(bottom)
+      none => {}
+    }
+
+    // A file that repeats a name is refused.
+    name = if entries.any(entry => entry.name == noted.label) { none } else { noted.label }
+    if noted.skip != 2 { entries.push(Entry { bottom, top, noted, name }) }
+  }
+
+  site = if dig.is_at_aspen { "Aspen" } else { "Bowl" }
+  Page { site, label: "2027-01-0{dig.day} 09:0{minute}", entries, failures, dig }
+}
+
+fn Entry.xml(self) -> Text {
+  drawn = @noted.drawn
+  more = nested("grainFormSecondary", @noted.secondary?.code else "")
+    + nested("layerOfConcern", "{@noted.concern == 2}")
+    + nested("metaData/comment", if @name is some(name) { "name: {name.name}" } else { "" })
+  layer_xml("{@top}", "{@top - @bottom}", drawn.form.code, drawn.firmness.code, more)
+}
+
+fn Page.xml(self) -> Text {
+  var tests = @failures.map(at => failure_xml("ComprTest", "{at}", nested("testScore", "{at}")))
+  if @dig.has_column_that_held { tests.push(nested("ComprTest/noFailure", "")) }
+  Document {
+    site: @site,
+    time: @label.replace(" ", "T") + ":00",
+    direction: "bottom up",
+    snow_height: "{@dig.stack.sum(noted => noted.drawn.thickness + 1)}",
+    layers: @entries.map(entry => entry.xml()),
+    tests,
+  }.xml()
+}
+
+fn Entry.cell(self) -> Text {
+  secondary = if @noted.secondary is some(form) { "({form.code})" } else { "" }
+  "{@bottom}-{@top} {@noted.drawn.form.code}{secondary} {@noted.drawn.firmness.code}"
+}
+
+fn Entry.is_facets_or_hoar(self) -> Bool {
+  @noted.drawn.form is :facets | :hoar or @noted.secondary == :hoar
+}
+
+fn Page.is_weak(self, entry: Entry) -> Bool {
+  has_failed = @failures.any(at => entry.bottom < at <= entry.top)
+  entry.name is not none or entry.noted.concern == 2 or entry.is_facets_or_hoar() or has_failed
+}
+
+fn Page.results_for(self, entry: Entry) -> List<Text> {
+  var results = @failures
+    .filter(at => entry.bottom <= at <= entry.top)
+    .map(at => if at == entry.bottom { "CT{at} (at its base)" } else { "CT{at}" })
+  if @dig.has_column_that_held { results.push("CTN (whole pit)") }
+  results
+}
+
+// What a line has in the column that starts at `start`. Two spaces end a cell.
+fn cell_at(line: Str, start: Size) -> Text { line[min(start, line.size)..].cut_text("  ").0 }
+
+fn column_of(header: Str, title: Str) -> Size {
+  header.find_bytes(title) else panic("the header has this column")
+}
+
+// A numbered row, gathered from all of a site's tables, with a cell for each pit.
+data Row { is_starred: Bool, name: Text, cells: List<Text> }
+
+fn read_rows(tables: [Text], pages: [Page], width: Width) -> Map<Int, Row> {
+  var rows = Map<Int, Row>()
+  for at, text in tables {
+    lines = text.lines()
+    shown = pages[at * width..].first_items(width)
+    expect lines[0].words().list()[1..].join(" ") == shown.map(page => page.label).join(" ")
+
+    var above = Int.max_value()
+    for line in lines[2..] {
+      mark = line.trim().cut(' ').0
+      number = mark.trim_prefix("*").to_int() else panic("a row starts with its number")
+      expect number < above
+      above = number
+
+      (is_starred, name) = (mark.starts_with("*"), cell_at(line, column_of(lines[0], "Layer")))
+      edit row =
+        rows.get_or_insert(number, Row { is_starred, name, cells: List.filled(pages.size, "") })
+      expect row.is_starred == is_starred and row.name == name
+      for offset, page in shown {
+        row.cells[at * width + offset] = cell_at(line, column_of(lines[0], page.label))
+      }
+    }
+  }
+
+  rows
+}
+
+fn Row.entry(self, at: Size, pages: [Page]) -> Entry? {
+  pages[at].entries.first_where(entry => entry.cell() == @cells[at].trim_suffix(" ?"))
+}
+
+fn expect_row_is_true(row: Row, pages: [Page]) {
+  entries = List.filled_by(pages.size, at => row.entry(at, pages))
+  is_weak = any at, page in pages { entries[at] is some(entry) and page.is_weak(entry) }
+  expect row.is_starred == is_weak
+
+  for at, entry in entries {
+    is_missing = is_weak and entries[..at].any(earlier => earlier is not none)
+    if entry is none {
+      expect row.cells[at] == if is_missing { "unlocated" } else { "" }
+    }
+  }
+
+  names = Set.of(entries.filter_map(entry => entry?.name.map(label => Text(label.name))))
+  expect row.name == names.keys().join(" and ")
+}
+
+fn expect_history_is_true(history: Str, row: Row, pages: [Page]) {
+  lines = history.lines()
+  header = lines.first_where(line => line.starts_with("Pit")) else panic("a history has a header")
+  var expected = List<(Text, Text, Text)>()
+  for at, page in pages {
+    if row.entry(at, pages) is some(entry) {
+      var notes = page.results_for(entry)
+      if row.cells[at].ends_with("?") { notes.insert(0, "doubtful match") }
+      expected.push((page.label, "{entry.bottom}-{entry.top}", notes.join(", ")))
+    } else if not expected.is_empty() {
+      expected.push((page.label, "unlocated", "expected"))
+    }
+  }
+
+  printed = lines.filter(line => line.starts_with("2027")).map(line => {
+    notes = cell_at(line, column_of(header, "Tests"))
+    is_a_guess = notes.starts_with("expected") and not notes.contains("CT")
+    height = cell_at(line, column_of(header, "Height"))
+    (cell_at(line, 0), height, if is_a_guess { Text("expected") } else { notes })
+  })
+
+  expect printed == expected
+}
+
+// `sections` has the site's tables, its histories and its closing list.
+fn expect_site_is_true(sections: [Text], pages: [Page], width: Width) {
+  table_count = pages.size.ceil_div(width)
+  rows = read_rows(sections[..table_count], pages, width)
+  numbers = rows.keys().sorted()
+  expect numbers == List.filled_by(rows.size, at => at + 1)
+
+  from_ground = rows.entry_list().sorted_by(entry => entry.key).map(entry => entry.value)
+  for at, page in pages {
+    expect from_ground.filter_map(row => row.entry(at, pages)) == page.entries
+  }
+
+  var histories = List<Text>(), unlocated = List<Text>()
+  for index, row in reverse from_ground {
+    expect_row_is_true(row, pages)
+    if row.cells.last() == "unlocated" { unlocated.push("*{index + 1}") }
+    if row.name.is_empty() { continue }
+
+    history = sections[table_count + histories.size]
+    histories.push(history)
+    expect history.starts_with("Layer {index + 1}: {row.name}\n")
+    expect history.contains("this name too")
+      == (from_ground.count(each => each.name == row.name) > 1)
+    expect_history_is_true(history, row, pages)
+  }
+
+  expect sections.size == table_count + histories.size + 1
+  closing = sections[sections.size - 1].lines()
+  expect closing[0].starts_with("No weak layer") == unlocated.is_empty()
+  expect closing[min(2, closing.size)..].map(line => Text(line.trim().cut(' ').0)) == unlocated
+}
+
+test "the report says just what was recorded, and what's still unlocated" (
+  digs: Digs,
+  width: Width,
+) {
+  pages = List.filled_by(digs.size, at => Page(digs[at], at))
+  printed = report.season_report(pages.map(page => reading.read_pit(page.xml())), width)
+  site_names = Set.of(pages.map(page => page.site)).keys().sorted()
+  sites = printed.split_text("\n== ")
+    .list()[1..]
+    .map(text => text.split_text("\n\n").map(part => Text(part)))
+  expect sites.map(sections => sections[0]) == site_names.map(name => "{name} ==")
+
+  for at, name in site_names {
+    in_order = pages.filter(page => page.site == name).sorted_by(page => page.label[..])
+    expect_site_is_true(sites[at][1..], in_order, width)
+  }
+}
