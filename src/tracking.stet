@@ -1,5 +1,6 @@
 // Follows every layer at one site through its pits.
 import ./alignment { Confidence, Match, Pair, Sought, View }
+import ./grouping
 import ./heights { Span }
 import ./ordering
 import ./outline { Outline }
@@ -199,6 +200,8 @@ pub fn Site.add_in_outline(edit self, take pit: Pit) {
 
 // `decided` has the matches from the pit's outline, which only give way to names.
 fn Site.add_as_recorded(edit self, take pit: Pit, decided: [Match]) {
+  claim @pits == old @pits + [old pit]
+
   pairs = decided.map(matched => matched.pair)
   named = alignment.namesakes(@known(), pit.layers).sorted_by(pair => not pairs.has(pair))
   doubted = decided.filter(matched => matched.confidence == :doubtful)
@@ -223,6 +226,8 @@ pub fn Site.is_weak(self, track: Track) -> Bool {
 }
 
 fn track_site(dug: [Pit]) -> Site {
+  claim result.pits == dug
+
   var in_outline = Outline(), site = Site()
   for pit in dug {
     in_outline.add(pit)
@@ -232,8 +237,20 @@ fn track_site(dug: [Pit]) -> Site {
   site
 }
 
-// Returns the sites in order of name. Pits dug at the same moment keep the order they came in.
+// Every pit is at one site, once, in order of time. The sites are in order of name.
 pub fn track_season(season: [Pit]) -> List<Site> {
-  in_order = season.sorted_by(pit => (pit.site.key[..], pit.dug_at))
-  in_order.chunks_by(pit => pit.site.key[..]).map(dug => track_site(dug))
+  claim is_permutation(result.flat_map(site => site.pits), season)
+  claim every site in result { grouping.is_one_site_in_order(site.pits) }
+  claim every i in 1..result.size { result[i - 1].pits[0].site.key < result[i].pits[0].site.key }
+
+  grouped = grouping.by_site(season)
+  var sites = List<Site>()
+  for at, dug in grouped {
+    invariant sites.size == at and every i in 0..at { sites[i].pits == grouped[i] }
+    invariant sites.flat_map(site => site.pits) == grouped[..at].flat_map(each => each)
+
+    sites.push(track_site(dug))
+  }
+
+  sites
 }
