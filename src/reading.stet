@@ -1,8 +1,10 @@
 // Turns a CAAML document into a Pit, or says what's wrong with it.
+part proofs/reading
+
 import time
-import ./caaml { BadProfile, Caaml, LayerRecord, TestRecord }
+import ./caaml { BadProfile, Caaml, LayerRecord, Measure, Profile, TestRecord }
 import ./fields
-import ./heights { Direction, Ruler }
+import ./heights { Direction, Length, Ruler, Span }
 import ./pits { Layer, Name, Pit }
 import ./snow { Grain, Hardness }
 import ./stability { TestResult }
@@ -63,8 +65,24 @@ fn read_layer(record: LayerRecord, ruler: Ruler) -> Layer {
   }
 }
 
-// Returns the layers from the ground up, whatever order they were listed in.
+// Two layers of no thickness at one height don't overlap, but have no order either.
+spec fn is_under(lower: Span, upper: Span) -> Bool { lower.top <= upper.bottom and lower != upper }
+
+spec fn is_stacked(layers: [Layer]) -> Bool {
+  every upper in 0..layers.size {
+    every lower in 0..upper { is_under(layers[lower].span, layers[upper].span) }
+  }
+}
+
+// Returns the layers in the order that they're listed.
 fn read_layers(records: [LayerRecord], ruler: Ruler) -> List<Layer> {
+  claim if succeeds { result.size == records.size }
+  claim if succeeds {
+    every at, record in records {
+      read_layer(record, ruler) returns _ and read_layer(record, ruler) == result[at]
+    }
+  }
+
   var layers = List<Layer>(), names = Set<Text>()
   for index, record in records {
     layer = read_layer(record, ruler) catch problem {
@@ -82,11 +100,18 @@ fn read_layers(records: [LayerRecord], ruler: Ruler) -> List<Layer> {
     layers.push(layer)
   }
 
-  layers.sort_by(layer => (layer.span.bottom, layer.span.top))
-  for i in 1..layers.size {
-    (lower, upper) = (layers[i - 1].span, layers[i].span)
+  layers
+}
 
-    // Two layers of no thickness at one height don't overlap, but have no order either.
+// Returns the layers from the ground up, whatever order they were listed in.
+fn stacked(listed: [Layer]) -> List<Layer> {
+  claim if succeeds { is_permutation(result, listed) and is_stacked(result) }
+
+  layers = listed.sorted_by(layer => (layer.span.bottom, layer.span.top))
+  for i in 1..layers.size {
+    invariant is_stacked(layers[..min(i, layers.size)])
+
+    (lower, upper) = (layers[i - 1].span, layers[i].span)
     if lower.top > upper.bottom or lower == upper {
       fail BadProfile { reason: "the layers {lower} and {upper} cm above the ground overlap" }
     }
@@ -96,6 +121,13 @@ fn read_layers(records: [LayerRecord], ruler: Ruler) -> List<Layer> {
 }
 
 fn read_tests(records: [TestRecord], ruler: Ruler) -> List<TestResult> {
+  claim if succeeds { result.size == records.size }
+  claim if succeeds {
+    every at, record in records {
+      TestResult.read(record, ruler) returns _ and TestResult.read(record, ruler) == result[at]
+    }
+  }
+
   var tests = List<TestResult>()
   for index, record in records {
     tests.push(TestResult.read(record, ruler)) catch problem {
@@ -106,8 +138,31 @@ fn read_tests(records: [TestRecord], ruler: Ruler) -> List<TestResult> {
   tests
 }
 
-pub fn read_pit(document: [u8]) -> Pit {
-  profile = Caaml.parse(document)
+spec fn ruler_of(profile: Profile, snow_height: Length) -> Ruler {
+  Ruler {
+    direction: if profile.direction == "top down" { :top_down } else { :bottom_up },
+    snow_height,
+  }
+}
+
+fn pit_from(profile: Profile) -> Pit {
+  // No layer or test is lost, repeated or made up.
+  claim if succeeds {
+    read_layers(profile.layers, ruler_of(profile, result.snow_height)) returns listed
+      and is_permutation(result.layers, listed)
+      and is_stacked(result.layers)
+  }
+
+  claim if succeeds {
+    read_tests(profile.tests, ruler_of(profile, result.snow_height)) returns tests
+      and tests == result.tests
+  }
+
+  claim if succeeds {
+    profile.snow_height is some(written)
+      and heights.parse_length(written.number, written.unit) == result.snow_height
+  }
+
   site = Name(fields.required("locRef/name", profile.site))
   written_time = fields.required("timePosition", profile.time)
   (dug_at, label) = parse_time(written_time) else fail BadProfile {
@@ -120,6 +175,8 @@ pub fn read_pit(document: [u8]) -> Pit {
   // This isn't guessed from the layers, since a pit may stop short of the ground.
   snow_height = fields.length("the snow height, hS,", profile.snow_height)
   ruler = Ruler { direction, snow_height }
-  layers = read_layers(profile.layers, ruler)
+  layers = stacked(read_layers(profile.layers, ruler))
   Pit { site, dug_at, label, snow_height, layers, tests: read_tests(profile.tests, ruler) }
 }
+
+pub fn read_pit(document: [u8]) -> Pit { pit_from(Caaml.parse(document)) }

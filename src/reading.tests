@@ -1,4 +1,4 @@
-import ./documents { Document, layer_xml, nested, sample }
+import ./documents { Document, failure_xml, layer_xml, nested, sample }
 
 fn refusal(xml: Str) -> Text {
   _ = read_pit(xml) catch problem { return problem.reason }
@@ -67,6 +67,36 @@ test "layers that can't be told apart are refused" {
   films = [layer_xml("5", "0", "SH", "F"), layer_xml("5", "0", "IF", "I")]
   expect refusal(Document { layers: films }.xml())
     == "the layers 95-95 and 95-95 cm above the ground overlap"
+}
+
+// In millimeters above the ground, in 12 mm of snow. These often overlap, or reach below the
+// ground.
+type Place = Int where 0 <= it <= 12
+type Depth = Int where 0 <= it <= 3
+type Slices = List<(Place, Depth)> where it.size <= 4
+
+fn read_from(direction: Str, slices: [(Place, Depth)], failed_at: Place) -> Pit? {
+  places = slices.map(slice => slice.0) + [failed_at]
+  readings = places.map(place => "{if direction == "top down" { 12 - place } else { place }}e-1")
+  layers = List.filled_by(slices.size, at => layer_xml(readings[at], "0.{slices[at].1}", "RG", "P"))
+  tests = [failure_xml("ComprTest", readings[slices.size], "")]
+  read_pit(Document { direction, snow_height: "1.2", layers, tests }.xml()) catch BadProfile(_) {
+    none
+  }
+}
+
+test "a pit is refused from both ends or from neither" (slices: Slices, failed_at: Place) {
+  from_top = read_from("top down", slices, failed_at)
+  expect from_top == read_from("bottom up", slices.reversed(), failed_at)
+
+  is_in_snow = slices.all(((top, thickness)) => thickness <= top)
+  are_apart = every i, (top, thickness) in slices {
+    slices[..i].all(
+      other => other != slices[i] and (other.0 <= top - thickness or top <= other.0 - other.1)
+    )
+  }
+
+  expect (from_top is not none) == (is_in_snow and are_apart)
 }
 
 test "a damaged file is read or refused, without a crash" (position: u16, byte: u8) {
