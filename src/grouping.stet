@@ -21,29 +21,20 @@ pub fn by_site(season: [Pit]) -> List<List<Pit>> {
   claim every i in 1..result.size { result[i - 1][0].site.key < result[i][0].site.key }
 
   in_order = season.sorted_by(pit => (pit.site.key[..], pit.dug_at))
-  prove is_sorted(in_order)
-  var sites = List<List<Pit>>(), start: Size = 0
-  for at, pit in in_order {
-    invariant start <= at
-      and (start < at
-        or at == 0
-        or at == in_order.size
-        or in_order[at - 1].site.key < in_order[at].site.key)
-    invariant if at == in_order.size { start == at }
-    invariant sites.flat_map(dug => dug) == in_order[..start]
+  spec sorted = in_order
+  prove is_sorted(sorted)
+  var sites = List<List<Pit>>()
+  for at, pit in take in_order {
+    invariant sites.flat_map(dug => dug) == sorted[..at]
     invariant every dug in sites { is_one_site_in_order(dug) }
     invariant every i in 1..sites.size { sites[i - 1][0].site.key < sites[i][0].site.key }
-    invariant if start < in_order.size and sites.size > 0 {
-      sites[sites.size - 1][0].site.key < in_order[start].site.key
-    }
+    invariant if at == 0 { sites.size == 0 } else { sites.last()?.last() == sorted[at - 1] }
 
-    invariant every i in start..min(at + 1, in_order.size) {
-      in_order[i].site.key == in_order[start].site.key
+    if edit sites.last() is some(dug) and dug[0].site.key == pit.site.key {
+      dug.push(pit)
+    } else {
+      sites.push([pit])
     }
-
-    if in_order.get(at + 1)?.site.key == pit.site.key { continue }
-    sites.push(copy in_order[start..=at])
-    start = at + 1
   }
 
   sites
