@@ -1,7 +1,8 @@
 # Notes
 
 ## Open questions
-None.
+- Should facets that round off step by step, as in FC, then RG(FC), then RG, stay on one row? They
+  did, and so did hoar, which is against rule 5. Now the last is left unlocated unless it's named.
 
 ## Rules that must always hold
 1. Matched layers never cross: if one is below another in any pit, it's below it in every pit.
@@ -25,6 +26,8 @@ None.
   name, a grain or hardness code is unknown, a single element is repeated, or it has a DOCTYPE.
 - Lengths are rounded to 0.001 cm, and can't be over 1,000 m. Slope angle isn't allowed for.
 - A layer is weak if it's named, flagged as a concern, made of facets or hoar, or failed in a test.
+- A layer is made of facets or hoar if that's its main grain, or its second grain is surface hoar.
+  From then on it only matches layers with facets or hoar as either grain, until I name one with none.
 - A layer that's weak in one pit is weak all season. An unmatched layer that isn't weak gets a blank
   cell, and is looked for again all the same.
 - A failure on a boundary makes the lower layer weak, and is in both layers' histories. The upper one

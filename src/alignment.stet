@@ -7,7 +7,7 @@
 // and surface melt.
 import ./heights { Cm, Span }
 import ./likeness
-import ./pits { Layer, Name }
+import ./pits { Layer, Name, has_no_facets_or_hoar }
 import ./snow { Class }
 
 // How far a distance may change, in cm and as a share of itself, for `tolerance_cost` points.
@@ -49,11 +49,21 @@ pub data Sought {
   seen_at: Moment,
   expected: Span,                 // Where it was, or should have been, in the previous pit.
   name: Name?,                    // From whichever pit named it.
+  needs_weak_grains: Bool,        // It was once facets or hoar, and has had some ever since.
   may_have_melted: Bool = false,  // The surface has been down to it since it was last seen.
 }
 
 pub fn Sought.new(layer: Layer, seen_at: Moment) -> Sought {
-  Sought { layer, seen_at, expected: layer.span, name: layer.name }
+  needs_weak_grains = layer.is_persistent()
+  Sought { layer, seen_at, expected: layer.span, name: layer.name, needs_weak_grains }
+}
+
+pub fn Sought.found_again(self, layer: Layer, seen_at: Moment) -> Sought {
+  Sought {
+    ..Sought(layer, seen_at),
+    name: @name else layer.name,
+    needs_weak_grains: layer.is_persistent() or (@needs_weak_grains and layer.has_weak_grains()),
+  }
 }
 
 // A position in each of the two lists.
@@ -153,6 +163,7 @@ fn match_points(
 ) -> F64? {
   if is_same_name(target.name, layer.name) { return fixed_points }
   if is_spoken_for or (target.name is not none and layer.name is not none) { return none }
+  if target.needs_weak_grains and not layer.has_weak_grains() { return none }
 
   elapsed = dug_at - target.seen_at
   if is_by_top {
@@ -260,6 +271,7 @@ spec fn may_be_matched(target: Sought, layer: Layer) -> Bool {
   }
 
   not likeness.hides_weakness(target.layer, layer)
+    and not (target.needs_weak_grains and has_no_facets_or_hoar(layer))
 }
 
 // The lists, and the matches, run from the ground up. No match crosses one of the `fixed` pairs.

@@ -1,7 +1,7 @@
 // Scores how likely it is that one layer is another at a later date, by their looks alone.
 // The scores are points, and an ordinary layer that hasn't changed earns 100.
 import ./heights { Length }
-import ./pits { Layer, is_facets_or_hoar, is_made_of_facets_or_hoar }
+import ./pits { Layer, has_no_facets_or_hoar, is_made_of_facets_or_hoar }
 import ./snow { Class, Grain }
 
 const ordinary_points = 100.0
@@ -127,8 +127,7 @@ fn thickness_cost(before: Layer, after: Layer) -> F64 {
 // The points for everything but thickness.
 fn looks(before: Layer, after: Layer, elapsed: Duration, bed: Class?) -> F64? {
   // Such a match would tell the forecaster that a weak layer had healed, on no evidence.
-  keeps_weak_grains = after.is_persistent() or after.secondary?.class.is_persistent == true
-  if before.is_persistent() and not keeps_weak_grains { return none }
+  if before.is_persistent() and not after.has_weak_grains() { return none }
 
   grains = try best_grain_points(before, after)
   grains - hardness_cost(before, after) - youth_cost(before, after, bed, elapsed)
@@ -151,7 +150,5 @@ pub fn score_tops(before: Layer, after: Layer, elapsed: Duration, bed: Class? = 
 }
 
 pub spec fn hides_weakness(before: Layer, after: Layer) -> Bool {
-  is_made_of_facets_or_hoar(before)
-    and not is_facets_or_hoar(after.primary)
-    and not is_facets_or_hoar(after.secondary)
+  is_made_of_facets_or_hoar(before) and has_no_facets_or_hoar(after)
 }

@@ -45,6 +45,16 @@ pub fn Layer.is_persistent(self) -> Bool {
   @primary?.class.is_persistent == true or @secondary?.class == :surface_hoar
 }
 
+pub spec fn has_no_facets_or_hoar(layer: Layer) -> Bool {
+  not is_facets_or_hoar(layer.primary) and not is_facets_or_hoar(layer.secondary)
+}
+
+pub fn Layer.has_weak_grains(self) -> Bool {
+  claim result == not has_no_facets_or_hoar(self)
+
+  @primary?.class.is_persistent == true or @secondary?.class.is_persistent == true
+}
+
 pub fn Pit.is_above_snow(self, span: Span) -> Bool { span.bottom >= @snow_height }
 
 pub spec fn is_weak_in(pit: Pit, layer: Layer) -> Bool {

@@ -146,6 +146,15 @@ fn expect_row_is_true(row: Row, pages: [Page]) {
     }
   }
 
+  // Once it's facets or hoar, it has some until a repeated name says otherwise.
+  var needs_some = false, has_name = false
+  for entry in entries.filter_map(each => each) {
+    has_some = entry.is_facets_or_hoar() or entry.noted.secondary == :facets
+    expect has_some or not needs_some or (has_name and entry.name is not none)
+    needs_some = entry.is_facets_or_hoar() or (needs_some and has_some)
+    has_name = has_name or entry.name is not none
+  }
+
   names = Set.of(entries.filter_map(entry => entry?.name.map(label => Text(label.name))))
   expect row.name == names.keys().join(" and ")
 }

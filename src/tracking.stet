@@ -78,10 +78,9 @@ fn Track.new(earlier_pits: Size, pit: Pit, position: Size) -> Track {
 }
 
 fn Track.located(self, pit: Pit, position: Size, confidence: Confidence) -> Track {
-  seen = Sought(pit.layers[position], pit.dug_at)
   Track {
     sightings: @sightings + [:located(position, confidence)],
-    latest: Sought { ..seen, name: @latest.name else seen.name },
+    latest: @latest.found_again(pit.layers[position], pit.dug_at),
   }
 }
 

@@ -40,6 +40,16 @@ test "hoar that appears where hoar melted out is only a doubtful match" {
   expect track_season(season)[0].tracks[1].sightings[3] == :located(1, :doubtful)
 }
 
+test "facets and hoar don't become plain snow by way of a layer with a few facets" {
+  first = "50 RG P, 3 {each("SH", "FC", "DH")} 4F"
+  expect tracked([first, "50 RG P, 3 RG/FC 4F", "50 RG P, 3 RG 4F"]) == ["000", "11?", "..1"]
+  expect tracked([first, "50 RG P, 3 RG/FC 4F", "50 RG P, 3 RG/FC 4F"]) == ["000", "111"]
+}
+
+test "a layer that I said has lost its facets is followed as plain snow" {
+  expect tracked(["50 RG P, 3 FC 4F A", "50 RG P, 3 RG 4F A", "50 RG P, 3 RG 4F"]) == ["000", "111"]
+}
+
 test "a pit that stops short of the ground leaves the deep layers unlocated" {
   full = "15 DH F, 60 RG P, 1 SH F, 30 RG 1F"
   var season = weekly_pits([full, full, full])
