@@ -259,13 +259,13 @@ fn confidence_in(target: Sought, layer: Layer, has_thin_evidence: Bool) -> Confi
   if has_thin_evidence or target.may_have_melted { :doubtful } else { :firm }
 }
 
-spec fn is_sound(pair: Pair, known: [Sought], layers: [Layer]) -> Bool {
+pub spec fn is_sound(pair: Pair, known: [Sought], layers: [Layer]) -> Bool {
   pair.sought < known.size
     and pair.found < layers.size
     and may_be_matched(known[pair.sought], layers[pair.found])
 }
 
-spec fn may_be_matched(target: Sought, layer: Layer) -> Bool {
+pub spec fn may_be_matched(target: Sought, layer: Layer) -> Bool {
   if target.name is some(known_as) and layer.name is some(called) {
     return known_as.key == called.key
   }

@@ -2,6 +2,7 @@
 import ./alignment { Confidence, Match, Pair, Sought, View }
 import ./grouping
 import ./heights { Span }
+import ./lineage
 import ./ordering
 import ./outline { Outline }
 import ./pits { Layer, Pit, is_weak_in }
@@ -23,6 +24,7 @@ pub type Site { pub readonly pits: List<Pit> = [], pub readonly tracks: List<Tra
   }
   claim every pit in 0..@pits.size { never_cross(@tracks, pit) }
   claim every pit in 0..@pits.size { holds_layers(@tracks, pit, @pits[pit].layers.size) }
+  claim every track in @tracks { is_one_layer(track, @pits) }
 
 // The position of a track's layer in a pit, if it was located there.
 pub spec fn position_in(track: Track, pit: Int) -> Int? {
@@ -36,6 +38,23 @@ pub spec fn layer_in(track: Track, dug: [Pit], pit: Int) -> Layer? {
   } else {
     none
   }
+}
+
+// The layers that were located, in order of time.
+spec fn layers_on(sightings: [Sighting], dug: [Pit]) -> [Layer] {
+  (some(sighting), some(pit)) = (sightings.last(), dug.last()) else return []
+  earlier = layers_on(sightings[..sightings.size - 1], dug[..dug.size - 1])
+  if sighting is :located(position, _) and pit.layers.get(position) is some(layer) {
+    earlier + [layer]
+  } else {
+    earlier
+  }
+}
+
+spec fn is_one_layer(track: Track, dug: [Pit]) -> Bool {
+  opaque
+  seen = layers_on(track.sightings, dug)
+  lineage.sums_up(track.latest, seen) and lineage.is_never_passed_off(seen)
 }
 
 // Of two tracks, the lower has the lower layer. This holds in every pit, so they can't cross.
@@ -70,26 +89,79 @@ spec fn is_never_dropped(track: Track) -> Bool {
 
 pub fn Site.new() -> Site { Site {} }
 
-fn Track.new(earlier_pits: Size, pit: Pit, position: Size) -> Track {
+spec fn is_new(track: Track) -> Bool {
+  every at in 0..track.sightings.size - 1 { track.sightings[at] is :not_yet_seen }
+}
+
+// `track` is `earlier` with one more sighting.
+spec fn continues(track: Track, earlier: Track) -> Bool {
+  track.sightings.size == earlier.sightings.size + 1
+    and every at, sighting in earlier.sightings { track.sightings[at] == sighting }
+}
+
+fn Site.new_track(self, pit: Pit, position: Size) -> Track {
+  require position < pit.layers.size
+
+  claim result.sightings.size == @pits.size + 1 and is_new(result)
+  claim result.sightings[@pits.size] == :located(position, :firm)
+  claim is_one_layer(result, @pits + [pit])
+
+  proof nothing_is_on(List.filled(@pits.size, Sighting.not_yet_seen), @pits)
+  proof lineage.starts_a_row(pit.layers[position], pit.dug_at)
   Track {
-    sightings: List.filled(earlier_pits, Sighting.not_yet_seen) + [:located(position, :firm)],
+    sightings: List.filled(@pits.size, Sighting.not_yet_seen) + [:located(position, :firm)],
     latest: Sought(pit.layers[position], pit.dug_at),
   }
 }
 
-fn Track.located(self, pit: Pit, position: Size, confidence: Confidence) -> Track {
+fn Site.located_track(self, pit: Pit, matched: Match) -> Track {
+  proved require alignment.is_sound(matched.pair, @tracks.map(track => track.latest), pit.layers)
+
+  claim continues(result, @tracks[matched.pair.sought])
+  claim result.sightings[@pits.size] == :located(matched.pair.found, matched.confidence)
+  claim result.latest.seen_at == pit.dug_at
+    and result.latest.expected == pit.layers[matched.pair.found].span
+  claim is_one_layer(result, @pits + [pit])
+
+  (track, layer) = (@tracks[matched.pair.sought], pit.layers[matched.pair.found])
+  proof lineage.joins_a_row(track.latest, layers_on(track.sightings, @pits), layer, pit.dug_at)
+  proof one_more_pit(track.sightings, @pits, :located(matched.pair.found, matched.confidence), pit)
   Track {
-    sightings: @sightings + [:located(position, confidence)],
-    latest: @latest.found_again(pit.layers[position], pit.dug_at),
+    sightings: track.sightings + [:located(matched.pair.found, matched.confidence)],
+    latest: track.latest.found_again(layer, pit.dug_at),
   }
 }
 
-fn Track.unlocated(self, pit: Pit, expected: Span) -> Track {
-  may_have_melted = @latest.may_have_melted or pit.is_above_snow(expected)
+fn Site.unlocated_track(self, pit: Pit, index: Size, expected: Span) -> Track {
+  require index < @tracks.size
+
+  claim continues(result, @tracks[index]) and result.sightings[@pits.size] == :unlocated(expected)
+  claim result.latest.seen_at == @tracks[index].latest.seen_at
+    and result.latest.expected == expected
+  claim is_one_layer(result, @pits + [pit])
+
+  track = @tracks[index]
+  proof one_more_pit(track.sightings, @pits, :unlocated(expected), pit)
+  may_have_melted = track.latest.may_have_melted or pit.is_above_snow(expected)
   Track {
-    sightings: @sightings + [:unlocated(expected)],
-    latest: Sought { ..@latest, expected, may_have_melted },
+    sightings: track.sightings + [:unlocated(expected)],
+    latest: Sought { ..track.latest, expected, may_have_melted },
   }
+}
+
+proof fn nothing_is_on(sightings: [Sighting], dug: [Pit]) {
+  require every sighting in sightings { sighting is :not_yet_seen }
+  claim layers_on(sightings, dug).size == 0
+}
+
+proof fn one_more_pit(sightings: [Sighting], dug: [Pit], sighting: Sighting, pit: Pit) {
+  spec earlier = layers_on(sightings, dug)
+  claim layers_on(sightings + [sighting], dug + [pit])
+    == if sighting is :located(position, _) and pit.layers.get(position) is some(layer) {
+      earlier + [layer]
+    } else {
+      earlier
+    }
 }
 
 // The last of the pits before `end` that had the layer, and its position there.
@@ -114,12 +186,24 @@ spec fn carries_over(merged: [Track], tracks: [Track], count: Int, pit: Int) -> 
     }
 }
 
+// A layer of the latest pit continues the track that it was matched to, or else starts a new one.
+spec fn joins_as_matched(track: Track, earlier: [Track], matches: [Match]) -> Bool {
+  some(:located(position, confidence)) = track.sightings.last() else return true
+  (is_new(track) or any each in matches { each.pair.found == position }) and every each in matches {
+    if each.pair.found == position {
+      each.confidence == confidence
+        and earlier.get(each.pair.sought) is some(sought)
+        and continues(track, sought)
+    }
+  }
+}
+
 // Merges a pit's layers into the tracks. Between two matches, the tracks that weren't found and the
 // layers that are new go in order of height.
 fn Site.merged_tracks(self, added: Pit, matches: [Match], settling: Settling) -> List<Track> {
   proved require every i in 1..matches.size { matches[i - 1].pair.is_below(matches[i].pair) }
   proved require every each in matches {
-    each.pair.sought < @tracks.size and each.pair.found < added.layers.size
+    alignment.is_sound(each.pair, @tracks.map(track => track.latest), added.layers)
   }
 
   claim every track in result {
@@ -129,6 +213,8 @@ fn Site.merged_tracks(self, added: Pit, matches: [Match], settling: Settling) ->
   claim every pit in 0..=@pits.size { never_cross(result, pit) }
   claim every pit in 0..@pits.size { holds_layers(result, pit, @pits[pit].layers.size) }
   claim holds_layers(result, @pits.size, added.layers.size)
+  claim every track in result { is_one_layer(track, @pits + [added]) }
+  claim every track in result { joins_as_matched(track, @tracks, matches) }
 
   var merged = List<Track>(), sought: Size = 0, found: Size = 0, matched: Size = 0
   while sought < @tracks.size or found < added.layers.size {
@@ -136,21 +222,26 @@ fn Site.merged_tracks(self, added: Pit, matches: [Match], settling: Settling) ->
 
     invariant holds_layers(merged, @pits.size, found)
     invariant every pit in 0..@pits.size { carries_over(merged, @tracks, sought, pit) }
+    invariant every track in merged { is_one_layer(track, @pits + [added]) }
+    invariant every track in merged { joins_as_matched(track, @tracks, matches) }
+    invariant every at, each in matches {
+      (at < matched) == (each.pair.found < found) and (at < matched) == (each.pair.sought < sought)
+    }
 
     next = matches.get(matched)?.pair else Pair { sought: @tracks.size, found: added.layers.size }
     if sought < next.sought {
       expected = settling.span(@tracks[sought].latest.expected)
       if found == next.found or is_centered_lower(expected, added.layers[found].span) {
-        merged.push(@tracks[sought].unlocated(added, expected))
+        merged.push(@unlocated_track(added, sought, expected))
         sought += 1
         continue
       }
     }
 
     if found < next.found {
-      merged.push(Track(@pits.size, added, found))
+      merged.push(@new_track(added, found))
     } else {
-      merged.push(@tracks[sought].located(added, found, matches[matched].confidence))
+      merged.push(@located_track(added, matches[matched]))
       sought += 1
       matched += 1
     }
