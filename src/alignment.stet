@@ -74,6 +74,12 @@ pub type Confidence = firm | doubtful
 
 pub fn Pair.is_below(self, other: Pair) -> Bool { @sought < other.sought and @found < other.found }
 
+pub spec fn are_ascending(pairs: [Pair]) -> Bool {
+  every upper in 0..pairs.size {
+    every lower in 0..upper { pairs[lower].is_below(pairs[upper]) }
+  }
+}
+
 // A pit is aligned twice: first in outline (see outline.stet), and then as it was recorded. That
 // only leaves the slabs to match. `doubted` has the layers whose match in outline was doubtful.
 pub type View = outline | recorded(doubted: List<Size>)
@@ -85,6 +91,7 @@ data Candidate {
   to: Span,
   points: F64,
   is_by_top: Bool,
+  is_fixed: Bool,
   familiar_below: Size? = none,  // The nearest layer under this one that it costs to pass over.
 }
 
@@ -140,6 +147,12 @@ fn is_same_name(a: Name?, b: Name?) -> Bool {
   a is some(first) and b is some(second) and first.key == second.key
 }
 
+pub spec fn shares_a_name(pair: Pair, known: [Sought], layers: [Layer]) -> Bool {
+  known.get(pair.sought)?.name is some(known_as)
+    and layers.get(pair.found)?.name is some(called)
+    and known_as.key == called.key
+}
+
 // The pairs that share a name, in the order of `known`.
 pub fn namesakes(known: [Sought], layers: [Layer]) -> List<Pair> {
   var pairs = List<Pair>()
@@ -161,6 +174,9 @@ fn match_points(
   is_spoken_for: Bool,
   is_by_top: Bool,
 ) -> F64? {
+  claim if is_same_name(target.name, layer.name) { result is not none }
+  claim if result is not none { may_be_matched(target, layer) }
+
   if is_same_name(target.name, layer.name) { return fixed_points }
   if is_spoken_for or (target.name is not none and layer.name is not none) { return none }
   if target.needs_weak_grains and not layer.has_weak_grains() { return none }
@@ -178,7 +194,9 @@ fn match_points(
 // A layer is familiar if it would be a firm match with no other to support it.
 fn with_familiar_layers(candidates: [Candidate], layer_count: Size) -> List<Candidate> {
   claim result.size == candidates.size
-  claim every at, marked in result { marked.pair == candidates[at].pair }
+  claim every at, marked in result {
+    marked.pair == candidates[at].pair and marked.is_fixed == candidates[at].is_fixed
+  }
 
   var is_familiar = List.filled(layer_count, false)
   for candidate in candidates {
@@ -191,6 +209,23 @@ fn with_familiar_layers(candidates: [Candidate], layer_count: Size) -> List<Cand
   })
 }
 
+// The candidates before a fixed one are all below it, and those after it are all above.
+spec fn leave_room(candidates: [Candidate]) -> Bool {
+  every upper in 0..candidates.size {
+    every lower in 0..upper {
+      if candidates[lower].is_fixed or candidates[upper].is_fixed {
+        candidates[lower].pair.is_below(candidates[upper].pair)
+      }
+    }
+  }
+}
+
+spec fn crosses_none(pair: Pair, fixed: [Pair]) -> Bool {
+  every limit in fixed {
+    limit == pair or limit.is_below(pair) or pair.is_below(limit)
+  }
+}
+
 fn find_candidates(
   known: [Sought],
   layers: [Layer],
@@ -198,21 +233,58 @@ fn find_candidates(
   view: View,
   fixed: [Pair],
 ) -> List<Candidate> {
+  proved require are_ascending(fixed)
+
   claim every candidate in result { is_sound(candidate.pair, known, layers) }
+  claim leave_room(result)
+  claim every pair in fixed {
+    if shares_a_name(pair, known, layers) {
+      any candidate in result { candidate.pair == pair and candidate.is_fixed }
+    }
+  }
 
   var candidates = List<Candidate>()
   is_in_outline = view is :outline
   is_known_by_name = layers.map(layer => known.any(target => is_same_name(target.name, layer.name)))
   for sought, target in known {
+    invariant leave_room(candidates)
+    invariant every each in candidates {
+      each.pair.sought < sought
+        and crosses_none(each.pair, fixed)
+        and (not each.is_fixed or fixed.has(each.pair))
+    }
+
+    invariant every pair in fixed {
+      if pair.sought < sought and shares_a_name(pair, known, layers) {
+        any each in candidates { each.pair == pair and each.is_fixed }
+      }
+    }
+
     is_named_here = layers.any(layer => is_same_name(target.name, layer.name))
     below = fixed.last_where(pair => pair.sought <= sought)
     above = fixed.first_where(pair => pair.sought >= sought)
     for found, layer in layers {
+      invariant leave_room(candidates)
+      invariant every each in candidates {
+        (each.pair.sought < sought or (each.pair.sought == sought and each.pair.found < found))
+          and crosses_none(each.pair, fixed)
+          and (not each.is_fixed or fixed.has(each.pair))
+      }
+
+      invariant every pair in fixed {
+        if (pair.sought < sought or (pair.sought == sought and pair.found < found))
+            and shares_a_name(pair, known, layers) {
+          any each in candidates { each.pair == pair and each.is_fixed }
+        }
+      }
+
       pair = Pair { sought, found }
       if below is some(limit) and limit != pair and not limit.is_below(pair) { continue }
       if above is some(limit) and limit != pair and not pair.is_below(limit) { continue }
 
       is_fixed = below == pair
+      prove crosses_none(pair, fixed)
+      prove is_fixed == fixed.has(pair)
       are_slabs = likeness.are_slabs(target.layer, layer)
       if not (is_in_outline or is_fixed or are_slabs) { continue }
 
@@ -221,7 +293,14 @@ fn find_candidates(
       is_by_top = is_in_outline and are_slabs
       earned = match_points(target, layer, bed, dug_at, is_spoken_for, is_by_top) else continue
       points = if is_fixed { fixed_points } else { earned }
-      candidates.push(Candidate { pair, from: target.expected, to: layer.span, points, is_by_top })
+      candidates.push(Candidate {
+        pair,
+        from: target.expected,
+        to: layer.span,
+        points,
+        is_by_top,
+        is_fixed,
+      })
     }
   }
 
@@ -229,6 +308,8 @@ fn find_candidates(
 }
 
 fn best_chains(candidates: [Candidate]) -> List<Chain> {
+  proved require leave_room(candidates)
+
   claim result.size == candidates.size
   claim every at, chain in result {
     if chain.previous is some(below) {
@@ -236,22 +317,48 @@ fn best_chains(candidates: [Candidate]) -> List<Chain> {
     }
   }
 
-  var chains = List<Chain>()
+  // No chain passes over a fixed candidate.
+  claim every at, chain in result {
+    every skipped in (chain.previous else -1) + 1..at { not candidates[skipped].is_fixed }
+  }
+
+  var chains = List<Chain>(), last_fixed: Size? = none
   for candidate in candidates {
-    var best = Chain { total: candidate.gain(none), previous: none }
+    invariant if last_fixed is some(at) { at < chains.size and candidates[at].is_fixed }
+    invariant every later in (last_fixed else -1) + 1..chains.size {
+      not candidates[later].is_fixed
+    }
+
+    from_ground = if last_fixed is none { candidate.gain(none) } else { -F64.infinity() }
+    var best = Chain { total: from_ground, previous: last_fixed }
 
     // The longest chains come last, and once one is found most of the others can't beat it.
-    for at, chain in reverse chains {
+    for at in reverse (last_fixed else 0)..chains.size {
+      chain = chains[at]
       if chain.total + candidate.points <= best.total { continue }
       if not candidates[at].pair.is_below(candidate.pair) { continue }
       total = chain.total + candidate.gain(candidates[at])
       if total > best.total { best = Chain { total, previous: at } }
     }
 
+    if candidate.is_fixed { last_fixed = chains.size }
     chains.push(best)
   }
 
   chains
+}
+
+// Where the best chain ends, if any is better than matching nothing. It has every fixed candidate.
+fn best_end(candidates: [Candidate], chains: [Chain]) -> Size? {
+  require chains.size == candidates.size
+
+  claim if result is some(top) { top < candidates.size }
+  claim every later in (result else -1) + 1..candidates.size { not candidates[later].is_fixed }
+
+  last_fixed = candidates.find_last_where(candidate => candidate.is_fixed)
+  start = last_fixed else 0
+  top = start + (try chains[start..].find_max_by(chain => chain.total))
+  if last_fixed is none and chains[top].total <= 0.0 { none } else { top }
 }
 
 fn confidence_in(target: Sought, layer: Layer, has_thin_evidence: Bool) -> Confidence {
@@ -282,19 +389,29 @@ pub fn align(
   view: View,
   fixed: [Pair],
 ) -> List<Match> {
+  proved require are_ascending(fixed)
+
   claim every i in 1..result.size { result[i - 1].pair.is_below(result[i].pair) }
 
   claim every matched in result { is_sound(matched.pair, known, layers) }
+  claim every pair in fixed {
+    if shares_a_name(pair, known, layers) {
+      any matched in result { matched.pair == pair }
+    }
+  }
 
   candidates = find_candidates(known, layers, dug_at, view, fixed)
   chains = best_chains(candidates)
-  top = chains.find_max_by(chain => chain.total) else return []
-  if chains[top].total <= 0.0 { return [] }
-
-  var matches = List<Match>(), next: Size? = top
+  var matches = List<Match>(), next = best_end(candidates, chains)
   while next is some(at) {
     invariant if next is some(below) and matches.size > 0 {
       below < candidates.size and candidates[below].pair.is_below(matches[0].pair)
+    }
+
+    invariant every done in (next else -1) + 1..candidates.size {
+      if candidates[done].is_fixed {
+        any matched in matches { matched.pair == candidates[done].pair }
+      }
     }
 
     next = chains[at].previous

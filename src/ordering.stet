@@ -2,7 +2,7 @@
 //
 // The pits only put two tracks in order if one pit has both, or through other tracks that it has.
 // The rest of the order came from where unlocated layers were expected, and gives way to a match.
-import ./alignment { Pair }
+import ./alignment { Pair, are_ascending }
 import ./tracking { Track, position_in }
 
 fn share_a_pit(a: Track, b: Track) -> Bool {
@@ -34,15 +34,46 @@ pub spec fn is_allowed(order: [Size], tracks: [Track]) -> Bool {
     }
 }
 
+spec fn has_no_repeats(order: [Size]) -> Bool {
+  every upper in 0..order.size {
+    every lower in 0..upper { order[lower] != order[upper] }
+  }
+}
+
+// A track's place in an order.
+spec fn rank(order: [Size], index: Int) -> Int {
+  order.find_where(listed => listed == index) else order.size
+}
+
+spec fn is_in_order(indexes: [Size], order: [Size]) -> Bool {
+  every upper in 0..indexes.size {
+    every lower in 0..upper { rank(order, indexes[lower]) < rank(order, indexes[upper]) }
+  }
+}
+
 // Moves the tracks in `lifted`, and whatever the pits show above them, past all those in `passed`.
 // Returns none if the pits show one of `passed` above one of `lifted`.
 fn lift(tracks: [Track], order: [Size], lifted: [Size], passed: [Size]) -> List<Size>? {
-  proved require is_allowed(order, tracks)
-  claim if result is some(changed) { is_allowed(changed, tracks) }
+  proved require is_allowed(order, tracks) and has_no_repeats(order)
+  proved require is_in_order(lifted, order) and is_in_order(passed, order)
+  proved require (every index in lifted { index < tracks.size })
+    and every index in passed { index < tracks.size }
+
+  claim if result is some(changed) { is_allowed(changed, tracks) and has_no_repeats(changed) }
+  claim if result is some(changed) { is_in_order(passed + lifted, changed) }
 
   highest = order.find_last_where(index => passed.has(index)) else return order
   var staying = List<Size>(), rising = List<Size>()
   for at, index in order {
+    invariant is_in_order(staying, order) and is_in_order(rising, order)
+    invariant every each in staying {
+      rank(order, each) < at and not lifted.has(each) and not rising.has(each)
+    }
+
+    invariant every each in rising { rank(order, each) < at and not passed.has(each) }
+    invariant every done in 0..at { staying.has(order[done]) or rising.has(order[done]) }
+
+    prove rank(order, index) == at
     rises = at > highest
       or lifted.has(index)
       or rising.any(below => share_a_pit(tracks[index], tracks[below]))
@@ -50,35 +81,99 @@ fn lift(tracks: [Track], order: [Size], lifted: [Size], passed: [Size]) -> List<
     if rises { rising.push(index) } else { staying.push(index) }
   }
 
+  prove every index in passed { staying.has(index) }
+  prove every index in lifted { rising.has(index) }
+  proof parts_stay_in_order(order, staying, rising, passed, lifted)
   staying + rising
 }
 
-// Where a pair's track is in a new order.
-fn moved(pair: Pair, order: [Size]) -> Pair {
-  Pair { ..pair, sought: order.find(pair.sought) else panic("an order lists every track") }
+proof fn parts_stay_in_order(
+  order: [Size],
+  staying: [Size],
+  rising: [Size],
+  passed: [Size],
+  lifted: [Size],
+) {
+  require is_in_order(staying, order) and is_in_order(rising, order)
+  require is_in_order(passed, order) and is_in_order(lifted, order)
+  require every index in rising { not staying.has(index) }
+  require (every index in passed { staying.has(index) })
+    and every index in lifted { rising.has(index) }
+
+  claim has_no_repeats(staying + rising)
+  claim is_in_order(passed + lifted, staying + rising)
+
+  spec changed = staying + rising
+  prove has_no_repeats(changed)
+  prove every at, index in staying { changed[at] == index and rank(changed, index) == at }
+  prove every at, index in rising {
+    changed[staying.size + at] == index and rank(changed, index) == staying.size + at
+  }
+
+  prove is_in_order(passed, changed)
+  prove is_in_order(lifted, changed)
+  prove every index in passed { rank(changed, index) < staying.size }
+  prove every index in lifted { rank(changed, index) >= staying.size }
+}
+
+fn place_in(order: [Size], index: Size) -> Size {
+  claim result == rank(order, index) and result < order.size and order[result] == index
+
+  order.find(index) else panic("an order lists every track")
+}
+
+// Returns an order with the track `index` above all those `beneath` and below all those `overhead`.
+fn fit_between(
+  tracks: [Track],
+  order: [Size],
+  beneath: [Size],
+  index: Size,
+  overhead: [Size],
+) -> List<Size>? {
+  proved require is_allowed(order, tracks) and has_no_repeats(order)
+  proved require is_in_order(beneath + overhead, order)
+  proved require every other in beneath + overhead { other < tracks.size and other != index }
+
+  claim if result is some(changed) { is_allowed(changed, tracks) and has_no_repeats(changed) }
+  claim if result is some(changed) { is_in_order(beneath + [index] + overhead, changed) }
+
+  prove every at, other in beneath { (beneath + overhead)[at] == other }
+  prove every at, other in overhead { (beneath + overhead)[beneath.size + at] == other }
+  place = place_in(order, index)
+  if beneath.last() is some(below) and place <= place_in(order, below) {
+    lift(tracks, order, [index] + overhead, beneath)
+  } else if overhead.first() is some(above) and place_in(order, above) <= place {
+    lift(tracks, order, overhead, beneath + [index])
+  } else {
+    order
+  }
 }
 
 // Grants each wanted match in turn, unless the pits and those already granted rule it out.
 // Returns the tracks' new order, and the granted matches' places in it, from the ground up.
 pub fn make_room(tracks: [Track], wanted: [Pair]) -> (List<Size>, List<Pair>) {
   claim is_allowed(result.0, tracks)
+  claim are_ascending(result.1)
 
   var order: List<Size> = List.filled_by(tracks.size, index => index), granted = List<Pair>()
   for pair in wanted {
-    if granted.any(other => other.sought == pair.sought or other.found == pair.found) { continue }
-
-    slot = granted.count(other => other.found < pair.found)
-    place = moved(pair, order)
-    if granted.get(slot - 1) is some(below) and not moved(below, order).is_below(place) {
-      beneath = granted[..slot].map(other => other.sought)
-      order = lift(tracks, order, [pair.sought], beneath) else continue
-    } else if granted.get(slot) is some(above) and not place.is_below(moved(above, order)) {
-      overhead = granted[slot..].map(other => other.sought)
-      order = lift(tracks, order, overhead, [pair.sought]) else continue
+    invariant is_allowed(order, tracks) and has_no_repeats(order)
+    invariant every other in granted { other.sought < tracks.size }
+    invariant every upper in 0..granted.size {
+      every lower in 0..upper { granted[lower].found < granted[upper].found }
     }
 
+    invariant is_in_order(granted.map(other => other.sought), order)
+
+    if granted.any(other => other.sought == pair.sought or other.found == pair.found) { continue }
+
+    slot = granted.find_where(other => other.found > pair.found) else granted.size
+    taken = granted.map(other => other.sought)
+    prove taken[..slot] + taken[slot..] == taken
+    order = fit_between(tracks, order, taken[..slot], pair.sought, taken[slot..]) else continue
     granted.insert(slot, pair)
+    prove granted.map(other => other.sought) == taken[..slot] + [pair.sought] + taken[slot..]
   }
 
-  (order, granted.map(pair => moved(pair, order)))
+  (order, granted.map(pair => Pair { ..pair, sought: place_in(order, pair.sought) }))
 }
