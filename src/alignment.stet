@@ -153,8 +153,22 @@ pub spec fn shares_a_name(pair: Pair, known: [Sought], layers: [Layer]) -> Bool 
     and known_as.key == called.key
 }
 
+// This is true of every named layer that's read, since a file that repeats a name is refused.
+pub spec fn is_first_of_its_name(layers: [Layer], position: Size) -> Bool {
+  every at, layer in layers {
+    at >= position or layer.name?.key != layers.get(position)?.name?.key
+  }
+}
+
 // The pairs that share a name, in the order of `known`.
 pub fn namesakes(known: [Sought], layers: [Layer]) -> List<Pair> {
+  claim every pair in result { shares_a_name(pair, known, layers) }
+  claim every pair: Pair {
+    if shares_a_name(pair, known, layers) and is_first_of_its_name(layers, pair.found) {
+      result.has(pair)
+    }
+  }
+
   var pairs = List<Pair>()
   for sought, target in known {
     found = layers.find_where(layer => is_same_name(target.name, layer.name)) else continue

@@ -34,6 +34,25 @@ pub spec fn is_allowed(order: [Size], tracks: [Track]) -> Bool {
     }
 }
 
+// Some pit has `lower` under `upper`, or under a track that's shown under `upper`.
+pub spec fn is_shown_under(tracks: [Track], lower: Int, upper: Int) -> Bool {
+  decreases upper
+
+  0 <= lower < upper < tracks.size and any between in lower..upper {
+    not are_never_together(tracks[between], tracks[upper])
+      and (between == lower or is_shown_under(tracks, lower, between))
+  }
+}
+
+// The two matches can't both be made. They share a track or a layer, or the new pit has their
+// layers in one order and the earlier pits show the other.
+pub spec fn clash(a: Pair, b: Pair, tracks: [Track]) -> Bool {
+  a.sought == b.sought
+    or a.found == b.found
+    or (a.found < b.found and is_shown_under(tracks, b.sought, a.sought))
+    or (b.found < a.found and is_shown_under(tracks, a.sought, b.sought))
+}
+
 spec fn has_no_repeats(order: [Size]) -> Bool {
   every upper in 0..order.size {
     every lower in 0..upper { order[lower] != order[upper] }
@@ -51,6 +70,14 @@ spec fn is_in_order(indexes: [Size], order: [Size]) -> Bool {
   }
 }
 
+// It's one of `lifted`, or the pits show it above one.
+spec fn is_held_up(index: Size, lifted: [Size], order: [Size], tracks: [Track]) -> Bool {
+  any below in lifted {
+    below == index
+      or (is_shown_under(tracks, below, index) and rank(order, below) < rank(order, index))
+  }
+}
+
 // Moves the tracks in `lifted`, and whatever the pits show above them, past all those in `passed`.
 // Returns none if the pits show one of `passed` above one of `lifted`.
 fn lift(tracks: [Track], order: [Size], lifted: [Size], passed: [Size]) -> List<Size>? {
@@ -61,6 +88,9 @@ fn lift(tracks: [Track], order: [Size], lifted: [Size], passed: [Size]) -> List<
 
   claim if result is some(changed) { is_allowed(changed, tracks) and has_no_repeats(changed) }
   claim if result is some(changed) { is_in_order(passed + lifted, changed) }
+  claim if result is none {
+    any above in passed { is_held_up(above, lifted, order, tracks) }
+  }
 
   highest = order.find_last_where(index => passed.has(index)) else return order
   var staying = List<Size>(), rising = List<Size>()
@@ -72,8 +102,25 @@ fn lift(tracks: [Track], order: [Size], lifted: [Size], passed: [Size]) -> List<
 
     invariant every each in rising { rank(order, each) < at and not passed.has(each) }
     invariant every done in 0..at { staying.has(order[done]) or rising.has(order[done]) }
+    invariant if at <= highest {
+      every each in rising { is_held_up(each, lifted, order, tracks) }
+    }
+
+    invariant every low in staying {
+      every high in rising { low < high or are_never_together(tracks[low], tracks[high]) }
+    }
 
     prove rank(order, index) == at
+    prove every below in rising {
+      if not are_never_together(tracks[index], tracks[below]) and at <= highest {
+        is_held_up(index, lifted, order, tracks)
+      }
+    } by {
+      prove order[rank(order, below)] == below
+      prove below < index
+      prove not are_never_together(tracks[below], tracks[index])
+    }
+
     rises = at > highest
       or lifted.has(index)
       or rising.any(below => share_a_pit(tracks[index], tracks[below]))
@@ -136,6 +183,10 @@ fn fit_between(
 
   claim if result is some(changed) { is_allowed(changed, tracks) and has_no_repeats(changed) }
   claim if result is some(changed) { is_in_order(beneath + [index] + overhead, changed) }
+  claim if result is none {
+    (any other in beneath { is_shown_under(tracks, index, other) })
+      or any other in overhead { is_shown_under(tracks, other, index) }
+  }
 
   prove every at, other in beneath { (beneath + overhead)[at] == other }
   prove every at, other in overhead { (beneath + overhead)[beneath.size + at] == other }
@@ -149,14 +200,32 @@ fn fit_between(
   }
 }
 
+pub spec fn is_granted(pair: Pair, order: [Size], places: [Pair]) -> Bool {
+  any place in places {
+    order.get(place.sought) == pair.sought and place.found == pair.found
+  }
+}
+
 // Grants each wanted match in turn, unless the pits and those already granted rule it out.
 // Returns the tracks' new order, and the granted matches' places in it, from the ground up.
 pub fn make_room(tracks: [Track], wanted: [Pair]) -> (List<Size>, List<Pair>) {
   claim is_allowed(result.0, tracks)
   claim are_ascending(result.1)
+  claim every at, pair in wanted {
+    is_granted(pair, result.0, result.1) or any earlier in wanted[..at] {
+      is_granted(earlier, result.0, result.1) and clash(earlier, pair, tracks)
+    }
+  }
 
   var order: List<Size> = List.filled_by(tracks.size, index => index), granted = List<Pair>()
-  for pair in wanted {
+  for at, pair in wanted {
+    invariant every other in granted { wanted[..at].has(other) }
+    invariant every done in 0..at {
+      granted.has(wanted[done]) or any earlier in wanted[..done] {
+        granted.has(earlier) and clash(earlier, wanted[done], tracks)
+      }
+    }
+
     invariant is_allowed(order, tracks) and has_no_repeats(order)
     invariant every other in granted { other.sought < tracks.size }
     invariant every upper in 0..granted.size {
@@ -175,5 +244,10 @@ pub fn make_room(tracks: [Track], wanted: [Pair]) -> (List<Size>, List<Pair>) {
     prove granted.map(other => other.sought) == taken[..slot] + [pair.sought] + taken[slot..]
   }
 
-  (order, granted.map(pair => Pair { ..pair, sought: place_in(order, pair.sought) }))
+  places = granted.map(pair => Pair { ..pair, sought: place_in(order, pair.sought) })
+  prove every at, pair in granted { is_granted(pair, order, places) } by {
+    prove order[places[at].sought] == pair.sought
+  }
+
+  (order, places)
 }

@@ -1,5 +1,7 @@
 // Follows every layer at one site through its pits.
-import ./alignment { Confidence, Match, Pair, Sought, View }
+part proofs/tracking
+
+import ./alignment { Confidence, Match, Pair, Sought, View, shares_a_name }
 import ./grouping
 import ./heights { Span }
 import ./lineage
@@ -149,21 +151,6 @@ fn Site.unlocated_track(self, pit: Pit, index: Size, expected: Span) -> Track {
   }
 }
 
-proof fn nothing_is_on(sightings: [Sighting], dug: [Pit]) {
-  require every sighting in sightings { sighting is :not_yet_seen }
-  claim layers_on(sightings, dug).size == 0
-}
-
-proof fn one_more_pit(sightings: [Sighting], dug: [Pit], sighting: Sighting, pit: Pit) {
-  spec earlier = layers_on(sightings, dug)
-  claim layers_on(sightings + [sighting], dug + [pit])
-    == if sighting is :located(position, _) and pit.layers.get(position) is some(layer) {
-      earlier + [layer]
-    } else {
-      earlier
-    }
-}
-
 // The last of the pits before `end` that had the layer, and its position there.
 pub fn Track.last_seen_before(self, end: Size) -> (Size, Size)? {
   for pit in reverse 0..end {
@@ -255,24 +242,56 @@ fn Site.merged_tracks(self, added: Pit, matches: [Match], settling: Settling) ->
 fn Site.reorder(edit self, order: [Size]) {
   proved require ordering.is_allowed(order, @tracks)
 
+  claim @pits == old @pits and @tracks.size == order.size
+  claim every at, index in order { identical(@tracks[at], (old @tracks)[index]) }
+
   @tracks = order.map(index => @tracks[index])
 }
 
 fn Site.known(self) -> List<Sought> { @tracks.map(track => track.latest) }
 
+// One of `tracks` continues the pair's track among the `earlier` ones, with the pair's layer.
+spec fn is_joined(pair: Pair, earlier: [Track], tracks: [Track]) -> Bool {
+  earlier.get(pair.sought) is some(sought) and any track in tracks {
+    continues(track, sought) and position_in(track, sought.sightings.size) == pair.found
+  }
+}
+
 // The pit is aligned with every track, and not just the previous pit's, so that an unlocated layer
 // can be found again. Where the `wanted` matches clash, the earlier one is made.
 fn Site.add(edit self, take pit: Pit, view: View, wanted: [Pair]) {
+  spec before = old @tracks
+  spec sought = before.map(track => track.latest)
   claim @pits == old @pits + [old pit]
+  claim every at, pair in wanted {
+    if every each in wanted[..=at] { shares_a_name(each, sought, (old pit).layers) } {
+      is_joined(pair, before, @tracks) or any earlier in wanted[..at] {
+        is_joined(earlier, before, @tracks) and ordering.clash(earlier, pair, before)
+      }
+    }
+  }
 
   (order, fixed) = ordering.make_room(@tracks, wanted)
   @reorder(order)
+  spec reordered = @tracks
 
   known = @known()
   matches = alignment.align(known, pit.layers, pit.dug_at, view, fixed)
   pairs = matches.map(matched => matched.pair)
   moves = pairs.map(pair => (known[pair.sought].expected, pit.layers[pair.found].span))
-  @tracks = @merged_tracks(pit, matches, Settling(moves, pit.snow_height))
+  merged = @merged_tracks(pit, matches, Settling(moves, pit.snow_height))
+  prove every each in matches { is_joined(each.pair, reordered, merged) } by {
+    match_is_joined(reordered, matches, merged, @pits.size, each)
+  }
+
+  prove every pair in wanted {
+    if shares_a_name(pair, sought, pit.layers) and ordering.is_granted(pair, order, fixed) {
+      is_joined(pair, before, merged)
+    }
+  }
+
+  @tracks = merged
+
   @pits.push(pit)
 }
 
@@ -288,9 +307,26 @@ pub fn Site.add_in_outline(edit self, take pit: Pit) {
   @add(pit, :outline, named)
 }
 
+// Each track whose name is in the pit is joined to a layer of that name, unless that clashes with
+// another pair that was joined by name. So no match by looks stands in the way of a name.
+spec fn honors_names(earlier: [Track], pit: Pit, tracks: [Track]) -> Bool {
+  known = earlier.map(track => track.latest)
+  every pair: Pair {
+    if shares_a_name(pair, known, pit.layers)
+        and alignment.is_first_of_its_name(pit.layers, pair.found) {
+      is_joined(pair, earlier, tracks) or any other: Pair {
+        shares_a_name(other, known, pit.layers)
+          and is_joined(other, earlier, tracks)
+          and ordering.clash(other, pair, earlier)
+      }
+    }
+  }
+}
+
 // `decided` has the matches from the pit's outline, which only give way to names.
 fn Site.add_as_recorded(edit self, take pit: Pit, decided: [Match]) {
   claim @pits == old @pits + [old pit]
+  claim honors_names(old @tracks, old pit, @tracks)
 
   pairs = decided.map(matched => matched.pair)
   named = alignment.namesakes(@known(), pit.layers).sorted_by(pair => not pairs.has(pair))
@@ -321,7 +357,11 @@ fn track_site(dug: [Pit]) -> Site {
   var in_outline = Outline(), site = Site()
   for pit in dug {
     in_outline.add(pit)
+    spec before = site.tracks
     site.add_as_recorded(pit, in_outline.matches(site, pit))
+
+    // This is rule 8, for each pit of a season.
+    prove honors_names(before, pit, site.tracks)
   }
 
   site
