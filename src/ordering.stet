@@ -131,7 +131,31 @@ fn lift(tracks: [Track], order: [Size], lifted: [Size], passed: [Size]) -> List<
   prove every index in passed { staying.has(index) }
   prove every index in lifted { rising.has(index) }
   proof parts_stay_in_order(order, staying, rising, passed, lifted)
+  proof parts_are_allowed(tracks, order, staying, rising)
   staying + rising
+}
+
+proof fn parts_are_allowed(tracks: [Track], order: [Size], staying: [Size], rising: [Size]) {
+  require is_allowed(order, tracks) and staying.size + rising.size == order.size
+  require is_in_order(staying, order) and is_in_order(rising, order)
+  require (every index in staying { rank(order, index) < order.size })
+    and every index in rising { rank(order, index) < order.size }
+  require every index in order { staying.has(index) or rising.has(index) }
+  require every low in staying {
+    every high in rising { low < high or are_never_together(tracks[low], tracks[high]) }
+  }
+
+  claim is_allowed(staying + rising, tracks)
+
+  spec changed = staying + rising
+
+  // Without these steps the search is slow.
+  prove every index in changed {
+    rank(order, index) < order.size and order[rank(order, index)] == index and index < tracks.size
+  }
+
+  // Each track is in one of the parts.
+  prove every index in 0..tracks.size { changed.has(index) } by { prove order.has(index) }
 }
 
 proof fn parts_stay_in_order(

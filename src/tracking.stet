@@ -245,7 +245,14 @@ fn Site.reorder(edit self, order: [Size]) {
   claim @pits == old @pits and @tracks.size == order.size
   claim every at, index in order { identical(@tracks[at], (old @tracks)[index]) }
 
-  @tracks = order.map(index => @tracks[index])
+  reordered = order.map(index => @tracks[index])
+  prove every pit in 0..@pits.size {
+    never_cross(reordered, pit) and holds_layers(reordered, pit, @pits[pit].layers.size)
+  } by {
+    reordering_keeps_a_pit(@tracks, order, reordered, pit, @pits[pit].layers.size)
+  }
+
+  @tracks = reordered
 }
 
 fn Site.known(self) -> List<Sought> { @tracks.map(track => track.latest) }

@@ -36,3 +36,26 @@ proof fn match_is_joined(
     prove earlier.get(matched.pair.sought) is some(sought) and continues(track, sought)
   }
 }
+
+proof fn reordering_keeps_a_pit(
+  tracks: [Track],
+  order: [Size],
+  reordered: [Track],
+  pit: Int,
+  count: Int,
+) {
+  require ordering.is_allowed(order, tracks) and reordered.size == order.size
+  require every at, index in order { identical(reordered[at], tracks[index]) }
+  require never_cross(tracks, pit) and holds_layers(tracks, pit, count)
+
+  claim never_cross(reordered, pit) and holds_layers(reordered, pit, count)
+
+  // Without this step the search is slow, and may give up.
+  prove every index, track in tracks {
+    any moved in reordered { identical(moved, track) }
+  } by {
+    if order.find_where(listed => listed == index) is some(at) {
+      prove identical(reordered[at], track)
+    }
+  }
+}
