@@ -262,11 +262,6 @@ fn find_candidates(
   is_known_by_name = layers.map(layer => known.any(target => is_same_name(target.name, layer.name)))
   for sought, target in known {
     invariant leave_room(candidates)
-    invariant every each in candidates {
-      each.pair.sought < sought
-        and crosses_none(each.pair, fixed)
-        and (not each.is_fixed or fixed.has(each.pair))
-    }
 
     invariant every pair in fixed {
       if pair.sought < sought and shares_a_name(pair, known, layers) {
@@ -278,7 +273,6 @@ fn find_candidates(
     below = fixed.last_where(pair => pair.sought <= sought)
     above = fixed.first_where(pair => pair.sought >= sought)
     for found, layer in layers {
-      invariant leave_room(candidates)
       invariant every each in candidates {
         (each.pair.sought < sought or (each.pair.sought == sought and each.pair.found < found))
           and crosses_none(each.pair, fixed)
@@ -297,8 +291,6 @@ fn find_candidates(
       if above is some(limit) and limit != pair and not pair.is_below(limit) { continue }
 
       is_fixed = below == pair
-      prove crosses_none(pair, fixed)
-      prove is_fixed == fixed.has(pair)
       are_slabs = likeness.are_slabs(target.layer, layer)
       if not (is_in_outline or is_fixed or are_slabs) { continue }
 

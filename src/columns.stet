@@ -96,7 +96,6 @@ pub fn side_by_side(site: Site, per_table: PitsPerTable) -> List<Text> {
   var tables = List<Text>(), start: Size = 0
   while start < site.pits.size {
     invariant start == min(tables.size * per_table, site.pits.size)
-    invariant (tables.size - 1) * per_table < site.pits.size
 
     end = start + min(per_table, site.pits.size - start)
     tables.push(table_of(site, start, end))

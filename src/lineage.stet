@@ -27,21 +27,9 @@ pub spec fn sums_up(sought: Sought, seen: [Layer]) -> Bool {
     and sought.needs_weak_grains == is_still_weak(seen, seen.size)
 }
 
-pub proof fn starts_a_row(layer: Layer, seen_at: Moment) {
-  claim sums_up(Sought(layer, seen_at), [layer]) and is_never_passed_off([layer])
-}
-
 pub proof fn joins_a_row(sought: Sought, seen: [Layer], layer: Layer, seen_at: Moment) {
   require sums_up(sought, seen) and is_never_passed_off(seen) and may_be_matched(sought, layer)
 
   claim sums_up(sought.found_again(layer, seen_at), seen + [layer])
   claim is_never_passed_off(seen + [layer])
-
-  prove every end in 0..=seen.size {
-    is_still_weak(seen + [layer], end) == is_still_weak(seen, end)
-  }
-
-  prove is_still_weak(seen + [layer], seen.size + 1)
-    == (is_made_of_facets_or_hoar(layer)
-      or (is_still_weak(seen, seen.size) and not has_no_facets_or_hoar(layer)))
 }

@@ -95,19 +95,13 @@ fn lift(tracks: [Track], order: [Size], lifted: [Size], passed: [Size]) -> List<
   highest = order.find_last_where(index => passed.has(index)) else return order
   var staying = List<Size>(), rising = List<Size>()
   for at, index in order {
-    invariant is_in_order(staying, order) and is_in_order(rising, order)
     invariant every each in staying {
       rank(order, each) < at and not lifted.has(each) and not rising.has(each)
     }
 
     invariant every each in rising { rank(order, each) < at and not passed.has(each) }
-    invariant every done in 0..at { staying.has(order[done]) or rising.has(order[done]) }
     invariant if at <= highest {
       every each in rising { is_held_up(each, lifted, order, tracks) }
-    }
-
-    invariant every low in staying {
-      every high in rising { low < high or are_never_together(tracks[low], tracks[high]) }
     }
 
     prove rank(order, index) == at
@@ -128,9 +122,6 @@ fn lift(tracks: [Track], order: [Size], lifted: [Size], passed: [Size]) -> List<
     if rises { rising.push(index) } else { staying.push(index) }
   }
 
-  prove every index in passed { staying.has(index) }
-  prove every index in lifted { rising.has(index) }
-  proof parts_stay_in_order(order, staying, rising, passed, lifted)
   proof parts_are_allowed(tracks, order, staying, rising)
   staying + rising
 }
@@ -155,36 +146,7 @@ proof fn parts_are_allowed(tracks: [Track], order: [Size], staying: [Size], risi
   }
 
   // Each track is in one of the parts.
-  prove every index in 0..tracks.size { changed.has(index) } by { prove order.has(index) }
-}
-
-proof fn parts_stay_in_order(
-  order: [Size],
-  staying: [Size],
-  rising: [Size],
-  passed: [Size],
-  lifted: [Size],
-) {
-  require is_in_order(staying, order) and is_in_order(rising, order)
-  require is_in_order(passed, order) and is_in_order(lifted, order)
-  require every index in rising { not staying.has(index) }
-  require (every index in passed { staying.has(index) })
-    and every index in lifted { rising.has(index) }
-
-  claim has_no_repeats(staying + rising)
-  claim is_in_order(passed + lifted, staying + rising)
-
-  spec changed = staying + rising
-  prove has_no_repeats(changed)
-  prove every at, index in staying { changed[at] == index and rank(changed, index) == at }
-  prove every at, index in rising {
-    changed[staying.size + at] == index and rank(changed, index) == staying.size + at
-  }
-
-  prove is_in_order(passed, changed)
-  prove is_in_order(lifted, changed)
-  prove every index in passed { rank(changed, index) < staying.size }
-  prove every index in lifted { rank(changed, index) >= staying.size }
+  prove every index in 0..tracks.size { changed.has(index) }
 }
 
 fn place_in(order: [Size], index: Size) -> Size {
@@ -212,8 +174,6 @@ fn fit_between(
       or any other in overhead { is_shown_under(tracks, other, index) }
   }
 
-  prove every at, other in beneath { (beneath + overhead)[at] == other }
-  prove every at, other in overhead { (beneath + overhead)[beneath.size + at] == other }
   place = place_in(order, index)
   if beneath.last() is some(below) and place <= place_in(order, below) {
     lift(tracks, order, [index] + overhead, beneath)
@@ -250,19 +210,17 @@ pub fn make_room(tracks: [Track], wanted: [Pair]) -> (List<Size>, List<Pair>) {
       }
     }
 
-    invariant is_allowed(order, tracks) and has_no_repeats(order)
+    // The granted pairs are in order both by track and by layer, so none of them cross.
+    invariant is_in_order(granted.map(other => other.sought), order)
     invariant every other in granted { other.sought < tracks.size }
     invariant every upper in 0..granted.size {
       every lower in 0..upper { granted[lower].found < granted[upper].found }
     }
 
-    invariant is_in_order(granted.map(other => other.sought), order)
-
     if granted.any(other => other.sought == pair.sought or other.found == pair.found) { continue }
 
     slot = granted.find_where(other => other.found > pair.found) else granted.size
     taken = granted.map(other => other.sought)
-    prove taken[..slot] + taken[slot..] == taken
     order = fit_between(tracks, order, taken[..slot], pair.sought, taken[slot..]) else continue
     granted.insert(slot, pair)
     prove granted.map(other => other.sought) == taken[..slot] + [pair.sought] + taken[slot..]

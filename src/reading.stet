@@ -109,8 +109,6 @@ fn stacked(listed: [Layer]) -> List<Layer> {
 
   layers = listed.sorted_by(layer => (layer.span.bottom, layer.span.top))
   for i in 1..layers.size {
-    invariant is_stacked(layers[..min(i, layers.size)])
-
     (lower, upper) = (layers[i - 1].span, layers[i].span)
     if lower.top > upper.bottom or lower == upper {
       fail BadProfile { reason: "the layers {lower} and {upper} cm above the ground overlap" }

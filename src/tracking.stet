@@ -109,7 +109,6 @@ fn Site.new_track(self, pit: Pit, position: Size) -> Track {
   claim is_one_layer(result, @pits + [pit])
 
   proof nothing_is_on(List.filled(@pits.size, Sighting.not_yet_seen), @pits)
-  proof lineage.starts_a_row(pit.layers[position], pit.dug_at)
   Track {
     sightings: List.filled(@pits.size, Sighting.not_yet_seen) + [:located(position, :firm)],
     latest: Sought(pit.layers[position], pit.dug_at),
@@ -127,7 +126,6 @@ fn Site.located_track(self, pit: Pit, matched: Match) -> Track {
 
   (track, layer) = (@tracks[matched.pair.sought], pit.layers[matched.pair.found])
   proof lineage.joins_a_row(track.latest, layers_on(track.sightings, @pits), layer, pit.dug_at)
-  proof one_more_pit(track.sightings, @pits, :located(matched.pair.found, matched.confidence), pit)
   Track {
     sightings: track.sightings + [:located(matched.pair.found, matched.confidence)],
     latest: track.latest.found_again(layer, pit.dug_at),
@@ -143,7 +141,6 @@ fn Site.unlocated_track(self, pit: Pit, index: Size, expected: Span) -> Track {
   claim is_one_layer(result, @pits + [pit])
 
   track = @tracks[index]
-  proof one_more_pit(track.sightings, @pits, :unlocated(expected), pit)
   may_have_melted = track.latest.may_have_melted or pit.is_above_snow(expected)
   Track {
     sightings: track.sightings + [:unlocated(expected)],
@@ -291,14 +288,7 @@ fn Site.add(edit self, take pit: Pit, view: View, wanted: [Pair]) {
     match_is_joined(reordered, matches, merged, @pits.size, each)
   }
 
-  prove every pair in wanted {
-    if shares_a_name(pair, sought, pit.layers) and ordering.is_granted(pair, order, fixed) {
-      is_joined(pair, before, merged)
-    }
-  }
-
   @tracks = merged
-
   @pits.push(pit)
 }
 

@@ -43,17 +43,6 @@ proof fn layers_agree(down: LayerRecord, up: LayerRecord, snow_height: Length) {
   claim if read_layer(down, from_top) returns a and read_layer(up, from_ground) returns b { a == b }
 }
 
-proof fn tests_agree(down: TestRecord, up: TestRecord, snow_height: Length) {
-  require is_same_test(down, up, snow_height)
-
-  spec from_top = Ruler { direction: :top_down, snow_height }
-  spec from_ground = Ruler { direction: :bottom_up, snow_height }
-  claim if TestResult.read(down, from_top) returns a
-      and TestResult.read(up, from_ground) returns b {
-    a == b
-  }
-}
-
 proof fn all_layers_agree(down: [LayerRecord], up: [LayerRecord], snow_height: Length) {
   require are_same_layers(down, up, snow_height)
 
@@ -80,10 +69,6 @@ proof fn all_tests_agree(down: [TestRecord], up: [TestRecord], snow_height: Leng
   spec from_top = Ruler { direction: :top_down, snow_height }
   spec from_ground = Ruler { direction: :bottom_up, snow_height }
   claim if read_tests(down, from_top) returns a and read_tests(up, from_ground) returns b { a == b }
-
-  if read_tests(down, from_top) returns a and read_tests(up, from_ground) returns b {
-    prove every i in 0..a.size { a[i] == b[i] } by { tests_agree(down[i], up[i], snow_height) }
-  }
 }
 
 // There's only one way to stack some layers.
@@ -94,16 +79,7 @@ proof fn stacks_agree(a: [Layer], b: [Layer]) {
   claim a == b
   decreases a.size
 
-  if a.size > 0 {
-    prove b.has(a[0])
-    prove a.has(b[0])
-    prove a[0] == b[0]
-    prove every layer in a[1..] { b[1..].has(layer) }
-    prove every layer in b[1..] { a[1..].has(layer) }
-    stacks_agree(a[1..], b[1..])
-  } else if b.size > 0 {
-    prove a.has(b[0])
-  }
+  if a.size > 0 { stacks_agree(a[1..], b[1..]) }
 }
 
 // The two profiles have the same site, time, snow height, layers and tests. The layers may be

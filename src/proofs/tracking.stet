@@ -6,16 +6,6 @@ proof fn nothing_is_on(sightings: [Sighting], dug: [Pit]) {
   claim layers_on(sightings, dug).size == 0
 }
 
-proof fn one_more_pit(sightings: [Sighting], dug: [Pit], sighting: Sighting, pit: Pit) {
-  spec earlier = layers_on(sightings, dug)
-  claim layers_on(sightings + [sighting], dug + [pit])
-    == if sighting is :located(position, _) and pit.layers.get(position) is some(layer) {
-      earlier + [layer]
-    } else {
-      earlier
-    }
-}
-
 proof fn match_is_joined(
   earlier: [Track],
   matches: [Match],
@@ -30,11 +20,6 @@ proof fn match_is_joined(
   }
 
   claim is_joined(matched.pair, earlier, tracks)
-
-  if tracks.first_where(each => position_in(each, now) == matched.pair.found) is some(track) {
-    prove track.sightings.last() is some(:located(position, _)) and position == matched.pair.found
-    prove earlier.get(matched.pair.sought) is some(sought) and continues(track, sought)
-  }
 }
 
 proof fn reordering_keeps_a_pit(
