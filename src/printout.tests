@@ -1,9 +1,10 @@
 // Writes generated seasons as CAAML, reads the printed report back as a forecaster would, and holds
 // it to what was recorded. This covers the steps between the claims, and shares no code with them.
+import random
 import ./documents { Document, failure_xml, layer_xml, nested }
 import ./reading
 import ./report
-import ./sketches { Drawn, Form }
+import ./sketches { Drawn, Firmness, Form }
 
 type Label = a | b | c
 type Spot = top | inside | base
@@ -19,9 +20,8 @@ data Noted {
 }
 
 type OneInFour = Int where 0 <= it <= 3
-type Stack = List<Noted> where it.size <= 5
 type Day = Int where 1 <= it <= 4
-data Dig { is_at_aspen: Bool, day: Day, stack: Stack, has_column_that_held: Bool }
+data Dig { is_at_aspen: Bool, day: Day, stack: List<Noted>, has_column_that_held: Bool }
 type Digs = List<Dig> where 1 <= it.size <= 8
 type Width = Int where 1 <= it <= 4
 
@@ -47,7 +47,7 @@ fn Page.new(dig: Dig, minute: Int) -> Page {
   }
 
   site = if dig.is_at_aspen { "Aspen" } else { "Bowl" }
-  Page { site, label: "2027-01-0{dig.day} 09:0{minute}", entries, failures, dig }
+  Page { site, label: "2027-01-0{dig.day} 09:{minute.zero_pad(2)}", entries, failures, dig }
 }
 
 fn Entry.xml(self) -> Text {
@@ -215,10 +215,7 @@ fn expect_site_is_true(sections: [Text], pages: [Page], width: Width) {
   expect closing[min(2, closing.size)..].map(line => Text(line.trim().cut(' ').0)) == unlocated
 }
 
-test "the report says just what was recorded, and what's still unlocated" (
-  digs: Digs,
-  width: Width,
-) {
+fn expect_report_is_true(digs: [Dig], width: Width) {
   pages = List.filled_by(digs.size, at => Page(digs[at], at))
   printed = report.season_report(pages.map(page => reading.read_pit(page.xml())), width)
   site_names = Set.of(pages.map(page => page.site)).keys().sorted()
@@ -231,4 +228,39 @@ test "the report says just what was recorded, and what's still unlocated" (
     in_order = pages.filter(page => page.site == name).sorted_by(page => page.label[..])
     expect_site_is_true(sites[at][1..], in_order, width)
   }
+}
+
+test "the report says just what was recorded, and what's still unlocated" (
+  digs: Digs,
+  width: Width,
+) {
+  expect_report_is_true(digs, width)
+}
+
+fn any_layer(edit rng: random.Rng) -> Noted {
+  Noted {
+    drawn: Drawn {
+      thickness: rng.between(1, 40),
+      form: Form.all[rng.below(Form.all.size)],
+      firmness: Firmness.all[rng.below(Firmness.all.size)],
+    },
+    secondary: Form.all.get(rng.below(12)),
+    label: Label.all.get(rng.below(12)),
+    concern: rng.below(4),
+    skip: rng.below(4),
+    failure: Spot.all.get(rng.below(9)),
+  }
+}
+
+// Generated seasons are small, so they don't make a long table, history or closing list.
+test "so does the report of a long, deep season" {
+  var rng = random.new(u64(each(0..20)))
+  digs = List.filled_by(24, _ => Dig {
+    is_at_aspen: rng.chance(0.2),
+    day: rng.between(1, 4),
+    stack: List.filled_by(rng.below(15), _ => any_layer(edit rng)),
+    has_column_that_held: rng.chance(0.5),
+  })
+
+  expect_report_is_true(digs, rng.between(1, 4))
 }
