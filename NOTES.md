@@ -3,6 +3,8 @@
 ## Open questions
 - Should facets that round off step by step, as in FC, then RG(FC), then RG, stay on one row? They
   did, and so did hoar, which is against rule 5. Now the last is left unlocated unless it's named.
+- Should a failure at the base of a layer make it weak if nothing is recorded just under it, as at
+  the ground or the bottom of a short pit? Today it makes no layer weak.
 
 ## Rules that must always hold
 1. Matched layers never cross: if one is below another in any pit, it's below it in every pit.

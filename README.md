@@ -60,19 +60,24 @@ slabs are then matched between them, as you recorded them.
 sightings of hoar in 300 simulated seasons of weekly pits, with uneven snow, one thin layer in five
 overlooked, and each pit's slabs recorded either merged or split:
 
-| Slabs are pencil hard after | Sightings | Followed | Left unlocated | Matched wrongly |
-|-|-|-|-|-|
-| six weeks | 7,418 | 99.5% | 0.1% | 0.4% |
-| three weeks, so more are merged | 7,420 | 99.0% | 0.2% | 0.8% |
+| Season | Sightings | Followed | Left unlocated | Matched wrongly | Wrongly, with no `?` |
+|-|-|-|-|-|-|
+| Slabs are pencil hard after six weeks | 7,418 | 99.5% | 0.1% | 0.4% | 0.4% |
+| After three weeks, so more are merged | 7,420 | 99.0% | 0.2% | 0.8% | 0.8% |
+| The last five of the 14 weeks have melt | 5,461 | 90.9% | 3.7% | 5.4% | 3.7% |
+| Half of the pits stop 50 to 120 cm down | 5,218 | 98.4% | 0.2% | 1.4% | 1.3% |
+| Depths vary by 20% (one standard deviation) | 7,565 | 85.8% | 7.2% | 7.0% | 6.8% |
 
-The weights were tuned on simulations with no melt, and haven't been calibrated on real pits. In
-trials with much more uneven snow, or slabs that hardly age, 3% to 7% were matched wrongly. So treat
-a match as a suggestion, and repeat a name to settle it.
+The last three are otherwise like the first. The weights were tuned on simulations like the first
+two, and haven't been calibrated on real pits. In trials with slabs that hardly age or much more
+uneven snow, 3% to 7% were matched wrongly. So treat a match as a suggestion, and repeat a name to
+settle it.
 
 How slabs are recorded can still matter in these cases:
 - A weak layer is a slab itself, or used to be one. It can't be told from a neighbor that looks the same.
 - Slabs that differ in grain or hardness are recorded as one, which loses evidence.
 - Rarely, a weak layer's match would cross an earlier match of slabs, and it's left unlocated.
+- Where an unlocated layer is expected, and so whether its next match gets a `?`.
 
 ## The CAAML that's read
 A CAAML 6 `SnowProfile`, parsed by Python's `xml.etree.ElementTree`. Other elements are ignored.
@@ -89,23 +94,49 @@ A CAAML 6 `SnowProfile`, parsed by Python's `xml.etree.ElementTree`. Other eleme
 `FCxr`, and hardness is on the hand scale, as in `4F`, `4F+` or `4F-1F`.
 
 ## What's proved and what's tested
-Proved, for all pits:
-- Matched layers never cross, between any two pits at a site.
-- Every layer of a site's pits is on exactly one row of its alignment.
-- Once a layer has been seen, the alignment has it as located or unlocated in every later pit.
-- A reading is converted to the same height, whichever end it was measured from.
-- Aligning a pit never matches layers with different names. Nor, unless they share a name, does it
-  match a layer that's mainly facets or hoar, or has any surface hoar, to one with no facets or hoar.
-- A failure counts as touching a layer exactly when it's inside it or on one of its faces.
+The numbers are those of the rules in NOTES.md. Proved, for all pits and seasons:
+
+1. Matched layers never cross, between any two pits at a site.
+2. If a pit is read both from the top and from the bottom, it's the same pit, in whatever order its
+   layers are listed. The proof starts from the values that Python found, rounded to 0.001 cm, where
+   each depth and its height add up to the snow height.
+3. A layer counts as weak exactly when, in some pit, it's named, flagged, made of facets or hoar, or
+   failed in a test. Once seen, it's located or unlocated in every later pit. Where it's unlocated,
+   its cell in the columns says so, as does its row in the history that each named layer gets. The
+   closing list has a row for just the weak layers that the latest pit leaves unlocated, and the
+   all-clear is given only if there are none.
+4. Reading keeps each layer and test once. Grouping keeps each pit once, at its site, in order of
+   time. Each of a pit's layers is on exactly one row, that row is in the pit's table with the layer
+   in its cell, and each pit is in one table.
+5. A row joins just the layers that were matched, is next looked for by its latest looks, and never
+   has two names. Once a row is mainly facets or hoar, or has any surface hoar, it only goes on to
+   a layer with no facets or hoar where that layer repeats the row's name.
+6. Beside a located layer, a history has just the failures that were in it or on one of its faces,
+   and the tests with no failure, marked "whole pit". An unlocated layer has none. A failure on a
+   boundary makes the lower layer weak. It doesn't count against the upper one, unless that has no
+   thickness.
+7. No report is made from fewer pits than there were files, though only because that's checked on
+   every run.
+8. As each pit is added, a layer that repeats a row's name joins that row, unless another match by
+   name rules it out. That one has taken the same row or layer, or the earlier pits show the two
+   rows in the opposite order, directly or through other matched layers.
+
+The proofs about printing stop at the rows and cells that are handed over to be lined up. They don't
+cover how a height or a grain is spelled, or putting the sections together.
 
 Checked on every run: that a pit's layers don't overlap, and that every file gave a pit.
 
 Only tested:
-- Reading the XML, grouping pits by site and time, deciding which layers are weak, carrying a
-  layer's looks and name from pit to pit, and all of the printing.
-- That the whole report is the same from either end, on generated seasons.
-- That layers of one name are kept apart only by an order that the pits show, on generated seasons.
-- That the matches are the right ones, at least 99% of the time for hoar in the simulated seasons above.
+- Reading the XML, and turning its numbers, codes, times and names into values.
+- That a pit is refused from both ends or from neither, and that the whole report is the same from
+  either end, on generated pits and seasons.
+- The printed text. Generated seasons' reports are read back, and their columns, histories, warnings
+  and closing lists are compared with what was recorded.
+- That an unlocated layer is found again by its looks.
+- That a file is refused if it gives two layers one name. The proof of rule 8 covers just the first.
+- That the matches are the right ones. The tests fail if hoar is followed less than 99% of the time
+  in the first two kinds of season above. In the other three, they fail if it's matched wrongly more
+  often, or followed with no `?` less often, by about 0.2% of sightings (0.5% with short pits).
 - That merging or splitting like slabs doesn't change the matches between facets and hoar, on
   generated seasons.
 - Size. A thousand pits of up to 101 layers take a few seconds. The time grows steeply with the layers
