@@ -99,6 +99,30 @@ test "a pit is refused from both ends or from neither" (slices: Slices, failed_a
   expect (from_top is not none) == (is_in_snow and are_apart)
 }
 
+test "a pit in eighths of an inch keeps its layers together, and its failure against the hoar" {
+  from_top = Document {
+    snow_height: "51.1175",
+    layers: [layer_xml("20.0025", "0.9525", "SH", "F"), layer_xml("20.955", "30.1625", "RG", "P")],
+    tests: [failure_xml("ComprTest", "20.955", "")],
+  }
+
+  from_ground = Document {
+    direction: "bottom up",
+    snow_height: "51.1175",
+    layers: [layer_xml("31.115", "0.9525", "SH", "F"), layer_xml("30.1625", "30.1625", "RG", "P")],
+    tests: [failure_xml("ComprTest", "30.1625", "")],
+  }
+
+  pit = read_pit(from_top.xml())
+  expect pit.tests[0].contact(pit.layers[1].span) == :at_base
+  expect pit == read_pit(from_ground.xml())
+}
+
+test "rounding doesn't make layers overlap" {
+  layers = [layer_xml("20.6375", "0.3175", "SH", "F"), layer_xml("20.955", "30.48", "RG", "P")]
+  expect refusal(Document { snow_height: "51.435", layers }.xml()) == "accepted"
+}
+
 test "a damaged file is read or refused, without a crash" (position: u16, byte: u8) {
   var document = sample().xml().into_bytes()
   document[Int(position) % document.size] = byte
