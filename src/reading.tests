@@ -123,6 +123,47 @@ test "rounding doesn't make layers overlap" {
   expect refusal(Document { snow_height: "51.435", layers }.xml()) == "accepted"
 }
 
+// A ruler's marks needn't be a whole number of the thousandths that a pit is kept in.
+table Mark       | centimeters: F64 {
+  eighth_inch    | 0.3175
+  sixteenth_inch | 0.15875
+  third_of_a_cm  | 1.0 / 3.0
+  odd            | 0.0123
+}
+
+type Marks = Int where 1 <= it <= 200
+type MarkedStack = List<Marks> where 1 <= it.size <= 6
+
+// The layers touch, from the ground to the surface, and a test fails at the top of each.
+fn read_marked(direction: Str, stack: [Marks], mark: Mark) -> Pit {
+  total = stack.sum()
+  var layers = List<Text>(), tests = List<Text>(), top = 0
+  for marks in stack {
+    top += marks
+    reading = F64(if direction == "top down" { total - top } else { top }) * mark.centimeters
+    layers.push(layer_xml("{reading}", "{F64(marks) * mark.centimeters}", "RG", "P"))
+    tests.push(failure_xml("ComprTest", "{reading}", ""))
+  }
+
+  snow_height = "{F64(total) * mark.centimeters}"
+  read_pit(Document { direction, snow_height, layers, tests }.xml())
+}
+
+test "one place has one height, however it was measured" (stack: MarkedStack, mark: Mark) {
+  pit = read_marked("top down", stack, mark)
+  expect pit == read_marked("bottom up", stack, mark)
+
+  var boundary: Length = 0
+  for at, layer in pit.layers {
+    expect layer.span.bottom == boundary
+    boundary = layer.span.top
+    expect pit.tests[at].failed_at == boundary
+    expect (F64(boundary) - F64(stack[..=at].sum()) * mark.centimeters).abs() < 0.000501
+  }
+
+  expect pit.snow_height == boundary
+}
+
 test "a damaged file is read or refused, without a crash" (position: u16, byte: u8) {
   var document = sample().xml().into_bytes()
   document[Int(position) % document.size] = byte
