@@ -3,6 +3,7 @@ test "lengths are converted to centimeters" {
   expect parse_length("125", "mm") == 12.5
   expect parse_length("1.25e-1", "m") == 12.5
   expect parse_length("33.300000000000004", "cm") == 33.3
+  expect parse_length("-0.000008", "cm") == 0
 }
 
 test "what isn't a length is refused" {

@@ -4,7 +4,7 @@ part proofs/reading
 import time
 import ./caaml { BadProfile, Caaml, LayerRecord, Measure, Profile, TestRecord }
 import ./fields
-import ./heights { Direction, Length, Ruler, Span }
+import ./heights { Direction, Measured, Ruler, Span }
 import ./pits { Layer, Name, Pit }
 import ./snow { Grain, Hardness }
 import ./stability { TestResult }
@@ -136,29 +136,32 @@ fn read_tests(records: [TestRecord], ruler: Ruler) -> List<TestResult> {
   tests
 }
 
-spec fn ruler_of(profile: Profile, snow_height: Length) -> Ruler {
+spec fn ruler_of(profile: Profile) -> Ruler? {
+  written = try profile.snow_height
   Ruler {
     direction: if profile.direction == "top down" { :top_down } else { :bottom_up },
-    snow_height,
+    snow_height: try heights.parse_length(written.number, written.unit),
   }
 }
 
 fn pit_from(profile: Profile) -> Pit {
   // No layer or test is lost, repeated or made up.
   claim if succeeds {
-    read_layers(profile.layers, ruler_of(profile, result.snow_height)) returns listed
+    ruler_of(profile) is some(measured_by)
+      and read_layers(profile.layers, measured_by) returns listed
       and is_permutation(result.layers, listed)
       and is_stacked(result.layers)
   }
 
   claim if succeeds {
-    read_tests(profile.tests, ruler_of(profile, result.snow_height)) returns tests
+    ruler_of(profile) is some(measured_by)
+      and read_tests(profile.tests, measured_by) returns tests
       and tests == result.tests
   }
 
   claim if succeeds {
-    profile.snow_height is some(written)
-      and heights.parse_length(written.number, written.unit) == result.snow_height
+    ruler_of(profile) is some(measured_by)
+      and heights.rounded(measured_by.snow_height) == result.snow_height
   }
 
   site = Name(fields.required("locRef/name", profile.site))
@@ -174,7 +177,8 @@ fn pit_from(profile: Profile) -> Pit {
   snow_height = fields.length("the snow height, hS,", profile.snow_height)
   ruler = Ruler { direction, snow_height }
   layers = stacked(read_layers(profile.layers, ruler))
-  Pit { site, dug_at, label, snow_height, layers, tests: read_tests(profile.tests, ruler) }
+  tests = read_tests(profile.tests, ruler)
+  Pit { site, dug_at, label, snow_height: heights.rounded(snow_height), layers, tests }
 }
 
 pub fn read_pit(document: [u8]) -> Pit { pit_from(Caaml.parse(document)) }

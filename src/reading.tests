@@ -1,4 +1,5 @@
 import ./documents { Document, failure_xml, layer_xml, nested, sample }
+import ./heights { Length }
 
 fn refusal(xml: Str) -> Text {
   _ = read_pit(xml) catch problem { return problem.reason }

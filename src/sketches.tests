@@ -9,7 +9,7 @@ pub fn layer(sketch: Str, bottom: Length = 0) -> Layer {
   thickness = heights.parse_length(words[0], "cm") else panic("a sketch starts with a thickness")
   (primary, secondary) = words[1].cut('/')
   Layer {
-    span: Span { bottom, top: bottom + thickness },
+    span: Span { bottom, top: bottom + heights.rounded(thickness) },
     primary: Grain.parse(primary),
     secondary: Grain.parse(secondary else ""),
     hardness: Hardness.parse(words[2]),

@@ -21,8 +21,8 @@ fn failure_notation(record: TestRecord, prefix: Str) -> Text {
   score = record.score else ""
   var words: List<Text> = ["{prefix}{score.trim_prefix(prefix)}"]
   if record.cut_length is not none {
-    cut = fields.length("cutLength", record.cut_length)
-    column = fields.length("columnLength", record.column_length)
+    cut = heights.rounded(fields.length("cutLength", record.cut_length))
+    column = heights.rounded(fields.length("columnLength", record.column_length))
     words.push("{heights.show(cut)}/{heights.show(column)}")
   }
 

@@ -2,7 +2,7 @@
 part of reading
 
 // One reading is a depth, and the other is the height of the same place.
-spec fn is_same_place(depth: Measure?, height: Measure?, snow_height: Length) -> Bool {
+spec fn is_same_place(depth: Measure?, height: Measure?, snow_height: Measured) -> Bool {
   depth is some(down)
     and height is some(up)
     and heights.parse_length(down.number, down.unit) is some(below_surface)
@@ -10,19 +10,19 @@ spec fn is_same_place(depth: Measure?, height: Measure?, snow_height: Length) ->
     and below_surface + above_ground == snow_height
 }
 
-spec fn is_same_layer(down: LayerRecord, up: LayerRecord, snow_height: Length) -> Bool {
+spec fn is_same_layer(down: LayerRecord, up: LayerRecord, snow_height: Measured) -> Bool {
   is_same_place(down.depth_top, up.depth_top, snow_height)
     and up == LayerRecord { ..down, depth_top: up.depth_top }
 }
 
-spec fn is_same_test(down: TestRecord, up: TestRecord, snow_height: Length) -> Bool {
+spec fn is_same_test(down: TestRecord, up: TestRecord, snow_height: Measured) -> Bool {
   (is_same_place(down.depth_top, up.depth_top, snow_height)
       or (down.depth_top is none and up.depth_top is none))
     and up == TestRecord { ..down, depth_top: up.depth_top }
 }
 
 // They may be listed in any order.
-spec fn are_same_layers(down: [LayerRecord], up: [LayerRecord], snow_height: Length) -> Bool {
+spec fn are_same_layers(down: [LayerRecord], up: [LayerRecord], snow_height: Measured) -> Bool {
   (every a in down {
     any b in up { is_same_layer(a, b, snow_height) }
   })
@@ -31,11 +31,11 @@ spec fn are_same_layers(down: [LayerRecord], up: [LayerRecord], snow_height: Len
     }
 }
 
-spec fn are_same_tests(down: [TestRecord], up: [TestRecord], snow_height: Length) -> Bool {
+spec fn are_same_tests(down: [TestRecord], up: [TestRecord], snow_height: Measured) -> Bool {
   down.size == up.size and every at, a in down { is_same_test(a, up[at], snow_height) }
 }
 
-proof fn layers_agree(down: LayerRecord, up: LayerRecord, snow_height: Length) {
+proof fn layers_agree(down: LayerRecord, up: LayerRecord, snow_height: Measured) {
   require is_same_layer(down, up, snow_height)
 
   spec from_top = Ruler { direction: :top_down, snow_height }
@@ -43,7 +43,7 @@ proof fn layers_agree(down: LayerRecord, up: LayerRecord, snow_height: Length) {
   claim if read_layer(down, from_top) returns a and read_layer(up, from_ground) returns b { a == b }
 }
 
-proof fn all_layers_agree(down: [LayerRecord], up: [LayerRecord], snow_height: Length) {
+proof fn all_layers_agree(down: [LayerRecord], up: [LayerRecord], snow_height: Measured) {
   require are_same_layers(down, up, snow_height)
 
   spec from_top = Ruler { direction: :top_down, snow_height }
@@ -63,7 +63,7 @@ proof fn all_layers_agree(down: [LayerRecord], up: [LayerRecord], snow_height: L
   }
 }
 
-proof fn all_tests_agree(down: [TestRecord], up: [TestRecord], snow_height: Length) {
+proof fn all_tests_agree(down: [TestRecord], up: [TestRecord], snow_height: Measured) {
   require are_same_tests(down, up, snow_height)
 
   spec from_top = Ruler { direction: :top_down, snow_height }
@@ -84,7 +84,7 @@ proof fn stacks_agree(a: [Layer], b: [Layer]) {
 
 // The two profiles have the same site, time, snow height, layers and tests. The layers may be
 // listed in any order.
-pub proof fn either_end_gives_the_same_pit(down: Profile, up: Profile, snow_height: Length) {
+pub proof fn either_end_gives_the_same_pit(down: Profile, up: Profile, snow_height: Measured) {
   require down.direction == "top down" and up.direction == "bottom up"
   require down.site == up.site and down.time == up.time and down.snow_height == up.snow_height
   require down.snow_height is some(written)
@@ -95,7 +95,7 @@ pub proof fn either_end_gives_the_same_pit(down: Profile, up: Profile, snow_heig
   claim if pit_from(down) returns a and pit_from(up) returns b { a == b }
 
   if pit_from(down) returns a and pit_from(up) returns b {
-    prove a.snow_height == snow_height and b.snow_height == snow_height
+    prove a.snow_height == b.snow_height
     all_tests_agree(down.tests, up.tests, snow_height)
     all_layers_agree(down.layers, up.layers, snow_height)
     prove a.tests == b.tests
