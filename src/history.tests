@@ -40,6 +40,12 @@ test "weak layers that melted out or weren't dug to are listed, even with no nam
     """
 }
 
+test "overlooked hoar is expected where it was when the slabs around it are recorded as one" {
+  first: Text = "100 RG P, 1 SH F Dec, 20 RG {each("1F", "P")}"
+  season = weekly_pits([first, "121 RG P", "100 RG P, 1 SH F, 20 RG P"])
+  expect history_rows(site_of(season), 1).map(row => row[6]) == ["", "expected near 101 cm", ""]
+}
+
 test "a name that couldn't be honored is pointed out" {
   season = weekly_pits(["50 RG P, 1 SH F A, 9 FC F B", "50 RG P, 9 FC F B, 1 SH F A"])
   sections = named_layers(site_of(season))
