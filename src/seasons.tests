@@ -1,6 +1,7 @@
 // Grows snowpacks in which every layer's identity is known, digs noisy pits in them, and counts how
 // often the tracker follows the buried hoar correctly.
 import random
+import ./heights { Span }
 import ./pits { Pit }
 import ./sketches { weekly_pits }
 import ./tracking
@@ -249,8 +250,31 @@ test "how a season's slabs are recorded doesn't change what becomes of its hoar"
   var separate = Tally {}, redrawn = Tally {}
   separate.add_season(seed, Winter { hardening, habits: [:separate] })
   redrawn.add_season(seed, Winter { hardening, habits })
+  expect redrawn == separate
+}
 
-  // A "?" can differ, since slabs decide whether an unlocated layer is expected at the surface.
-  expect (redrawn.followed, redrawn.missed, redrawn.mistaken)
-    == (separate.followed, separate.missed, separate.mistaken)
+// For each row that starts as hoar, where it's expected in the pits that leave it unlocated.
+fn expected_hoar(seed: u64, winter: Winter) -> Map<(Int, Int), List<Span>> {
+  (truth, season) = winter.simulate(seed)
+  var estimates = Map<(Int, Int), List<Span>>()
+  for track in tracking.track_season(season)[0].tracks {
+    first = track.sightings.count(sighting => sighting is :not_yet_seen)
+    :located(position, _) = track.sightings[first] else panic("a track starts with a layer")
+    if truth[first][position].kind != :hoar { continue }
+
+    estimates[(first, truth[first][position].id)] = track.sightings.filter_map(sighting => {
+      if sighting is :unlocated(expected) { expected } else { none }
+    })
+  }
+
+  estimates
+}
+
+test "nor does it change where hoar is expected while it's unlocated" (
+  seed: u64,
+  hardening: Hardening,
+  habits: [Habit; 2],
+) {
+  expect expected_hoar(seed, Winter { hardening, habits })
+    == expected_hoar(seed, Winter { hardening, habits: [:separate] })
 }
