@@ -53,8 +53,9 @@ Layers are compared by grain, hardness and thickness, allowing for the way snow 
 distance from the match below, allowing for settling. New snow and melted snow are left unmatched.
 
 Facets, hoar and crusts are matched first, with neighboring slabs of the same grain and hardness
-taken as one. So it doesn't matter to them whether you record such slabs as one or as several. The
-slabs are then matched between them, as you recorded them.
+taken as one. So it doesn't matter to their matches, or to where they're expected while unlocated,
+whether you record such slabs as one or as several. The slabs are then matched between them, as you
+recorded them.
 
 **Matching is judgment, and isn't always right, even where there's no `?`.** These are the later
 sightings of hoar in 300 simulated seasons of weekly pits, with uneven snow, one thin layer in five
@@ -64,7 +65,7 @@ overlooked, and each pit's slabs recorded either merged or split:
 |-|-|-|-|-|-|
 | Slabs are pencil hard after six weeks | 7,418 | 99.5% | 0.1% | 0.4% | 0.4% |
 | After three weeks, so more are merged | 7,420 | 99.0% | 0.2% | 0.8% | 0.8% |
-| The last five of the 14 weeks have melt | 5,461 | 90.9% | 3.7% | 5.4% | 3.7% |
+| The last five of the 14 weeks have melt | 5,461 | 90.9% | 3.7% | 5.4% | 3.8% |
 | Half of the pits stop 50 to 120 cm down | 5,218 | 98.4% | 0.2% | 1.4% | 1.3% |
 | Depths vary by 20% (one standard deviation) | 7,565 | 85.8% | 7.2% | 7.0% | 6.8% |
 
@@ -77,7 +78,6 @@ How slabs are recorded can still matter in these cases:
 - A weak layer is a slab itself, or used to be one. It can't be told from a neighbor that looks the same.
 - Slabs that differ in grain or hardness are recorded as one, which loses evidence.
 - Rarely, a weak layer's match would cross an earlier match of slabs, and it's left unlocated.
-- Where an unlocated layer is expected, and so whether its next match gets a `?`.
 
 ## The CAAML that's read
 A CAAML 6 `SnowProfile`, parsed by Python's `xml.etree.ElementTree`. Other elements are ignored.

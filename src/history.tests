@@ -35,7 +35,7 @@ test "weak layers that melted out or weren't dug to are listed, even with no nam
     Weak layers that are unlocated in the latest pit, and may still be there:
         Layer  Last seen  As          Now
     *3  Dec    week 1     75-76 SH F  expected at or above the surface
-    *1         week 1     0-15 DH F   expected near 13 cm, below the recorded layers
+    *1         week 1     0-15 DH F   expected near 15 cm, below the recorded layers
 
     """
 }

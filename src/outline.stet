@@ -1,12 +1,13 @@
 // Follows a site's pits in outline, where neighboring slabs that look the same are one layer.
 //
 // Whether such slabs are written down as one or as several is up to the observer. A pit has the
-// same outline either way, so that's where every layer that isn't a slab gets its match.
+// same outline either way, so that's where every layer that isn't a slab gets its match, or else
+// the height at which it's expected.
 import ./alignment { Match, Pair }
 import ./heights { Span }
 import ./likeness
 import ./pits { Layer, Pit }
-import ./tracking { Site, Track }
+import ./tracking { Sighting, Site }
 
 // For each pit, `tops` has the position of the highest recorded layer in each of the outline's.
 pub type Outline { joined: Site, tops: List<List<Size>> = [] }
@@ -59,24 +60,44 @@ fn slabs_in(pair: Pair, site: Site, pit: Pit) -> Int {
   layers.count(layer => likeness.is_slab(layer))
 }
 
-// The matches that the outline has decided for its latest pit, which `site` doesn't have yet.
-// Those with slabs come last, so that a guess at part of one can't stand in the way of hoar.
-pub fn Outline.matches(self, site: Site, pit: Pit) -> List<Match> {
+// What the outline's latest pit, which `site` doesn't have yet, says of the tracks there. Each
+// sighting comes with its track's index.
+fn Outline.latest_sightings(self, site: Site) -> List<(Size, Sighting)> {
   require @tops.size == site.pits.size + 1
 
   now = site.pits.size
   last_seen = site.tracks.map(track => track.last_seen_before(now))
-  var matches = List<Match>()
-  for track in @joined.tracks {
-    :located(position, confidence) = track.sightings[now] else continue
-    (then, earlier) = track.last_seen_before(now) else continue
+  @joined.tracks.filter_map(track => {
+    (then, earlier) = try track.last_seen_before(now)
 
     // A slab may have been followed further as it was recorded than it could be in outline.
-    sought = last_seen.find((then, @tops[then][earlier])) else continue
-    matches.push(Match { pair: Pair { sought, found: @tops[now][position] }, confidence })
+    (try last_seen.find((then, @tops[then][earlier])), track.sightings[now])
+  })
+}
+
+// The matches that the outline has decided for its latest pit. Those with slabs come last, so that
+// a guess at part of one can't stand in the way of hoar.
+pub fn Outline.matches(self, site: Site, pit: Pit) -> List<Match> {
+  tops = @tops[site.pits.size]
+  var matches = List<Match>()
+  for (sought, sighting) in @latest_sightings(site) {
+    :located(position, confidence) = sighting else continue
+    matches.push(Match { pair: Pair { sought, found: tops[position] }, confidence })
   }
 
   matches
     .filter(matched => is_binding(matched, site, pit))
     .sorted_by(matched => slabs_in(matched.pair, site, pit))
+}
+
+// Where the outline expects the layers that it left unlocated, by their tracks' indexes. Slabs are
+// left out, since it may have one as part of a thicker slab.
+pub fn Outline.estimates(self, site: Site) -> Map<Size, Span> {
+  var estimates = Map<Size, Span>()
+  for (index, sighting) in @latest_sightings(site) {
+    :unlocated(expected) = sighting else continue
+    if not likeness.is_slab(site.tracks[index].latest.layer) { estimates[index] = expected }
+  }
+
+  estimates
 }

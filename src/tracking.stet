@@ -183,8 +183,8 @@ spec fn joins_as_matched(track: Track, earlier: [Track], matches: [Match]) -> Bo
 }
 
 // Merges a pit's layers into the tracks. Between two matches, the tracks that weren't found and the
-// layers that are new go in order of height.
-fn Site.merged_tracks(self, added: Pit, matches: [Match], settling: Settling) -> List<Track> {
+// layers that are new go in order of height. `estimates` has where each track is expected.
+fn Site.merged_tracks(self, added: Pit, matches: [Match], estimates: [Span]) -> List<Track> {
   proved require every i in 1..matches.size { matches[i - 1].pair.is_below(matches[i].pair) }
   proved require every each in matches {
     alignment.is_sound(each.pair, @tracks.map(track => track.latest), added.layers)
@@ -214,7 +214,7 @@ fn Site.merged_tracks(self, added: Pit, matches: [Match], settling: Settling) ->
 
     next = matches.get(matched)?.pair else Pair { sought: @tracks.size, found: added.layers.size }
     if sought < next.sought {
-      expected = settling.span(@tracks[sought].latest.expected)
+      expected = estimates[sought]
       if found == next.found or is_centered_lower(expected, added.layers[found].span) {
         merged.push(@unlocated_track(added, sought, expected))
         sought += 1
@@ -262,8 +262,9 @@ spec fn is_joined(pair: Pair, earlier: [Track], tracks: [Track]) -> Bool {
 }
 
 // The pit is aligned with every track, and not just the previous pit's, so that an unlocated layer
-// can be found again. Where the `wanted` matches clash, the earlier one is made.
-fn Site.add(edit self, take pit: Pit, view: View, wanted: [Pair]) {
+// can be found again. Where the `wanted` matches clash, the earlier one is made. `placed` has where
+// some tracks are already expected, by their indexes.
+fn Site.add(edit self, take pit: Pit, view: View, wanted: [Pair], placed: Map<Size, Span>) {
   spec before = old @tracks
   spec sought = before.map(track => track.latest)
   claim @pits == old @pits + [old pit]
@@ -283,7 +284,10 @@ fn Site.add(edit self, take pit: Pit, view: View, wanted: [Pair]) {
   matches = alignment.align(known, pit.layers, pit.dug_at, view, fixed)
   pairs = matches.map(matched => matched.pair)
   moves = pairs.map(pair => (known[pair.sought].expected, pit.layers[pair.found].span))
-  merged = @merged_tracks(pit, matches, Settling(moves, pit.snow_height))
+  settling = Settling(moves, pit.snow_height)
+  estimates =
+    List.filled_by(known.size, at => placed.get(order[at]) else settling.span(known[at].expected))
+  merged = @merged_tracks(pit, matches, estimates)
   prove every each in matches { is_joined(each.pair, reordered, merged) } by {
     match_is_joined(reordered, matches, merged, @pits.size, each)
   }
@@ -301,7 +305,7 @@ pub fn Site.add_in_outline(edit self, take pit: Pit) {
     named.sort_by(pair => not best.has(pair))
   }
 
-  @add(pit, :outline, named)
+  @add(pit, :outline, named, Map())
 }
 
 // Each track whose name is in the pit is joined to a layer of that name, unless that clashes with
@@ -320,15 +324,16 @@ spec fn honors_names(earlier: [Track], pit: Pit, tracks: [Track]) -> Bool {
   }
 }
 
-// `decided` has the matches from the pit's outline, which only give way to names.
-fn Site.add_as_recorded(edit self, take pit: Pit, decided: [Match]) {
+// `decided` has the matches from the pit's outline, which only give way to names, and `placed` has
+// its estimates.
+fn Site.add_as_recorded(edit self, take pit: Pit, decided: [Match], placed: Map<Size, Span>) {
   claim @pits == old @pits + [old pit]
   claim honors_names(old @tracks, old pit, @tracks)
 
   pairs = decided.map(matched => matched.pair)
   named = alignment.namesakes(@known(), pit.layers).sorted_by(pair => not pairs.has(pair))
   doubted = decided.filter(matched => matched.confidence == :doubtful)
-  @add(pit, :recorded(doubted.map(matched => matched.pair.found)), named + pairs)
+  @add(pit, :recorded(doubted.map(matched => matched.pair.found)), named + pairs, placed)
 }
 
 // A layer that was weak in any pit counts as weak all season.
@@ -355,7 +360,7 @@ fn track_site(dug: [Pit]) -> Site {
   for pit in dug {
     in_outline.add(pit)
     spec before = site.tracks
-    site.add_as_recorded(pit, in_outline.matches(site, pit))
+    site.add_as_recorded(pit, in_outline.matches(site, pit), in_outline.estimates(site))
 
     // This is rule 8, for each pit of a season.
     prove honors_names(before, pit, site.tracks)
