@@ -40,6 +40,13 @@ test "weak layers that melted out or weren't dug to are listed, even with no nam
     """
 }
 
+test "a height that was dug to isn't said to be below the recorded layers" {
+  var season = weekly_pits(["40 FC 4F Base, 60 RG P", "5 FC 4F, 35 RG 1F, 60 RG P"])
+  season[1] = Pit { ..season[1], layers: season[1].layers[1..] }
+  expect history_rows(site_of(season), 0)[1][6]
+    == "expected near 40 cm, partly below the recorded layers"
+}
+
 test "overlooked hoar is expected where it was when the slabs around it are recorded as one" {
   first: Text = "100 RG P, 1 SH F Dec, 20 RG {each("1F", "P")}"
   season = weekly_pits([first, "121 RG P", "100 RG P, 1 SH F, 20 RG P"])
