@@ -47,6 +47,24 @@ test "a height that was dug to isn't said to be below the recorded layers" {
     == "expected near 40 cm, partly below the recorded layers"
 }
 
+// In millimeters above the ground, in 10 cm of snow.
+type Place = Int where 0 <= it < 100
+
+test "what's said of a layer's place agrees with the height that's printed" (
+  faces: [Place; 2],
+  floor: Place,
+) {
+  [bottom, top] = faces.sorted().map(face => heights.Cm.units(face * 100)) else panic("it has two")
+  dug_to = heights.Cm.units(floor * 100)
+  layers: List<Layer> = [Layer { span: Span { bottom: dug_to, top: 10 } }]
+  said = where_to_look(Pit { ..weekly_pits(["10 RG P"])[0], layers }, Span { bottom, top })
+  near = said.words().get(2)?.to_int() else panic("it gives a height")
+
+  expect said.contains("below") == (bottom < dug_to)
+  if said.contains(", below") { expect near * 10 <= floor + 5 }
+  if said.contains("partly") { expect near * 10 > floor and top > dug_to }
+}
+
 test "overlooked hoar is expected where it was when the slabs around it are recorded as one" {
   first: Text = "100 RG P, 1 SH F Dec, 20 RG {each("1F", "P")}"
   season = weekly_pits([first, "121 RG P", "100 RG P, 1 SH F, 20 RG P"])
