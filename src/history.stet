@@ -38,9 +38,12 @@ fn notes_on(pit: Pit, layer: Layer, confidence: Confidence) -> List<Text> {
 fn where_to_look(pit: Pit, expected: Span) -> Text {
   if pit.is_above_snow(expected) { return "expected at or above the surface" }
 
-  is_undug = pit.layers.all(layer => expected.bottom < layer.span.bottom)
-  remark = if is_undug { ", below the recorded layers" } else { "" }
-  "expected near {expected.top.to_int(:half_up)} cm{remark}"
+  near = expected.top.round(0, :half_up) else panic("a length can be rounded")
+  place = "expected near {heights.show(near)} cm"
+  if pit.layers.any(layer => layer.span.bottom <= expected.bottom) { return place }
+
+  is_top_dug = pit.layers.any(layer => layer.span.bottom < min(near, expected.top))
+  "{place}, {if is_top_dug { "partly below" } else { "below" }} the recorded layers"
 }
 
 fn located_row(pit: Pit, layer: Layer, confidence: Confidence) -> List<Text> {
