@@ -40,6 +40,16 @@ test "a name is found in a comment" {
   expect Name("FÖHN  crust").key == Name("föhn crust").key
 }
 
+test "a name is found after a no-break space, and on a line that ends in a carriage return" {
+  comment = each("3 mm;\u{a0}name: A", "name\u{a0}: A", "3 mm&#13;name: A", "name: A&#13;upright")
+  expect read_pit(sample().xml().replace("name: Dec hoar", comment)).layers[1].name?.text == "A"
+}
+
+test "a layer's second name isn't dropped" {
+  expect refusal_with("name: Dec hoar", "name: A; name: B")
+    == `layer 2: it's named both "A" and "B"`
+}
+
 test "a mistake is refused with its place" {
   expect refusal_with(">SH<", ">XX<") == `layer 2: grainFormPrimary has the unknown code "XX"`
   expect refusal_with(">4F<", ">5F<") == `layer 1: hardness has the unknown code "5F"`
