@@ -50,6 +50,43 @@ test "a layer's second name isn't dropped" {
     == `layer 2: it's named both "A" and "B"`
 }
 
+table Spacing | xml: Str {
+  tight       | ""
+  plain       | " "
+  tab         | "\t"
+  no_break    | "&#xa0;"
+  ideographic | "&#x3000;"
+}
+
+table Ending | xml: Str {
+  semicolon  | ";"
+  lf         | "\n"
+  cr         | "&#13;"
+  cr_lf      | "&#13;&#10;"
+  next_line  | "&#x85;"
+  line       | "&#x2028;"
+  paragraph  | "&#x2029;"
+}
+
+type Label = hoar | crust
+data Remark { label: Label?, spacing: Spacing, ending: Ending }
+
+fn Remark.xml(self) -> Text {
+  space = @spacing.xml
+  label = @label else return "size:{space}3 mm{@ending.xml}"
+  "{space}name{space}:{space}{label.name}{space}{@ending.xml}"
+}
+
+test "every name in a comment is the layer's, or the file is refused" (remarks: List<Remark>) {
+  xml = sample().xml().replace("name: Dec hoar", remarks.map(remark => remark.xml()).join(""))
+  names = Set.of(remarks.filter_map(remark => remark.label)).keys()
+  if names.size > 1 {
+    expect refusal(xml).starts_with("layer 2: it's named both")
+  } else {
+    expect read_pit(xml).layers[1].name == names.first().map(label => Name(label.name))
+  }
+}
+
 test "a mistake is refused with its place" {
   expect refusal_with(">SH<", ">XX<") == `layer 2: grainFormPrimary has the unknown code "XX"`
   expect refusal_with(">4F<", ">5F<") == `layer 1: hardness has the unknown code "5F"`
