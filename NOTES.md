@@ -25,7 +25,8 @@
   moment go in the order of their files' names.
 - A pit may stop short of the ground, have gaps or have no layers. So its snow height is never guessed.
 - A file is refused if layers overlap, a layer or a failure is outside the snow, two layers share a
-  name, a grain or hardness code is unknown, a single element is repeated, or it has a DOCTYPE.
+  name, a layer has two names, a grain or hardness code is unknown, a single element is repeated, or
+  it has a DOCTYPE.
 - Lengths are rounded to 0.001 cm, and can't be over 1,000 m. Slope angle isn't allowed for.
 - A layer is weak if it's named, flagged as a concern, made of facets or hoar, or failed in a test.
 - A layer is made of facets or hoar if that's its main grain, or its second grain is surface hoar.

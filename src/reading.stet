@@ -2,6 +2,7 @@
 part proofs/reading
 
 import time
+import unicode
 import ./caaml { BadProfile, Caaml, LayerRecord, Measure, Profile, TestRecord }
 import ./fields
 import ./heights { Direction, Measured, Ruler, Span }
@@ -30,15 +31,28 @@ fn parse_time(written: Str) -> (Moment, Text)? {
   (moment, "{date} {clock.first_bytes("hh:mm".size)}")
 }
 
-// Finds "name: Dec 4 hoar" among a comment's lines, or its parts between semicolons.
+const line_breaks = ["\n", "\r", "\u{85}", "\u{2028}", "\u{2029}"]
+
+// Finds "name: Dec 4 hoar" among a comment's lines, or its parts between semicolons. A row has only
+// one name, so a second is refused.
 fn name_in(comment: Str) -> Name? {
-  for part in comment.replace("\n", ";").split(';') {
+  var parts: Text = comment, found: Name? = none
+  for line_break in line_breaks { parts = parts.replace(line_break, ";") }
+
+  for part in parts.split(';') {
     (label, some(rest)) = part.cut(':') else continue
     name = Name(rest)
-    if label.trim().equals_no_case_ascii("name") and not name.key.is_empty() { return name }
+    if not unicode.trim(label).equals_no_case_ascii("name") or name.key.is_empty() { continue }
+
+    first = found else name
+    if first.key != name.key {
+      fail BadProfile { reason: "it's named both \"{first.text}\" and \"{name.text}\"" }
+    }
+
+    found = first
   }
 
-  none
+  found
 }
 
 fn read_hardness(record: LayerRecord) -> Hardness? {
