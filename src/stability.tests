@@ -35,6 +35,12 @@ test "a failure that can't be placed is refused" {
   expect read_result("<ComprTest/>") fails BadProfile { reason: "test 1: depthTop is missing" }
 }
 
+test "a failure's score isn't printed as a column that held" {
+  scored = nested("ExtColumnTest", "<noFailure/>" + nested("failedOn/Results/testScore", "ECTP3"))
+  expect read_result(scored) fails BadProfile { reason: "test 1: depthTop is missing" }
+  expect read_result(scored.replace("ECTP3", each("ECTX", "X"))).notation == "ECTX"
+}
+
 test "a failure on a boundary concerns both layers" {
   failure = TestResult { notation: "CT12", failed_at: 70 }
   expect failure.contact(Span { bottom: 69, top: 70 }) == :within_layer
