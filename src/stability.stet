@@ -33,8 +33,33 @@ fn failure_notation(record: TestRecord, prefix: Str) -> Text {
   words.join(" ")
 }
 
+// The record has a depth, or a result that only a failure has.
+spec fn tells_of_a_failure(record: TestRecord) -> Bool {
+  record.depth_top is not none
+    or record.character is not none
+    or record.release is not none
+    or record.propagation is not none
+    or (record.score is some(score) and not is_score_for_holding(record.element, score))
+}
+
+// As in "ECTX" or just "X".
+fn is_score_for_holding(element: Str, score: Str) -> Bool {
+  shorthand(element) is some((prefix, held))
+    and score.trim_prefix(prefix) == held.trim_prefix(prefix)
+}
+
 // A test with no shorthand goes by its element's name, so that its failure isn't lost.
 pub fn TestResult.read(record: TestRecord, ruler: Ruler) -> TestResult {
+  // A column is only said to have held if the record says so, and nothing in it says otherwise.
+  claim if succeeds {
+    (result.failed_at is none) == (record.has_no_failure and not tells_of_a_failure(record))
+  }
+
+  claim if succeeds and record.depth_top is some(written) {
+    heights.parse_length(written.number, written.unit) is some(reading)
+      and result.failed_at == ruler.height(reading)
+  }
+
   unknown_held = "{record.element} no failure"
   (prefix, held) = shorthand(record.element) else (record.element[..], unknown_held[..])
   if record.has_no_failure and record.depth_top is none {
