@@ -35,6 +35,8 @@
   cell, and is looked for again all the same.
 - A failure on a boundary makes the lower layer weak, and is in both layers' histories. The upper one
   has it "at its base". A test with no failure is marked "whole pit". An unlocated layer gets no tests.
+- A test with a depth counts as a failure there, whatever else it says. One with a failure's results
+  but no depth is refused, even if it also has `noFailure`.
 - A slab is any layer but facets, hoar, a crust, ice or graupel. Slabs that touch are alike if they
   have the same classes of grain and the same hardness, and neither is named or flagged.
 - A match is doubtful if its evidence is thin, or if the surface has been down to the layer since it

@@ -17,6 +17,10 @@ table shorthand(element: Str) -> (Str, Str)? {
   else              => none
 }
 
+fn details_of(record: TestRecord) -> List<Text> {
+  [record.propagation, record.release, record.character].filter_map(detail => detail)
+}
+
 fn failure_notation(record: TestRecord, prefix: Str) -> Text {
   score = record.score else ""
   var words: List<Text> = ["{prefix}{score.trim_prefix(prefix)}"]
@@ -26,11 +30,7 @@ fn failure_notation(record: TestRecord, prefix: Str) -> Text {
     words.push("{heights.show(cut)}/{heights.show(column)}")
   }
 
-  for detail in [record.propagation, record.release, record.character] {
-    if detail is some(word) { words.push(word) }
-  }
-
-  words.join(" ")
+  (words + details_of(record)).join(" ")
 }
 
 // The record has a depth, or a result that only a failure has.
@@ -62,7 +62,9 @@ pub fn TestResult.read(record: TestRecord, ruler: Ruler) -> TestResult {
 
   unknown_held = "{record.element} no failure"
   (prefix, held) = shorthand(record.element) else (record.element[..], unknown_held[..])
-  if record.has_no_failure and record.depth_top is none {
+  has_results = details_of(record).size > 0
+    or (record.score is some(score) and not is_score_for_holding(record.element, score))
+  if record.has_no_failure and record.depth_top is none and not has_results {
     return TestResult { notation: held, failed_at: none }
   }
 
