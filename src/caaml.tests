@@ -46,3 +46,8 @@ test "an encoding that can't be used is refused" {
   encoding = each("no-such", "shift_jis", "hex")
   expect refusal("<?xml version='1.0' encoding='{encoding}'?><a/>").starts_with("it isn't readable")
 }
+
+test "one failure's score isn't given another's depth" {
+  expect refusal(sample().xml().replace("<Results>", "</failedOn><failedOn><Results>"))
+    == "a ComprTest has more than one failedOn"
+}
