@@ -51,3 +51,13 @@ test "one failure's score isn't given another's depth" {
   expect refusal(sample().xml().replace("<Results>", "</failedOn><failedOn><Results>"))
     == "a ComprTest has more than one failedOn"
 }
+
+test "an element on the way to a value can't be repeated" {
+  names = """
+    timeRef recordTime TimeInstant timePosition locRef name snowProfileResultsOf
+    snowPackCond hS Components height metaData comment failedOn Results testScore
+    """
+  name = each(names.words().list())
+  xml = sample().xml().replace("<{name}>", "<{name}/><{name}>")
+  expect refusal(xml).contains("has more than one") and refusal(xml).ends_with(name)
+}
