@@ -24,7 +24,10 @@ def find_all(element, path):
 
 
 def find(element, path):
-    """Refuses a repeated element, since picking one would silently drop the other."""
+    """Refuses a repeat at any step, since picking one would silently drop the other."""
+    parent = path.rpartition("/")[0]
+    if parent and find(element, parent) is None:
+        return None
     found = find_all(element, path)
     if len(found) > 1:
         raise BadProfile(f"a {local_name(element)} has more than one {path}")
