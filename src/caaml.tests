@@ -61,3 +61,8 @@ test "an element on the way to a value can't be repeated" {
   xml = sample().xml().replace("<{name}>", "<{name}/><{name}>")
   expect refusal(xml).contains("has more than one") and refusal(xml).ends_with(name)
 }
+
+test "another program's element among the tests isn't taken for one" {
+  extended = sample().xml().replace("<stbTests>", `<stbTests><HandTest xmlns="urn:other"/>`)
+  expect Caaml.parse(extended).tests.size == 1
+}
