@@ -66,3 +66,13 @@ test "another program's element among the tests isn't taken for one" {
   extended = sample().xml().replace("<stbTests>", `<stbTests><HandTest xmlns="urn:other"/>`)
   expect Caaml.parse(extended).tests.size == 1
 }
+
+test "look-alike elements in another namespace are ignored, wherever they are" {
+  plain = sample().xml()
+  names = "recordTime locRef hS stratProfile Layer metaData stbTests ComprTest failedOn Results"
+  name = each(names.words().list())
+  (before, some(rest)) = plain.cut_text("<{name}>") else panic("the sample has this element")
+  foreign = rest.cut_text("</{name}>").0.replace("<", "<x:").replace("<x:/", "</x:")
+  extended = "{before}<{name} xmlns:x='urn:other'>{foreign}{rest}"
+  expect Caaml.parse(extended) == Caaml.parse(plain)
+}
