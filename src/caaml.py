@@ -62,6 +62,12 @@ def read_layer(layer):
     )
 
 
+def is_test(element):
+    """One with no namespace counts, since a forgotten prefix mustn't hide a failure."""
+    is_foreign = element.tag.startswith("{") and not element.tag.startswith(NAMESPACE_PREFIX)
+    return element.tag.endswith("Test") and not is_foreign
+
+
 def read_test(test):
     return TestRecord(
         element=local_name(test),
@@ -98,9 +104,5 @@ def parse(document):
         direction=results.get("dir"),
         snow_height=measure(results, "snowPackCond/hS/Components/height"),
         layers=[read_layer(layer) for layer in find_all(results, "stratProfile/Layer")],
-        tests=[
-            read_test(test)
-            for test in find_all(results, "stbTests/*")
-            if local_name(test).endswith("Test")
-        ],
+        tests=[read_test(test) for test in find_all(results, "stbTests/*") if is_test(test)],
     )

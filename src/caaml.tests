@@ -76,3 +76,8 @@ test "look-alike elements in another namespace are ignored, wherever they are" {
   extended = "{before}<{name} xmlns:x='urn:other'>{foreign}{rest}"
   expect Caaml.parse(extended) == Caaml.parse(plain)
 }
+
+test "a test with no namespace is still read" {
+  plain = sample().xml()
+  expect Caaml.parse(plain.replace("<ComprTest>", `<ComprTest xmlns="">`)) == Caaml.parse(plain)
+}
