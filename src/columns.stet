@@ -76,6 +76,12 @@ fn shown_tracks(site: Site, start: Size, end: Size) -> List<Size> {
 }
 
 fn table_of(site: Site, start: Size, end: Size) -> Text {
+  // Under its two lines of headings, the table has each row that's needed.
+  claim before unicode.format_table(lines, _) {
+    lines.size >= 2
+      and lines[2..] == shown_tracks(site, start, end).map(index => row_of(site, index, start, end))
+  }
+
   dug = site.pits[start..end]
   header: List<List<Text>> = [
     ["", "Layer"] + dug.map(pit => pit.label),

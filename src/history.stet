@@ -48,6 +48,8 @@ fn where_to_look(pit: Pit, expected: Span) -> Text {
 
 fn located_row(pit: Pit, layer: Layer, confidence: Confidence) -> List<Text> {
   claim result.size == 7 and result[0] == pit.label and result[1] == "{layer.span}"
+  claim result[2] == heights.show(pit.snow_height - layer.span.top)
+    and result[3] == heights.show(layer.span.top - layer.span.bottom)
   claim result[6] == notes_on(pit, layer, confidence).join(", ")
 
   [

@@ -64,6 +64,12 @@ fn read_hardness(record: LayerRecord) -> Hardness? {
 }
 
 fn read_layer(record: LayerRecord, ruler: Ruler) -> Layer {
+  claim if succeeds {
+    fields.length("depthTop", record.depth_top) returns at_top
+      and fields.length("thickness", record.thickness) returns across
+      and ruler.span(at_top, across) == result.span
+  }
+
   reading = fields.length("depthTop", record.depth_top)
   thickness = fields.length("thickness", record.thickness)
   span = ruler.span(reading, thickness)
