@@ -181,6 +181,16 @@ fn expect_history_is_true(history: Str, row: Row, pages: [Page]) {
   })
 
   expect printed == expected
+
+  // Once the surface has been down to a layer, only its name finds it again beyond doubt.
+  var may_have_melted = false
+  for at, page in pages {
+    line = lines.first_where(each => each.starts_with(page.label)) else continue
+    if line.ends_with("above the surface") { may_have_melted = true }
+    entry = row.entry(at, pages) else continue
+    expect not may_have_melted or entry.name is not none or line.contains("doubtful match")
+    may_have_melted = false
+  }
 }
 
 // `sections` has the site's tables, its histories and its closing list.
@@ -195,10 +205,15 @@ fn expect_site_is_true(sections: [Text], pages: [Page], width: Width) {
     expect from_ground.filter_map(row => row.entry(at, pages)) == page.entries
   }
 
-  var histories = List<Text>(), unlocated = List<Text>()
+  var histories = List<Text>(), unlocated = List<List<Text>>()
   for index, row in reverse from_ground {
     expect_row_is_true(row, pages)
-    if row.cells.last() == "unlocated" { unlocated.push("*{index + 1}") }
+    if row.cells.last() == "unlocated" {
+      seen = row.cells.find_last_where(cell => cell != "unlocated") else panic("it was seen")
+      last_looks = row.cells[seen].trim_suffix(" ?")
+      unlocated.push(["*{index + 1}", row.name, pages[seen].label, last_looks])
+    }
+
     if row.name.is_empty() { continue }
 
     history = sections[table_count + histories.size]
@@ -212,7 +227,12 @@ fn expect_site_is_true(sections: [Text], pages: [Page], width: Width) {
   expect sections.size == table_count + histories.size + 1
   closing = sections[sections.size - 1].lines()
   expect closing[0].starts_with("No weak layer") == unlocated.is_empty()
-  expect closing[min(2, closing.size)..].map(line => Text(line.trim().cut(' ').0)) == unlocated
+  listed = closing[min(2, closing.size)..].map(line => {
+    number: List<Text> = [line.trim().cut(' ').0]
+    number + ["Layer", "Last seen", "As"].map(title => cell_at(line, column_of(closing[1], title)))
+  })
+
+  expect listed == unlocated
 }
 
 fn expect_report_is_true(digs: [Dig], width: Width) {
