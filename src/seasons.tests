@@ -278,3 +278,11 @@ test "nor does it change where hoar is expected while it's unlocated" (
   expect expected_hoar(seed, Winter { hardening, habits })
     == expected_hoar(seed, Winter { hardening, habits: [:separate] })
 }
+
+// These are the two seasons in 10,000 where the two tests above don't hold. See NOTES.md.
+test "hoar whose match would cross a match of slabs is left unlocated, and isn't mistaken" {
+  (seed, hardening) = each((6355, Hardening.quick), (6400, Hardening.slow))
+  var tally = Tally {}
+  tally.add_season(u64(seed), Winter { hardening, habits: [:merged, :split] })
+  expect tally.mistaken == 0 and tally.missed == if seed == 6355 { 5 } else { 1 }
+}
