@@ -1,10 +1,21 @@
 # Notes
 
 ## Open questions
-- Should facets that round off step by step, as in FC, then RG(FC), then RG, stay on one row? They
-  did, and so did hoar, which is against rule 5. Now the last is left unlocated unless it's named.
+- Should a match of slabs be undone when it stands in the way of a later match of hoar? Today it
+  isn't, so how slabs were recorded changes the hoar's match in 2 of 10,000 simulated seasons. The
+  hoar goes on in a new row. Its old row stays unlocated and, against rule 3, only a name finds it again.
+- Should matching be retuned for uneven ground? Where depths vary by 20%, 6.8% of hoar's sightings
+  are matched wrongly with no `?`. A remedy could cost more `?` marks, or accuracy on even ground.
+- Should facets that round off step by step, as in FC, then RG(FC), then RG, stay on one row?
+  Today, by rule 5, the row is left unlocated unless its name is repeated.
 - Should a failure at the base of a layer make it weak if nothing is recorded just under it, as at
-  the ground or the bottom of a short pit? Today it makes no layer weak.
+  the ground or the bottom of a short pit? Today it makes no layer weak, so wet snow that failed at
+  the ground isn't reported if the next pit misses it.
+- Should layers that overlap by a hair, as from an exporter that rounds to 0.01 cm, be taken to
+  touch? Today the file is refused.
+- Should a file that's given twice, or pits from two winters, be refused? Today the first gets two
+  columns, and the second can match last winter's depth hoar to this one's with no `?`.
+- Will a pit ever have hundreds of layers, as a model's output does? Today that can take minutes.
 
 ## Rules that must always hold
 1. Matched layers never cross: if one is below another in any pit, it's below it in every pit.
@@ -27,7 +38,8 @@
 - A file is refused if layers overlap, a layer or a failure is outside the snow, two layers share a
   name, a layer has two names, a grain or hardness code is unknown, a single element is repeated, or
   it has a DOCTYPE.
-- Lengths are rounded to 0.001 cm, and can't be over 1,000 m. Slope angle isn't allowed for.
+- Lengths are read to nine decimal places of a cm, and can't be over 1,000 m. The heights that are
+  worked out from them are rounded to 0.001 cm. Slope angle isn't allowed for.
 - A layer is weak if it's named, flagged as a concern, made of facets or hoar, or failed in a test.
 - A layer is made of facets or hoar if that's its main grain, or its second grain is surface hoar.
   From then on it only matches layers with facets or hoar as either grain, until I name one with none.
@@ -41,6 +53,8 @@
   have the same classes of grain and the same hardness, and neither is named or flagged.
 - A match is doubtful if its evidence is thin, or if the surface has been down to the layer since it
   was last seen. A match by name is never doubtful.
+- An unlocated layer is "expected near" the height of its top. It's "partly below the recorded layers"
+  if the pit reaches that height but not its base.
 - If repeated names would make layers cross, one of them isn't matched. Its name gets two histories,
   each with a warning.
 - Layers that no pit puts in order are listed by their expected heights, until a repeated name says

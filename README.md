@@ -77,7 +77,8 @@ settle it.
 How slabs are recorded can still matter in these cases:
 - A weak layer is a slab itself, or used to be one. It can't be told from a neighbor that looks the same.
 - Slabs that differ in grain or hardness are recorded as one, which loses evidence.
-- Rarely, a weak layer's match would cross an earlier match of slabs, and it's left unlocated.
+- In about one simulated season in 5,000, a weak layer's match would cross an earlier match of slabs.
+  It's left unlocated and the layer goes on in a new row, until you give it one name in both pits.
 
 ## The CAAML that's read
 A CAAML 6 `SnowProfile`, parsed by Python's `xml.etree.ElementTree`. Other elements are ignored.
@@ -98,8 +99,9 @@ The numbers are those of the rules in NOTES.md. Proved, for all pits and seasons
 
 1. Matched layers never cross, between any two pits at a site.
 2. If a pit is read both from the top and from the bottom, it's the same pit, in whatever order its
-   layers are listed. The proof starts from the values that Python found, rounded to 0.001 cm, where
-   each depth and its height add up to the snow height.
+   layers are listed. The proof starts from the values that Python found, to nine decimal places,
+   where each depth and its height add up to the snow height. Rounding doesn't part a layer's base
+   from a layer or a failure that was measured there.
 3. A layer counts as weak exactly when, in some pit, it's named, flagged, made of facets or hoar, or
    failed in a test. Once seen, it's located or unlocated in every later pit. Where it's unlocated,
    its cell in the columns says so, as does its row in the history that each named layer gets. The
@@ -114,7 +116,8 @@ The numbers are those of the rules in NOTES.md. Proved, for all pits and seasons
 6. Beside a located layer, a history has just the failures that were in it or on one of its faces,
    and the tests with no failure, marked "whole pit". An unlocated layer has none. A failure on a
    boundary makes the lower layer weak. It doesn't count against the upper one, unless that has no
-   thickness.
+   thickness. A test is only read as having no failure if it says so, and has no failure's depth,
+   score, character, release or propagation.
 7. No report is made from fewer pits than there were files, though only because that's checked on
    every run.
 8. As each pit is added, a layer that repeats a row's name joins that row, unless another match by
@@ -132,12 +135,13 @@ Only tested:
   either end, on generated pits and seasons.
 - The printed text. Generated seasons' reports are read back, and their columns, histories, warnings
   and closing lists are compared with what was recorded.
-- That an unlocated layer is found again by its looks.
+- That an unlocated layer is looked for and found again by its looks, where it's expected meanwhile,
+  and which matches get a `?`.
 - That a file is refused if it gives two layers one name. The proof of rule 8 covers just the first.
 - That the matches are the right ones. The tests fail if hoar is followed less than 99% of the time
   in the first two kinds of season above. In the other three, they fail if it's matched wrongly more
   often, or followed with no `?` less often, by about 0.2% of sightings (0.5% with short pits).
-- That merging or splitting like slabs doesn't change the matches between facets and hoar, on
-  generated seasons.
+- That merging or splitting like slabs doesn't change the matches between facets and hoar, or where
+  hoar is expected, on generated seasons.
 - Size. A thousand pits of up to 101 layers take a few seconds. The time grows steeply with the layers
   in one pit: two pits of 250 look-alike layers take up to 7 seconds, and of 500 a minute or two.
