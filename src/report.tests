@@ -256,3 +256,75 @@ test "hoar that has really been uncovered is followed to the surface" {
 
     """
 }
+
+fn report_on(season: [Document]) -> Text {
+  season_report(season.map(document => reading.read_pit(document.xml())), 4)
+}
+
+fn compression_failure(depth_top: Str, score: Int) -> Text {
+  failure_xml("ComprTest", depth_top, nested("testScore", "{score}"))
+}
+
+test "snow that failed at the ground is unlocated in a pit that stops short of it" {
+  slab = layer_xml("0", "30", "RG", "1F")
+  to_the_ground = Document {
+    time: "2026-03-01",
+    snow_height: "40",
+    layers: [slab, layer_xml("30", "10", "MF", "4F")],
+    tests: [compression_failure("40", 5)],
+  }
+
+  short = Document { time: "2026-03-08", snow_height: "40", layers: [slab] }
+  expect report_on([to_the_ground, short]) == """
+    Heights are in cm above the ground. * is a weak layer, and ? a doubtful match.
+
+    == Bowl ==
+
+        Layer          2026-03-01   2026-03-08
+        (snow height)  40           40
+     2                 10-40 RG 1F  10-40 RG 1F
+    *1                 0-10 MF 4F   unlocated
+
+    Weak layers that are unlocated in the latest pit, and may still be there:
+        Layer  Last seen   As          Now
+    *1         2026-03-01  0-10 MF 4F  expected near 10 cm, below the recorded layers
+
+    """
+}
+
+test "a failure at a layer's base makes it weak over a gap and at the bottom of a short pit" {
+  pit = Document {
+    time: "2027-01-01",
+    snow_height: "90",
+    layers: [
+      layer_xml("0", "15", "PP", "F"),
+      layer_xml("20", "15", "DF", "4F"),
+      layer_xml("40", "10", "RG", "1F"),
+      layer_xml("50", "10", "RG", "P"),
+      layer_xml("60", "10", "MF", "4F"),
+    ],
+    tests: [
+      compression_failure("70", 25),
+      compression_failure("50", 18),
+      compression_failure("35", 12),
+      compression_failure("18", 8),
+    ],
+  }
+
+  expect report_on([pit]) == """
+    Heights are in cm above the ground. * is a weak layer, and ? a doubtful match.
+
+    == Bowl ==
+
+        Layer          2027-01-01
+        (snow height)  90
+     5                 75-90 PP F
+    *4                 55-70 DF 4F
+     3                 40-50 RG 1F
+    *2                 30-40 RG P
+    *1                 20-30 MF 4F
+
+    No weak layer is unlocated in the latest pit.
+
+    """
+}
