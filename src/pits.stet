@@ -84,6 +84,17 @@ pub proof fn a_boundary_weakens_the_lower_layer(pit: Pit, lower: Size, tested: T
   claim if above.bottom < above.top { tested.contact(above) == :at_base }
 }
 
+spec fn touches(tested: TestResult, layer: Layer) -> Bool {
+  tested.failed_at is some(height) and layer.span.bottom <= height <= layer.span.top
+}
+
+// No failure in or against a recorded layer goes without a weak layer to show for it.
+pub proof fn a_failure_weakens_a_layer_that_it_touches(pit: Pit, tested: TestResult) {
+  require pit.tests.has(tested) and any layer in pit.layers { touches(tested, layer) }
+
+  claim any position, layer in pit.layers { touches(tested, layer) and pit.is_weak(position) }
+}
+
 // As in "RG(FC)". What wasn't recorded is a dash.
 pub fn Layer.grain_text(self) -> Text {
   primary = @primary?.code else "-"

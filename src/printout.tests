@@ -81,7 +81,9 @@ fn Entry.is_facets_or_hoar(self) -> Bool {
 }
 
 fn Page.is_weak(self, entry: Entry) -> Bool {
+  is_on_a_layer = @entries.any(other => other.top == entry.bottom)
   has_failed = @failures.any(at => entry.bottom < at <= entry.top)
+    or (@failures.has(entry.bottom) and not is_on_a_layer)
   entry.name is not none or entry.noted.concern == 2 or entry.is_facets_or_hoar() or has_failed
 }
 
