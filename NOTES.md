@@ -8,9 +8,6 @@
   are matched wrongly with no `?`. A remedy could cost more `?` marks, or accuracy on even ground.
 - Should facets that round off step by step, as in FC, then RG(FC), then RG, stay on one row?
   Today, by rule 5, the row is left unlocated unless its name is repeated.
-- Should a failure at the base of a layer make it weak if nothing is recorded just under it, as at
-  the ground or the bottom of a short pit? Today it makes no layer weak, so wet snow that failed at
-  the ground isn't reported if the next pit misses it.
 - Should layers that overlap by a hair, as from an exporter that rounds to 0.01 cm, be taken to
   touch? Today the file is refused.
 - Should a file that's given twice, or pits from two winters, be refused? Today the first gets two
@@ -28,6 +25,7 @@
 7. A pit that can't be read is never silently left out of the report.
 8. Layers that I gave one name share one row and one history, unless the order in my pits rules it
    out, directly or through other matched layers. Where an unlocated layer was expected is no such order.
+9. Every failure in or against a recorded layer makes some layer that it touches weak.
 
 ## Other rules
 - Names of sites and layers are compared without regard to case or spacing. A layer's name applies
@@ -45,8 +43,11 @@
   From then on it only matches layers with facets or hoar as either grain, until I name one with none.
 - A layer that's weak in one pit is weak all season. An unmatched layer that isn't weak gets a blank
   cell, and is looked for again all the same.
-- A failure on a boundary makes the lower layer weak, and is in both layers' histories. The upper one
-  has it "at its base". A test with no failure is marked "whole pit". An unlocated layer gets no tests.
+- A failure at a layer's base makes it weak, unless another recorded layer has its top at that height.
+  So it's weak at the ground, at the bottom of a short pit and over a gap. Between layers that touch,
+  only the lower one is made weak. A failure that touches no layer makes none weak.
+- A failure is in the history of each layer that it touches, and is marked "at its base" where it
+  was. A test with no failure is marked "whole pit". An unlocated layer gets no tests.
 - A test with a depth counts as a failure there, whatever else it says. One with a failure's results
   but no depth is refused, even if it also has `noFailure`.
 - A slab is any layer but facets, hoar, a crust, ice or graupel. Slabs that touch are alike if they

@@ -114,15 +114,17 @@ The numbers are those of the rules in NOTES.md. Proved, for all pits and seasons
    has two names. Once a row is mainly facets or hoar, or has any surface hoar, it only goes on to
    a layer with no facets or hoar where that layer repeats the row's name.
 6. Beside a located layer, a history has just the failures that were in it or on one of its faces,
-   and the tests with no failure, marked "whole pit". An unlocated layer has none. A failure on a
-   boundary makes the lower layer weak. It doesn't count against the upper one, unless that has no
-   thickness. A test is only read as having no failure if it says so, and has no failure's depth,
-   score, character, release or propagation.
+   and the tests with no failure, marked "whole pit". An unlocated layer has none. A failure between
+   two layers that touch makes the lower one weak. It doesn't count against the upper one, unless
+   that has no thickness. A test is only read as having no failure if it says so, and has no
+   failure's depth, score, character, release or propagation.
 7. No report is made from fewer pits than there were files, though only because that's checked on
    every run.
 8. As each pit is added, a layer that repeats a row's name joins that row, unless another match by
    name rules it out. That one has taken the same row or layer, or the earlier pits show the two
    rows in the opposite order, directly or through other matched layers.
+9. Every failure in or against a recorded layer makes a layer that it touches weak. One at a layer's
+   base counts against that layer exactly when no other layer has its top there.
 
 The proofs about printing stop at the rows and cells that are handed over to be lined up. They don't
 cover how a height or a grain is spelled, or putting the sections together.

@@ -2,7 +2,7 @@
 import unicode
 import ./heights { Length, Span }
 import ./snow { Grain, Hardness }
-import ./stability { TestResult, failed_in }
+import ./stability { TestResult, failed_at_base, failed_in }
 
 // A site's or a layer's name. Spellings that differ only in case or spacing have the same key.
 pub data Name { text: Text, key: Text }
@@ -57,18 +57,29 @@ pub fn Layer.has_weak_grains(self) -> Bool {
 
 pub fn Pit.is_above_snow(self, span: Span) -> Bool { span.bottom >= @snow_height }
 
+// A failure at a layer's base is left to the layer whose top is there, if one was recorded.
+spec fn counts_against(tested: TestResult, span: Span, layers: [Layer]) -> Bool {
+  failed_in(tested, span)
+    or (failed_at_base(tested, span) and every other in layers { other.span.top != span.bottom })
+}
+
 pub spec fn is_weak_in(pit: Pit, layer: Layer) -> Bool {
   layer.name is not none
     or layer.is_of_concern
     or is_made_of_facets_or_hoar(layer)
-    or any tested in pit.tests { failed_in(tested, layer.span) }
+    or any tested in pit.tests { counts_against(tested, layer.span, pit.layers) }
 }
 
 pub fn Pit.is_weak(self, position: Size) -> Bool {
   claim result == is_weak_in(self, @layers[position])
 
   layer = @layers[position]
-  has_failed = @tests.any(result => result.contact(layer.span) == :within_layer)
+  has_failed = @tests.any(tested => match tested.contact(layer.span) {
+    some(:within_layer) => true
+    some(:at_base) => not @layers.any(other => other.span.top == layer.span.bottom)
+    none => false
+  })
+
   layer.name is not none or layer.is_of_concern or layer.is_persistent() or has_failed
 }
 
@@ -81,7 +92,9 @@ pub proof fn a_boundary_weakens_the_lower_layer(pit: Pit, lower: Size, tested: T
   require tested.failed_at == pit.layers[lower].span.top and tested.failed_at == above.bottom
 
   claim pit.is_weak(lower)
-  claim if above.bottom < above.top { tested.contact(above) == :at_base }
+  claim if above.bottom < above.top {
+    tested.contact(above) == :at_base and not counts_against(tested, above, pit.layers)
+  }
 }
 
 spec fn touches(tested: TestResult, layer: Layer) -> Bool {
