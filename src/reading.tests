@@ -117,6 +117,44 @@ test "layers that can't be told apart are refused" {
     == "the layers 95-95 and 95-95 cm above the ground overlap"
 }
 
+// Each layer is its depth and its thickness, in 51 cm of snow. Returns their heights from the
+// ground up, or why they're refused.
+fn heights_of(written: [(Str, Str)]) -> Text {
+  layers = written.map(((depth, thickness)) => layer_xml(depth, thickness, "RG", "P"))
+  pit = read_pit(Document { snow_height: "51", layers }.xml()) catch bad { return bad.reason }
+  pit.layers.map(layer => "{layer.span}").join(" ")
+}
+
+test "an overlap of up to 0.1 cm is closed, and a larger one is refused" {
+  expect heights_of([("0", each("30.01", "30.1", "30.1004")), ("30", "1"), ("31", "20")])
+    == "0-20 20-21 21-51"
+  expect heights_of([("0", "30.11"), ("30", "1"), ("31", "20")])
+    == "the layers 20-21 and 20.89-51 cm above the ground overlap"
+  expect heights_of([("0", "30.1006"), ("30", "1"), ("31", "20")])
+    == "the layers 20-21 and 20.899-51 cm above the ground overlap"
+}
+
+test "a base may be up to 0.1 cm under the ground" {
+  expect heights_of([("0", each("51.01", "51.1"))]) == "0-51"
+  expect heights_of([("0", "51.101")]) == "layer 1: it isn't between the ground and the surface"
+
+  // It goes to the top of a layer that's under it, and isn't moved twice to get there.
+  expect heights_of([("0", "51.05"), ("50.95", "0.05")]) == "0-0.05 0.05-51"
+  expect heights_of([("0", "51.05"), ("50.94", "0.06")]).ends_with("overlap")
+}
+
+test "a layer isn't moved to no thickness" {
+  expect heights_of([("0", "31"), ("31", "0.1"), ("31", "20")])
+    == "the layers 0-20 and 19.9-20 cm above the ground overlap"
+  expect heights_of([("0", "51"), ("51", "0.05")])
+    == "layer 2: it isn't between the ground and the surface"
+}
+
+test "a layer with no thickness stays where it is" {
+  expect heights_of([("0", "30.9"), ("30.95", "0"), ("31", "20")]) == "0-20 20.05-20.05 20.05-51"
+  expect heights_of([("31", "0"), ("31", "20"), ("50.95", "0")]) == "0.05-0.05 0.05-20 20-20"
+}
+
 // In millimeters above the ground, in 12 mm of snow. These often overlap, or reach below the
 // ground.
 type Place = Int where 0 <= it <= 12

@@ -328,3 +328,72 @@ test "a failure at a layer's base makes it weak over a gap and at the bottom of 
 
     """
 }
+
+test "a rounded export is read, and the hoar's history has the failure under it" {
+  pit = Document {
+    time: "2027-01-01",
+    snow_height: "51",
+    layers: [
+      layer_xml("0", "30.01", "DF", "4F"),
+      layer_xml("30", "0.99", "SH", "F", nested("metaData/comment", "name: Hoar")),
+      layer_xml("31", "10", "RG", "1F"),
+      layer_xml("41", "10.01", "MF", "P"),
+    ],
+    tests: [compression_failure("31", 5)],
+  }
+
+  expect report_on([pit]) == """
+    Heights are in cm above the ground. * is a weak layer, and ? a doubtful match.
+
+    == Bowl ==
+
+        Layer          2027-01-01
+        (snow height)  51
+     4                 21-51 DF 4F
+    *3  Hoar           20-21 SH F
+    *2                 10-20 RG 1F
+     1                 0-10 MF P
+
+    Layer 3: Hoar
+    Pit         Height  Depth  Thickness  Grains  Hardness  Tests and notes
+    2027-01-01  20-21      30          1  SH      F         CT5 (at its base)
+
+    No weak layer is unlocated in the latest pit.
+
+    """
+}
+
+test "a base moves by exactly 0.1 cm either way, and a larger gap stays" {
+  pit = Document {
+    time: "2027-01-01",
+    direction: "bottom up",
+    snow_height: "60",
+    layers: [
+      layer_xml("10", "9.9", "MF", "P", nested("metaData/comment", "name: Wet base")),
+      layer_xml("20", "10.1", "RG", "P"),
+      layer_xml("30", "9.9", "RG", "1F"),
+      layer_xml("60", "29.89", "DF", "4F"),
+    ],
+    tests: [compression_failure("0", 22), compression_failure("30.11", 9)],
+  }
+
+  expect report_on([pit]) == """
+    Heights are in cm above the ground. * is a weak layer, and ? a doubtful match.
+
+    == Bowl ==
+
+        Layer          2027-01-01
+        (snow height)  60
+    *4                 30.11-60 DF 4F
+     3                 20-30 RG 1F
+     2                 10-20 RG P
+    *1  Wet base       0-10 MF P
+
+    Layer 1: Wet base
+    Pit         Height  Depth  Thickness  Grains  Hardness  Tests and notes
+    2027-01-01  0-10       50         10  MF      P         CT22 (at its base)
+
+    No weak layer is unlocated in the latest pit.
+
+    """
+}
