@@ -155,34 +155,93 @@ test "a layer with no thickness stays where it is" {
   expect heights_of([("31", "0"), ("31", "20"), ("50.95", "0")]) == "0.05-0.05 0.05-20 20-20"
 }
 
-// In millimeters above the ground, in 12 mm of snow. These often overlap, or reach below the
-// ground.
+// In steps above the ground, in 12 steps of snow. These often overlap, or reach below the ground.
 type Place = Int where 0 <= it <= 12
 type Depth = Int where 0 <= it <= 3
 type Slices = List<(Place, Depth)> where it.size <= 4
 
-fn read_from(direction: Str, slices: [(Place, Depth)], failed_at: Place) -> Pit? {
+// `size` is in thousandths of a cm. The sizes put 0.1 cm at, just short of and between the steps.
+table Step       | size: Int {
+  millimeter     | 100
+  just_over      | 101
+  half           | 50
+  under_the_half | 34
+}
+
+fn read_from(direction: Str, slices: [(Place, Depth)], failed_at: Place, step: Step) -> Pit? {
   places = slices.map(slice => slice.0) + [failed_at]
-  readings = places.map(place => "{if direction == "top down" { 12 - place } else { place }}e-1")
-  layers = List.filled_by(slices.size, at => layer_xml(readings[at], "0.{slices[at].1}", "RG", "P"))
+  readings =
+    places.map(at => "{(if direction == "top down" { 12 - at } else { at }) * step.size}e-3")
+  layers = List.filled_by(
+    slices.size,
+    at => layer_xml(readings[at], "{slices[at].1 * step.size}e-3", "RG", "P"),
+  )
   tests = [failure_xml("ComprTest", readings[slices.size], "")]
-  read_pit(Document { direction, snow_height: "1.2", layers, tests }.xml()) catch BadProfile(_) {
-    none
+  document = Document { direction, snow_height: "{12 * step.size}e-3", layers, tests }
+  read_pit(document.xml()) catch BadProfile(_) { none }
+}
+
+// The base and top that each slice should get, in thousandths of a cm, or none for a refusal.
+fn expected_faces(slices: [(Place, Depth)], step: Step) -> List<(Int, Int)>? {
+  var faces = List<(Int, Int)>()
+  for at, (top, thickness) in slices {
+    others = slices[..at] + slices[at + 1..]
+    if others.has(slices[at]) { return none }
+
+    under = others.filter(other => other.0 < top or (other.0 == top and other.1 > thickness))
+    floor = under.map(other => other.0).max() else 0
+    gap = top - thickness - floor
+    is_moved = thickness > 0 and gap.abs() * step.size <= 100
+    if (is_moved and floor == top) or (not is_moved and gap < 0) { return none }
+    faces.push(((if is_moved { floor } else { top - thickness }) * step.size, top * step.size))
+  }
+
+  faces.sorted()
+}
+
+test "a pit gets the same bases from both ends, or is refused from both" (
+  slices: Slices,
+  failed_at: Place,
+  step: Step,
+) {
+  from_top = read_from("top down", slices, failed_at, step)
+  expect from_top == read_from("bottom up", slices.reversed(), failed_at, step)
+
+  faces =
+    from_top.map(pit => pit.layers.map(layer => (layer.span.bottom.units, layer.span.top.units)))
+  expect faces == expected_faces(slices, step)
+  if from_top is some(pit) {
+    expect pit.tests[0].failed_at?.units == failed_at * step.size
+    expect pit.snow_height.units == 12 * step.size
   }
 }
 
-test "a pit is refused from both ends or from neither" (slices: Slices, failed_at: Place) {
-  from_top = read_from("top down", slices, failed_at)
-  expect from_top == read_from("bottom up", slices.reversed(), failed_at)
+// A layer's thickness, and how far out an exporter has it, in thousandths of a cm.
+type TrueThickness = Int where 101 <= it <= 50_000
+type Slip = Int where -100 <= it <= 100
+type Export = List<(TrueThickness, Slip)> where it.size <= 8
 
-  is_in_snow = slices.all(((top, thickness)) => thickness <= top)
-  are_apart = every i, (top, thickness) in slices {
-    slices[..i].all(
-      other => other != slices[i] and (other.0 <= top - thickness or top <= other.0 - other.1)
-    )
+// The layers touch, from the ground to the surface, and a test fails at the base of each.
+fn read_export(direction: Str, stack: [(TrueThickness, Slip)]) -> Pit {
+  total = stack.sum(layer => layer.0)
+  var layers = List<Text>(), tests = List<Text>(), base = 0
+  for (thickness, slip) in stack {
+    [at_base, at_top] = [base, base + thickness].map(height => {
+      "{if direction == "top down" { total - height } else { height }}e-3"
+    }) else panic("a layer has two faces")
+
+    layers.push(layer_xml(at_top, "{thickness + slip}e-3", "RG", "P"))
+    tests.push(failure_xml("ComprTest", at_base, ""))
+    base += thickness
   }
 
-  expect (from_top is not none) == (is_in_snow and are_apart)
+  read_pit(Document { direction, snow_height: "{total}e-3", layers, tests }.xml())
+}
+
+test "thicknesses that are out by up to 0.1 cm give the pit that was dug" (stack: Export) {
+  pit = read_export(each("top down", "bottom up"), stack)
+  expect pit == read_export("top down", stack.map(((thickness, _)) => (thickness, Slip(0))))
+  for at, layer in pit.layers { expect pit.tests[at].contact(layer.span) == :at_base }
 }
 
 test "a pit in eighths of an inch keeps its layers together, and its failure against the hoar" {
