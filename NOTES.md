@@ -8,8 +8,9 @@
   are matched wrongly with no `?`. A remedy could cost more `?` marks, or accuracy on even ground.
 - Should facets that round off step by step, as in FC, then RG(FC), then RG, stay on one row?
   Today, by rule 5, the row is left unlocated unless its name is repeated.
-- Should layers that overlap by a hair, as from an exporter that rounds to 0.01 cm, be taken to
-  touch? Today the file is refused.
+- Should a failure that was measured at a layer's base move with that base? Today it doesn't, as you
+  asked. So if hoar is recorded at 19.99-21 cm over a top at 20, a failure at 19.99 is in the lower
+  layer alone, and isn't in the hoar's history. One at a base 0.01 cm under the ground is refused.
 - Should a file that's given twice, or pits from two winters, be refused? Today the first gets two
   columns, and the second can match last winter's depth hoar to this one's with no `?`.
 - Will a pit ever have hundreds of layers, as a model's output does? Today that can take minutes.
@@ -26,6 +27,7 @@
 8. Layers that I gave one name share one row and one history, unless the order in my pits rules it
    out, directly or through other matched layers. Where an unlocated layer was expected is no such order.
 9. Every failure in or against a recorded layer makes some layer that it touches weak.
+10. No base moves by more than 0.1 cm, no layer is lost, and a pit reads the same from either end.
 
 ## Other rules
 - Names of sites and layers are compared without regard to case or spacing. A layer's name applies
@@ -33,9 +35,11 @@
 - A time with no offset is taken as UTC, and a date alone as its midnight. Pits dug at the same
   moment go in the order of their files' names.
 - A pit may stop short of the ground, have gaps or have no layers. So its snow height is never guessed.
-- A file is refused if layers overlap, a layer or a failure is outside the snow, two layers share a
-  name, a layer has two names, a grain or hardness code is unknown, a single element is repeated, or
-  it has a DOCTYPE.
+- A file is refused if layers overlap or are outside the snow by more than README.md allows, a failure
+  is outside the snow, two layers share a name, a layer has two names, a grain or hardness code is
+  unknown, a single element is repeated, or it has a DOCTYPE.
+- A layer with no thickness goes over another that has the same top, and the next base can move to it.
+  A refusal gives the heights of overlapping layers as they were recorded.
 - Lengths are read to nine decimal places of a cm, and can't be over 1,000 m. The heights that are
   worked out from them are rounded to 0.001 cm. Slope angle isn't allowed for.
 - A layer is weak if it's named, flagged as a concern, made of facets or hoar, or failed in a test.

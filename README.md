@@ -94,14 +94,20 @@ A CAAML 6 `SnowProfile`, parsed by Python's `xml.etree.ElementTree`. Other eleme
 `dir="bottom up"`. Lengths are in `mm`, `cm` (the default) or `m`. Grains are ICSSG codes such as
 `FCxr`, and hardness is on the hand scale, as in `4F`, `4F+` or `4F-1F`.
 
+Exporters round, so a pit's layers are taken in the order of their tops. A base that's within 0.1 cm
+of the top of the layer under it, or of the ground for the lowest, is moved there. That's judged by
+heights rounded to 0.001 cm, and the moved base is used everywhere. Tops, failures, the snow height
+and layers with no thickness never move. A larger gap stays a gap. A file is refused for a larger
+overlap, a base further under the ground, or a move that would leave a layer no thickness.
+
 ## What's proved and what's tested
 The numbers are those of the rules in NOTES.md. Proved, for all pits and seasons:
 
 1. Matched layers never cross, between any two pits at a site.
 2. If a pit is read both from the top and from the bottom, it's the same pit, in whatever order its
    layers are listed. The proof starts from the values that Python found, to nine decimal places,
-   where each depth and its height add up to the snow height. Rounding doesn't part a layer's base
-   from a layer or a failure that was measured there.
+   where each depth and its height add up to the snow height. Rounding to 0.001 cm doesn't part a
+   layer's base from a layer or a failure that was measured there.
 3. A layer counts as weak exactly when, in some pit, it's named, flagged, made of facets or hoar, or
    failed in a test. Once seen, it's located or unlocated in every later pit. Where it's unlocated,
    its cell in the columns says so, as does its row in the history that each named layer gets. The
@@ -125,6 +131,10 @@ The numbers are those of the rules in NOTES.md. Proved, for all pits and seasons
    rows in the opposite order, directly or through other matched layers.
 9. Every failure in or against a recorded layer makes a layer that it touches weak. One at a layer's
    base counts against that layer exactly when no other layer has its top there.
+10. A base is moved exactly when it's within 0.1 cm of the top under it or the ground, and its layer
+    has some thickness. So none moves by more. No top or failure moves, and no layer is left with no
+    thickness. Layers are refused as overlapping only if that can't part them, or if they're at just
+    the same heights.
 
 The proofs about printing stop at the rows and cells that are handed over to be lined up. They don't
 cover how a height or a grain is spelled, or putting the sections together.

@@ -16,6 +16,12 @@ pub type Direction = top_down | bottom_up
 // The heights of a layer's two faces.
 pub data Span { bottom: Length, top: Length } where bottom <= top
 
+// The same, as they were measured. The base may overlap another layer, or be under the ground.
+pub data Extent { base: Cm, top: Length } where base <= top
+
+// How far an exporter's rounding may leave a base from what it rests on.
+const base_slack: Cm = 0.1
+
 pub data Ruler { direction: Direction, snow_height: Measured }
 
 table Unit | centimeters: F64 {
@@ -46,6 +52,26 @@ pub Span is Shown {
   fn text(self) -> Text { "{show(@bottom)}-{show(@top)}" }
 }
 
+pub Extent is Shown {
+  fn text(self) -> Text { "{show(@base)}-{show(@top)}" }
+}
+
+// Places a layer over `floor`, which is the ground or the top of the layer under it. Returns none
+// if they overlap by too much, or by all of the layer.
+pub fn Extent.over(self, floor: Length) -> Span? {
+  spec is_near = @base < @top and floor - 0.1 <= @base <= floor + 0.1
+  claim (result is not none) == if is_near { floor < @top } else { floor <= @base }
+  claim if result is some(span) {
+    span.top == @top and span.bottom == if is_near { floor } else { @base }
+  }
+
+  if @base < @top and (@base - floor).abs() <= base_slack {
+    return if floor < @top { Span { bottom: floor, top: @top } } else { none }
+  }
+
+  if floor <= @base { Span { bottom: @base, top: @top } } else { none }
+}
+
 fn Ruler.above_ground(self, reading: Measured) -> Exact {
   claim match @direction {
     :top_down => result + reading == @snow_height
@@ -68,17 +94,17 @@ pub fn Ruler.height(self, reading: Measured) -> Length? {
   if height > rounded(@snow_height) { none } else { Length.of(height) }
 }
 
-// Places a layer by the reading at its top. Returns none if any of it is outside the snow.
-pub fn Ruler.span(self, reading: Measured, thickness: Measured) -> Span? {
-  spec base = rounded(@above_ground(reading) - thickness)
-  claim (result is not none) == (@height(reading) is not none and base >= 0)
-  claim if result is some(span) {
-    span.top == @height(reading) and span.top <= rounded(@snow_height) and span.bottom == base
+// Places a layer by the reading at its top. Returns none if that's outside the snow.
+pub fn Ruler.extent(self, reading: Measured, thickness: Measured) -> Extent? {
+  claim (result is not none) == (@height(reading) is not none)
+  claim if result is some(extent) {
+    extent.top == @height(reading)
+      and extent.top <= rounded(@snow_height)
+      and extent.base == rounded(@above_ground(reading) - thickness)
   }
 
   top = try @height(reading)
-  bottom = try Length.of(rounded(@above_ground(reading) - thickness))
-  Span { bottom, top }
+  Extent { base: rounded(@above_ground(reading) - thickness), top }
 }
 
 // A layer or a test's failure is put in the same place, whichever end it was measured from.
@@ -93,7 +119,7 @@ pub proof fn either_end_agrees(
   spec from_top = Ruler { direction: :top_down, snow_height }
   spec from_ground = Ruler { direction: :bottom_up, snow_height }
   claim from_top.height(depth) == from_ground.height(height)
-  claim from_top.span(depth, thickness) == from_ground.span(height, thickness)
+  claim from_top.extent(depth, thickness) == from_ground.extent(height, thickness)
 }
 
 // A layer or a failure that was measured at a layer's base is put exactly there.
@@ -105,5 +131,7 @@ pub proof fn rounding_opens_no_gap(
 ) {
   require base == if ruler.direction == :top_down { top + thickness } else { top - thickness }
 
-  claim if ruler.span(top, thickness) is some(span) { ruler.height(base) == span.bottom }
+  claim if ruler.extent(top, thickness) is some(extent) and extent.base >= 0 {
+    ruler.height(base) == extent.base
+  }
 }

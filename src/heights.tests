@@ -13,13 +13,13 @@ test "what isn't a length is refused" {
 
 test "a layer is placed above the ground" {
   from_top = Ruler { direction: :top_down, snow_height: 100 }
-  expect from_top.span(30, 2.5) == Span { bottom: 67.5, top: 70 }
-  expect from_top.span(90, 10) == Span { bottom: 0, top: 10 }
-  expect from_top.span(90, 11) is none
+  expect from_top.extent(30, 2.5)?.over(0) == Span { bottom: 67.5, top: 70 }
+  expect from_top.extent(90, 10)?.over(0) == Span { bottom: 0, top: 10 }
+  expect from_top.extent(90, 11)?.over(0) is none
 
   from_ground = Ruler { direction: :bottom_up, snow_height: 100 }
-  expect from_ground.span(70, 2.5) == Span { bottom: 67.5, top: 70 }
-  expect from_ground.span(101, 5) is none
+  expect from_ground.extent(70, 2.5)?.over(0) == Span { bottom: 67.5, top: 70 }
+  expect from_ground.extent(101, 5) is none
 }
 
 expect "{Span { bottom: 0, top: 120.5 }}" == "0-120.5"

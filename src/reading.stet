@@ -5,7 +5,7 @@ import time
 import unicode
 import ./caaml { BadProfile, Caaml, LayerRecord, Measure, Profile, TestRecord }
 import ./fields
-import ./heights { Direction, Measured, Ruler, Span }
+import ./heights { Direction, Extent, Length, Measured, Ruler, Span }
 import ./pits { Layer, Name, Pit }
 import ./snow { Grain, Hardness }
 import ./stability { TestResult }
@@ -63,19 +63,24 @@ fn read_hardness(record: LayerRecord) -> Hardness? {
   whole else top else bottom
 }
 
-fn read_layer(record: LayerRecord, ruler: Ruler) -> Layer {
+// Until it's stacked, `layer` is placed as if it were the only one. It's placed again from
+// `extent`, so that its base is never moved twice.
+data Listed { extent: Extent, layer: Layer }
+
+fn read_layer(record: LayerRecord, ruler: Ruler) -> Listed {
   claim if succeeds {
     fields.length("depthTop", record.depth_top) returns at_top
       and fields.length("thickness", record.thickness) returns across
-      and ruler.span(at_top, across) == result.span
+      and ruler.extent(at_top, across) == result.extent
   }
 
   reading = fields.length("depthTop", record.depth_top)
   thickness = fields.length("thickness", record.thickness)
-  span = ruler.span(reading, thickness)
+  measured = ruler.extent(reading, thickness)
+  (some(extent), some(span)) = (measured, measured?.over(0))
     else fail BadProfile { reason: "it isn't between the ground and the surface" }
 
-  Layer {
+  layer = Layer {
     span,
     primary: fields.code("grainFormPrimary", record.primary_grain, Grain.parse),
     secondary: fields.code("grainFormSecondary", record.secondary_grain, Grain.parse),
@@ -83,6 +88,8 @@ fn read_layer(record: LayerRecord, ruler: Ruler) -> Layer {
     name: if record.comment is some(comment) { name_in(comment) } else { none },
     is_of_concern: fields.code("layerOfConcern", record.concern, parse_flag) == true,
   }
+
+  Listed { extent, layer }
 }
 
 // Two layers of no thickness at one height don't overlap, but have no order either.
@@ -95,7 +102,7 @@ spec fn is_stacked(layers: [Layer]) -> Bool {
 }
 
 // Returns the layers in the order that they're listed.
-fn read_layers(records: [LayerRecord], ruler: Ruler) -> List<Layer> {
+fn read_layers(records: [LayerRecord], ruler: Ruler) -> List<Listed> {
   claim if succeeds { result.size == records.size }
   claim if succeeds {
     every at, record in records {
@@ -103,13 +110,13 @@ fn read_layers(records: [LayerRecord], ruler: Ruler) -> List<Layer> {
     }
   }
 
-  var layers = List<Layer>(), names = Set<Text>()
+  var layers = List<Listed>(), names = Set<Text>()
   for index, record in records {
-    layer = read_layer(record, ruler) catch problem {
+    listed = read_layer(record, ruler) catch problem {
       fail BadProfile { reason: "layer {index + 1}: {problem.reason}" }
     }
 
-    if layer.name is some(name) {
+    if listed.layer.name is some(name) {
       if names.has(name.key) {
         fail BadProfile { reason: "two layers are named \"{name.text}\"" }
       }
@@ -117,22 +124,70 @@ fn read_layers(records: [LayerRecord], ruler: Ruler) -> List<Layer> {
       names.add(name.key)
     }
 
-    layers.push(layer)
+    layers.push(listed)
   }
 
   layers
 }
 
-// Returns the layers from the ground up, whatever order they were listed in.
-fn stacked(listed: [Layer]) -> List<Layer> {
-  claim if succeeds { is_permutation(result, listed) and is_stacked(result) }
+// A layer with no thickness goes over one that has the same top.
+spec fn comes_before(lower: Extent, upper: Extent) -> Bool {
+  lower.top < upper.top or (lower.top == upper.top and lower.base < upper.base)
+}
 
-  layers = listed.sorted_by(layer => (layer.span.bottom, layer.span.top))
-  for i in 1..layers.size {
-    (lower, upper) = (layers[i - 1].span, layers[i].span)
-    if lower.top > upper.bottom or lower == upper {
-      fail BadProfile { reason: "the layers {lower} and {upper} cm above the ground overlap" }
+spec fn is_in_order(listed: [Listed]) -> Bool {
+  every upper in 0..listed.size {
+    every lower in 0..upper { comes_before(listed[lower].extent, listed[upper].extent) }
+  }
+}
+
+fn by_top(listed: [Listed]) -> List<Listed> {
+  claim is_permutation(result, listed)
+  claim every i in 1..result.size { not comes_before(result[i].extent, result[i - 1].extent) }
+
+  listed.sorted_by(each => (each.extent.top, each.extent.base))
+}
+
+spec fn floor_of(in_order: [Listed], at: Int) -> Length { in_order.get(at - 1)?.extent.top else 0 }
+
+// Each layer is as it was listed, and is placed over the one before it or the ground.
+spec fn is_stack_of(layers: [Layer], in_order: [Listed]) -> Bool {
+  layers.size == in_order.size and every at, listed in in_order {
+    listed.extent.over(floor_of(in_order, at)) == layers[at].span
+      and layers[at] == Layer { ..listed.layer, span: layers[at].span }
+  }
+}
+
+// `in_order` runs from the ground up.
+fn stacked(in_order: [Listed]) -> List<Layer> {
+  claim if succeeds {
+    is_stack_of(result, in_order) and is_stacked(result) and is_in_order(in_order)
+  }
+
+  claim fails == any at, listed in in_order {
+    listed.extent.over(floor_of(in_order, at)) is none
+      or in_order.get(at - 1)?.extent == listed.extent
+  }
+
+  // No top moves, no base moves by more than 0.1 cm, and no layer loses or gains all its thickness.
+  claim if succeeds {
+    every at, listed in in_order {
+      result[at].span.top == listed.extent.top
+        and -0.1 <= result[at].span.bottom - listed.extent.base <= 0.1
+        and (result[at].span.bottom == result[at].span.top)
+          == (listed.extent.base == listed.extent.top)
     }
+  }
+
+  var layers = List<Layer>(), lower = Extent { base: 0, top: 0 }
+  for at, listed in in_order {
+    upper = listed.extent
+    placed = if at > 0 and upper == lower { none } else { upper.over(lower.top) }
+    span = placed
+      else fail BadProfile { reason: "the layers {lower} and {upper} cm above the ground overlap" }
+
+    layers.push(Layer { ..listed.layer, span })
+    lower = upper
   }
 
   layers
@@ -169,8 +224,8 @@ fn pit_from(profile: Profile) -> Pit {
   claim if succeeds {
     ruler_of(profile) is some(measured_by)
       and read_layers(profile.layers, measured_by) returns listed
-      and is_permutation(result.layers, listed)
-      and is_stacked(result.layers)
+      and stacked(by_top(listed)) returns layers
+      and layers == result.layers
   }
 
   claim if succeeds {
@@ -196,7 +251,7 @@ fn pit_from(profile: Profile) -> Pit {
   // This isn't guessed from the layers, since a pit may stop short of the ground.
   snow_height = fields.length("the snow height, hS,", profile.snow_height)
   ruler = Ruler { direction, snow_height }
-  layers = stacked(read_layers(profile.layers, ruler))
+  layers = stacked(by_top(read_layers(profile.layers, ruler)))
   tests = read_tests(profile.tests, ruler)
   Pit { site, dug_at, label, snow_height: heights.rounded(snow_height), layers, tests }
 }

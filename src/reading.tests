@@ -155,6 +155,14 @@ test "a layer with no thickness stays where it is" {
   expect heights_of([("31", "0"), ("31", "20"), ("50.95", "0")]) == "0.05-0.05 0.05-20 20-20"
 }
 
+test "a failure that was measured at a base doesn't move with it" {
+  layers = [layer_xml("30", "1.01", "SH", "F"), layer_xml("31", "69.01", "RG", "P")]
+  pit = read_pit(Document { layers, tests: [failure_xml("ComprTest", "31.01", "")] }.xml())
+  expect pit.layers.map(layer => pit.tests[0].contact(layer.span)) == [:within_layer, none]
+  expect refusal(Document { layers, tests: [failure_xml("ComprTest", "100.01", "")] }.xml())
+    == "test 1: it isn't between the ground and the surface"
+}
+
 // In steps above the ground, in 12 steps of snow. These often overlap, or reach below the ground.
 type Place = Int where 0 <= it <= 12
 type Depth = Int where 0 <= it <= 3

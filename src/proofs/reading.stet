@@ -71,15 +71,26 @@ proof fn all_tests_agree(down: [TestRecord], up: [TestRecord], snow_height: Meas
   claim if read_tests(down, from_top) returns a and read_tests(up, from_ground) returns b { a == b }
 }
 
-// There's only one way to stack some layers.
-proof fn stacks_agree(a: [Layer], b: [Layer]) {
-  require is_stacked(a) and is_stacked(b)
-  require every layer in a { b.has(layer) }
-  require every layer in b { a.has(layer) }
+// There's only one way to put some layers in order.
+proof fn orders_agree(a: [Listed], b: [Listed]) {
+  require is_in_order(a) and is_in_order(b)
+  require every listed in a { b.has(listed) }
+  require every listed in b { a.has(listed) }
   claim a == b
   decreases a.size
 
-  if a.size > 0 { stacks_agree(a[1..], b[1..]) }
+  if a.size > 0 { orders_agree(a[1..], b[1..]) }
+}
+
+proof fn stacks_agree(down: [Listed], up: [Listed]) {
+  require every listed in down { up.has(listed) }
+  require every listed in up { down.has(listed) }
+
+  claim if stacked(by_top(down)) returns a and stacked(by_top(up)) returns b { a == b }
+
+  if stacked(by_top(down)) returns _ and stacked(by_top(up)) returns _ {
+    orders_agree(by_top(down), by_top(up))
+  }
 }
 
 // The two profiles have the same site, time, snow height, layers and tests. The layers may be
@@ -99,6 +110,9 @@ pub proof fn either_end_gives_the_same_pit(down: Profile, up: Profile, snow_heig
     all_tests_agree(down.tests, up.tests, snow_height)
     all_layers_agree(down.layers, up.layers, snow_height)
     prove a.tests == b.tests
-    stacks_agree(a.layers, b.layers)
+
+    spec from_top = Ruler { direction: :top_down, snow_height }
+    spec from_ground = Ruler { direction: :bottom_up, snow_height }
+    stacks_agree(read_layers(down.layers, from_top), read_layers(up.layers, from_ground))
   }
 }
