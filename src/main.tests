@@ -1,5 +1,5 @@
 import server/scenarios { CommandResult, run_command, write_file }
-import ./documents { Document, sample }
+import ./documents { Document, layer_xml, nested, sample }
 
 fn with_tool(scene: fn()) { scenarios.run(main, autostart: false, scene) }
 
@@ -27,6 +27,60 @@ test "every unreadable file is named, and no report is printed" with scenarios {
 
       """
     expect run_command("good bad lost") == CommandResult { exit_code: 1, stderr }
+  })
+}
+
+fn winters_message(earlier: Str, later: Str) -> Text {
+  "snowlayers: {earlier} and {later} seem to be from different winters, over 180 days apart\n"
+}
+
+test "last winter's depth hoar isn't passed off as this winter's" with scenarios {
+  basal = layer_xml("100", "20", "DH", "4F", nested("metaData/comment", "name: Basal"))
+  spring: List<Text> = [layer_xml("0", "100", "RG", "P"), basal]
+  autumn: List<Text> = [layer_xml("0", "30", "DF", "4F"), layer_xml("30", "18", "DH", "4F")]
+  with_tool(() => {
+    write_file("april", Document { time: "2026-04-01", snow_height: "120", layers: spring }.xml())
+    write_file("dec", Document { time: "2026-12-01", snow_height: "48", layers: autumn }.xml())
+    expect run_command("dec april")
+      == CommandResult { exit_code: 1, stderr: winters_message("april", "dec") }
+  })
+}
+
+fn one_layer_pit(site: Str, time: Str, snow_height: Str, grain: Str, hardness: Str) -> Text {
+  Document { site, time, snow_height, layers: [layer_xml("0", snow_height, grain, hardness)] }.xml()
+}
+
+test "pits that are just 180 days apart, or at different sites, are reported" with scenarios {
+  with_tool(() => {
+    write_file("a", one_layer_pit("Bowl", "2025-11-01", "20", "DH", "4F"))
+    write_file("b", one_layer_pit("Bowl", "2026-04-30", "20", "DH", "4F"))
+    write_file("c", one_layer_pit("Ridge", "2026-12-01", "30", "PP", "F"))
+    stdout = """
+      Heights are in cm above the ground. * is a weak layer, and ? a doubtful match.
+
+      == Bowl ==
+
+          Layer          2025-11-01  2026-04-30
+          (snow height)  20          20
+      *1                 0-20 DH 4F  0-20 DH 4F
+
+      No weak layer is unlocated in the latest pit.
+
+      == Ridge ==
+
+         Layer          2026-12-01
+         (snow height)  30
+      1                 0-30 PP F
+
+      No weak layer is unlocated in the latest pit.
+
+      """
+    expect run_command("a b c") == CommandResult { exit_code: 0, stdout }
+
+    // The days are of 24 hours, whatever the forecaster's clock says.
+    late = each("2026-04-30T00:00:01", "2026-04-29T23:30:00-01:00")
+    write_file("b", one_layer_pit("Bowl", late, "20", "DH", "4F"))
+    expect run_command("a b c") == CommandResult { exit_code: 1, stderr: winters_message("a", "b") }
   })
 }
 
