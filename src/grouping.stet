@@ -39,3 +39,7 @@ pub fn by_site(season: [Pit]) -> List<List<Pit>> {
 
   sites
 }
+
+pub spec fn is_one_winter(dug: [Pit]) -> Bool {
+  every i in 1..dug.size { dug[i].dug_at - dug[i - 1].dug_at <= 24h * 180 }
+}

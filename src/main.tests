@@ -1,3 +1,4 @@
+import time
 import server/scenarios { CommandResult, run_command, write_file }
 import ./documents { Document, layer_xml, nested, sample }
 
@@ -46,8 +47,9 @@ test "last winter's depth hoar isn't passed off as this winter's" with scenarios
   })
 }
 
-fn one_layer_pit(site: Str, time: Str, snow_height: Str, grain: Str, hardness: Str) -> Text {
-  Document { site, time, snow_height, layers: [layer_xml("0", snow_height, grain, hardness)] }.xml()
+fn one_layer_pit(site: Str, dug_at: Str, snow_height: Str, grain: Str, hardness: Str) -> Text {
+  layers: List<Text> = [layer_xml("0", snow_height, grain, hardness)]
+  Document { site, time: dug_at, snow_height, layers }.xml()
 }
 
 test "pits that are just 180 days apart, or at different sites, are reported" with scenarios {
@@ -81,6 +83,46 @@ test "pits that are just 180 days apart, or at different sites, are reported" wi
     late = each("2026-04-30T00:00:01", "2026-04-29T23:30:00-01:00")
     write_file("b", one_layer_pit("Bowl", late, "20", "DH", "4F"))
     expect run_command("a b c") == CommandResult { exit_code: 1, stderr: winters_message("a", "b") }
+  })
+}
+
+// Quarters of 90 days, give or take a second, so that many pits are tied or are near the limit.
+type Quarter = Int where 0 <= it <= 8
+type Second = Int where 0 <= it <= 1
+data Visit { is_at_ridge: Bool, quarter: Quarter, second: Second }
+type Visits = List<Visit> where 1 <= it.size <= 8
+
+fn Visit.seconds(self) -> Int { @quarter * 90 * 86_400 + @second }
+
+// Each file is named by its position, which settles ties.
+fn are_successive(visits: [Visit], earlier: Size, later: Size) -> Bool {
+  places = List.filled_by(visits.size, at => (visits[at].is_at_ridge, visits[at].seconds(), at))
+  (from, to) = (places[earlier], places[later])
+  from.0 == to.0 and from < to and not places.any(place => from < place and place < to)
+}
+
+test "just the successive pits that are over 180 days apart are named" (visits: Visits)
+    with scenarios {
+  var expected = List<Text>()
+  for from, earlier in visits {
+    for to, later in visits {
+      if are_successive(visits, from, to) and later.seconds() - earlier.seconds() > 15_552_000 {
+        expected.push(winters_message("{from}", "{to}").trim())
+      }
+    }
+  }
+
+  with_tool(() => {
+    for at, visit in visits {
+      site = if visit.is_at_ridge { "Ridge" } else if at % 2 == 0 { "Bowl" } else { "BOWL" }
+      dug_at = time.format(Moment.from_seconds(visit.seconds()))
+      write_file("{at}", one_layer_pit(site, dug_at, "20", "DH", "4F"))
+    }
+
+    run = run_command(List.filled_by(visits.size, at => "{at}").reversed().join(" "))
+    expect run.stderr.lines().sorted().join("\n") == expected.sorted().join("\n")
+    expect run.exit_code == if expected.is_empty() { 0 } else { 1 }
+    expect run.stdout.is_empty() == (run.exit_code == 1)
   })
 }
 

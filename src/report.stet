@@ -1,6 +1,7 @@
 // Puts the whole report together.
 import printf
 import ./columns { PitsPerTable }
+import ./grouping
 import ./history
 import ./pits { Pit }
 import ./tracking
@@ -8,6 +9,8 @@ import ./tracking
 const legend = "Heights are in cm above the ground. * is a weak layer, and ? a doubtful match.\n"
 
 pub fn season_report(season: [Pit], per_table: PitsPerTable) -> Text {
+  proved require every dug in grouping.by_site(season) { grouping.is_one_winter(dug) }
+
   var sections: List<Text> = [legend]
   for site in tracking.track_season(season) {
     sections.push("== {printf.replace_control_chars(site.pits[0].site.text)} ==\n")

@@ -354,6 +354,8 @@ pub fn Site.is_weak(self, track: Track) -> Bool {
 }
 
 fn track_site(dug: [Pit]) -> Site {
+  proved require grouping.is_one_winter(dug)
+
   claim result.pits == dug
 
   var in_outline = Outline(), site = Site()
@@ -371,6 +373,8 @@ fn track_site(dug: [Pit]) -> Site {
 
 // Every pit is at one site, once, in order of time. The sites are in order of name.
 pub fn track_season(season: [Pit]) -> List<Site> {
+  proved require every dug in grouping.by_site(season) { grouping.is_one_winter(dug) }
+
   claim is_permutation(result.flat_map(site => site.pits), season)
   claim every site in result { grouping.is_one_site_in_order(site.pits) }
   claim every i in 1..result.size { result[i - 1].pits[0].site.key < result[i].pits[0].site.key }
