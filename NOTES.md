@@ -11,8 +11,7 @@
 - Should a failure that was measured at a layer's base move with that base? Today it doesn't, as you
   asked. So if hoar is recorded at 19.99-21 cm over a top at 20, a failure at 19.99 is in the lower
   layer alone, and isn't in the hoar's history. One at a base 0.01 cm under the ground is refused.
-- Should a file that's given twice, or pits from two winters, be refused? Today the first gets two
-  columns, and the second can match last winter's depth hoar to this one's with no `?`.
+- Should a file that's given twice be refused? Today it gets two columns.
 - Will a pit ever have hundreds of layers, as a model's output does? Today that can take minutes.
 
 ## Rules that must always hold
@@ -28,12 +27,15 @@
    out, directly or through other matched layers. Where an unlocated layer was expected is no such order.
 9. Every failure in or against a recorded layer makes some layer that it touches weak.
 10. No base moves by more than 0.1 cm, no layer is lost, and a pit reads the same from either end.
+11. No report joins successive pits that are more than 180 days apart.
 
 ## Other rules
 - Names of sites and layers are compared without regard to case or spacing. A layer's name applies
   only at its own site.
 - A time with no offset is taken as UTC, and a date alone as its midnight. Pits dug at the same
   moment go in the order of their files' names.
+- Pits are only checked for different winters once every file has been read, since one that can't be
+  read may fill the gap.
 - A pit may stop short of the ground, have gaps or have no layers. So its snow height is never guessed.
 - A file is refused if layers overlap or are outside the snow by more than README.md allows, a failure
   is outside the snow, two layers share a name, a layer has two names, a grain or hardness code is

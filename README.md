@@ -39,6 +39,11 @@ Give it a file for each pit, from any sites and in any order. `--columns N` sets
 side by side, which is four by default. If any file can't be read, it names them all, prints no
 report and exits with 1. A wrong command line exits with 2.
 
+Give it one winter at a time. If two successive pits at a site are more than 180 days (of 24 hours)
+apart, it says that they seem to be from different winters, names both files of each such pair, prints
+no report and exits with 1. Pits at different sites aren't compared. A shorter summer isn't noticed:
+pits from 15 May and 1 November are matched as if they were from one winter.
+
 ## Naming a layer
 Write `name: Dec 4 hoar` in the layer's comment, on a line of its own or between semicolons. Once is
 enough, in any pit, and the layer is followed both ways from there. To overrule a match, give the
@@ -135,6 +140,8 @@ The numbers are those of the rules in NOTES.md. Proved, for all pits and seasons
     has some thickness. So none moves by more. No top or failure moves, and no layer is left with no
     thickness. Layers are refused as overlapping only if that can't part them, or if they're at just
     the same heights.
+11. No site is tracked if two of its successive pits are more than 180 days apart, and no season is
+    said to span different winters otherwise.
 
 The proofs about printing stop at the rows and cells that are handed over to be lined up. They don't
 cover how a height or a grain is spelled, or putting the sections together.
@@ -149,6 +156,7 @@ Only tested:
   and closing lists are compared with what was recorded.
 - That an unlocated layer is looked for and found again by its looks, where it's expected meanwhile,
   and which matches get a `?`.
+- Which files are named as being from different winters, and the exit code, on generated dates.
 - That a file is refused if it gives two layers one name. The proof of rule 8 covers just the first.
 - That the matches are the right ones. The tests fail if hoar is followed less than 99% of the time
   in the first two kinds of season above. In the other three, they fail if it's matched wrongly more

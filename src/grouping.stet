@@ -40,6 +40,24 @@ pub fn by_site(season: [Pit]) -> List<List<Pit>> {
   sites
 }
 
+// A summer is taken to lie between two pits that are further apart than this.
+pub const max_days = 180
+
 pub spec fn is_one_winter(dug: [Pit]) -> Bool {
   every i in 1..dug.size { dug[i].dug_at - dug[i - 1].dug_at <= 24h * 180 }
+}
+
+// Returns the files of each two successive pits at a site that seem to be from different winters.
+pub fn across_summers(season: [Pit]) -> List<(Text, Text)> {
+  claim result.is_empty() == every dug in by_site(season) { is_one_winter(dug) }
+
+  var pairs = List<(Text, Text)>()
+  for dug in by_site(season) {
+    for i in 1..dug.size {
+      (earlier, later) = (dug[i - 1], dug[i])
+      if later.dug_at - earlier.dug_at > 24h * max_days { pairs.push((earlier.file, later.file)) }
+    }
+  }
+
+  pairs
 }

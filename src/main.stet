@@ -3,6 +3,7 @@ import io
 import system
 import ./caaml { BadProfile }
 import ./columns { PitsPerTable }
+import ./grouping { max_days }
 import ./pits { Pit }
 import ./reading
 import ./report
@@ -24,7 +25,7 @@ fn read_season(files: [cli.File]) -> List<Pit>? {
 
   var season = List<Pit>()
   for file in files {
-    season.push(reading.read_pit(io.read(file.path()))) catch e {
+    season.push(Pit { ..reading.read_pit(io.read(file.path())), file: file.text() }) catch e {
       match e {
         BadProfile(bad) => Log.line("snowlayers: {file}: {system.unquoted_line(bad.reason)}")
         io.Error(unread) => Log.line("snowlayers: {unread}")
@@ -35,11 +36,26 @@ fn read_season(files: [cli.File]) -> List<Pit>? {
   if season.size == files.size { season } else { none }
 }
 
+// Logs each pair of files that seem to have a summer between them.
+fn has_different_winters(season: [Pit]) -> Bool {
+  claim result == any dug in grouping.by_site(season) { not grouping.is_one_winter(dug) }
+
+  pairs = grouping.across_summers(season)
+  for (earlier, later) in pairs {
+    both = system.unquoted_line("{earlier} and {later}")
+    Log.line("snowlayers: {both} seem to be from different winters, over {max_days} days apart")
+  }
+
+  not pairs.is_empty()
+}
+
 fn main() -> u8 {
   options = cli.read<Options>("snowlayers") catch e { return cli.report(e) }
 
   // The files' names settle the order of pits that were dug at the same moment.
   season = read_season(options.files.sorted_by(file => file.text())) else return 1
+  if has_different_winters(season) { return 1 }
+
   io.write_stdout(report.season_report(season, options.columns)) catch e {
     return io.report(1, "snowlayers: the report is incomplete: {e}")
   }

@@ -22,6 +22,7 @@ pub data Layer {
 }
 
 pub data Pit {
+  file: Text = "",  // As it was named on the command line.
   site: Name,
   dug_at: Moment,
   label: Text,  // The date and time on the forecaster's own clock.
