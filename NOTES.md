@@ -1,18 +1,9 @@
 # Notes
 
 ## Open questions
-- Should a match of slabs be undone when it stands in the way of a later match of hoar? Today it
-  isn't, so how slabs were recorded changes the hoar's match in 2 of 10,000 simulated seasons. The
-  hoar goes on in a new row. Its old row stays unlocated and, against rule 3, only a name finds it again.
-- Should matching be retuned for uneven ground? Where depths vary by 20%, 6.8% of hoar's sightings
-  are matched wrongly with no `?`. A remedy could cost more `?` marks, or accuracy on even ground.
-- Should facets that round off step by step, as in FC, then RG(FC), then RG, stay on one row?
-  Today, by rule 5, the row is left unlocated unless its name is repeated.
 - Should a failure that was measured at a layer's base move with that base? Today it doesn't, as you
   asked. So if hoar is recorded at 19.99-21 cm over a top at 20, a failure at 19.99 is in the lower
   layer alone, and isn't in the hoar's history. One at a base 0.01 cm under the ground is refused.
-- Should a file that's given twice be refused? Today it gets two columns.
-- Will a pit ever have hundreds of layers, as a model's output does? Today that can take minutes.
 
 ## Rules that must always hold
 1. Matched layers never cross: if one is below another in any pit, it's below it in every pit.
@@ -33,7 +24,7 @@
 - Names of sites and layers are compared without regard to case or spacing. A layer's name applies
   only at its own site.
 - A time with no offset is taken as UTC, and a date alone as its midnight. Pits dug at the same
-  moment go in the order of their files' names.
+  moment go in the order of their files' names. A file that's given twice gets two columns.
 - Pits are only checked for different winters once every file has been read, since one that can't be
   read may fill the gap.
 - A pit may stop short of the ground, have gaps or have no layers. So its snow height is never guessed.
@@ -47,6 +38,7 @@
 - A layer is weak if it's named, flagged as a concern, made of facets or hoar, or failed in a test.
 - A layer is made of facets or hoar if that's its main grain, or its second grain is surface hoar.
   From then on it only matches layers with facets or hoar as either grain, until I name one with none.
+  So FC, then RG(FC), then RG stays unlocated unless I repeat its name.
 - A layer that's weak in one pit is weak all season. An unmatched layer that isn't weak gets a blank
   cell, and is looked for again all the same.
 - A failure at a layer's base makes it weak, unless another recorded layer has its top at that height.
@@ -58,6 +50,7 @@
   but no depth is refused, even if it also has `noFailure`.
 - A slab is any layer but facets, hoar, a crust, ice or graupel. Slabs that touch are alike if they
   have the same classes of grain and the same hardness, and neither is named or flagged.
+- An earlier match of slabs is never undone. Hoar that it blocks stays unlocated until I name it again.
 - A match is doubtful if its evidence is thin, or if the surface has been down to the layer since it
   was last seen. A match by name is never doubtful.
 - An unlocated layer is "expected near" the height of its top. It's "partly below the recorded layers"

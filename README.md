@@ -76,14 +76,15 @@ overlooked, and each pit's slabs recorded either merged or split:
 
 The last three are otherwise like the first. The weights were tuned on simulations like the first
 two, and haven't been calibrated on real pits. In trials with slabs that hardly age or much more
-uneven snow, 3% to 7% were matched wrongly. So treat a match as a suggestion, and repeat a name to
-settle it.
+uneven snow, 3% to 7% were matched wrongly. Matching isn't tuned for uneven ground. So treat a match
+as a suggestion, and repeat a name to settle it.
 
 How slabs are recorded can still matter in these cases:
 - A weak layer is a slab itself, or used to be one. It can't be told from a neighbor that looks the same.
 - Slabs that differ in grain or hardness are recorded as one, which loses evidence.
-- In about one simulated season in 5,000, a weak layer's match would cross an earlier match of slabs.
-  It's left unlocated and the layer goes on in a new row, until you give it one name in both pits.
+- In about one simulated season in 5,000, a weak layer's match would cross an earlier match of slabs,
+  which is never undone. It's left unlocated and the layer goes on in a new row, until you give it
+  one name in both pits.
 
 ## The CAAML that's read
 A CAAML 6 `SnowProfile`, parsed by Python's `xml.etree.ElementTree`. Other elements are ignored.
@@ -163,5 +164,5 @@ Only tested:
   often, or followed with no `?` less often, by about 0.2% of sightings (0.5% with short pits).
 - That merging or splitting like slabs doesn't change the matches between facets and hoar, or where
   hoar is expected, on generated seasons.
-- Size. A thousand pits of up to 101 layers take a few seconds. The time grows steeply with the layers
-  in one pit: two pits of 250 look-alike layers take up to 7 seconds, and of 500 a minute or two.
+- Size. A thousand pits of up to 101 layers take a few seconds. Pits with hundreds of layers may be
+  slow: two pits of 250 look-alike layers take up to 7 seconds, and of 500 a minute or two.

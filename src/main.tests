@@ -18,6 +18,13 @@ test "pits are printed by site, whatever order they're given in" with scenarios 
   })
 }
 
+test "a file that's given twice gets two columns" with scenarios {
+  with_tool(() => {
+    write_file("a", sample().xml())
+    expect run_command("a a").stdout.contains("*2  Dec hoar       69-70 SH F        69-70 SH F\n")
+  })
+}
+
 test "every unreadable file is named, and no report is printed" with scenarios {
   with_tool(() => {
     write_file("good", sample().xml())

@@ -279,7 +279,7 @@ test "nor does it change where hoar is expected while it's unlocated" (
     == expected_hoar(seed, Winter { hardening, habits: [:separate] })
 }
 
-// These are the two seasons in 10,000 where the two tests above don't hold. See NOTES.md.
+// These are the two seasons in 10,000 where the two tests above don't hold. See README.md.
 test "hoar whose match would cross a match of slabs is left unlocated, and isn't mistaken" {
   (seed, hardening) = each((6355, Hardening.quick), (6400, Hardening.slow))
   var tally = Tally {}
