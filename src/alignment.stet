@@ -263,6 +263,7 @@ fn find_candidates(
   for sought, target in known {
     invariant leave_room(candidates)
 
+    // No pair that's fixed by a name has been passed over.
     invariant every pair in fixed {
       if pair.sought < sought and shares_a_name(pair, known, layers) {
         any each in candidates { each.pair == pair and each.is_fixed }

@@ -110,7 +110,6 @@ fn lift(tracks: [Track], order: [Size], lifted: [Size], passed: [Size]) -> List<
         is_held_up(index, lifted, order, tracks)
       }
     } by {
-      prove order[rank(order, below)] == below
       prove below < index
       prove not are_never_together(tracks[below], tracks[index])
     }
@@ -223,7 +222,6 @@ pub fn make_room(tracks: [Track], wanted: [Pair]) -> (List<Size>, List<Pair>) {
     taken = granted.map(other => other.sought)
     order = fit_between(tracks, order, taken[..slot], pair.sought, taken[slot..]) else continue
     granted.insert(slot, pair)
-    prove granted.map(other => other.sought) == taken[..slot] + [pair.sought] + taken[slot..]
   }
 
   places = granted.map(pair => Pair { ..pair, sought: place_in(order, pair.sought) })
