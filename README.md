@@ -153,6 +153,7 @@ Only tested:
 - Reading the XML, and turning its numbers, codes, times and names into values.
 - That a pit is refused from both ends or from neither, and that the whole report is the same from
   either end, on generated pits and seasons.
+- That a layer whose base can be moved isn't refused as being under the ground.
 - The printed text. Generated seasons' reports are read back, and their columns, histories, warnings
   and closing lists are compared with what was recorded.
 - That an unlocated layer is looked for and found again by its looks, where it's expected meanwhile,
