@@ -137,12 +137,12 @@ The numbers are those of the rules in NOTES.md. Proved, for all pits and seasons
    rows in the opposite order, directly or through other matched layers.
 9. Every failure in or against a recorded layer makes a layer that it touches weak. One at a layer's
    base counts against that layer exactly when no other layer has its top there.
-10. A base is moved exactly when it's within 0.1 cm of the top under it or the ground, and its layer
-    has some thickness. So none moves by more. No top or failure moves, and no layer is left with no
-    thickness. Layers are refused as overlapping only if that can't part them, or if they're at just
-    the same heights.
-11. No site is tracked if two of its successive pits are more than 180 days apart, and no season is
-    said to span different winters otherwise.
+10. In a pit that's accepted, a base is moved exactly when its layer has some thickness and it's within
+    0.1 cm of the top under it, or of the ground for the lowest. None moves by more, no top or failure
+    moves, and no layer loses all its thickness. Layers are refused as overlapping only if such a move
+    can't part them, or if they're at just the same heights.
+11. No site is tracked if two of its successive pits are more than 180 days apart. The check for that
+    is made on every run, and stops just the seasons that have such a pair.
 
 The proofs about printing stop at the rows and cells that are handed over to be lined up. They don't
 cover how a height or a grain is spelled, or putting the sections together.
