@@ -1,9 +1,7 @@
 # Notes
 
 ## Open questions
-- Should a failure that was measured at a layer's base move with that base? Today it doesn't, as you
-  asked. So if hoar is recorded at 19.99-21 cm over a top at 20, a failure at 19.99 is in the lower
-  layer alone, and isn't in the hoar's history. One at a base 0.01 cm under the ground is refused.
+None.
 
 ## Rules that must always hold
 1. Matched layers never cross: if one is below another in any pit, it's below it in every pit.
@@ -19,10 +17,14 @@
 9. Every failure in or against a recorded layer makes some layer that it touches weak.
 10. No base moves by more than 0.1 cm, no layer is lost, and a pit reads the same from either end.
 11. No report joins successive pits that are more than 180 days apart.
+12. Every failure in a site's latest pit is in the briefing, and is never credited to a layer that it
+    didn't touch.
+13. Every weak layer in the report has exactly one row in the briefing, and the two agree on where it
+    is or that it's unlocated.
 
 ## Other rules
-- Names of sites and layers are compared without regard to case or spacing. A layer's name applies
-  only at its own site.
+- Names of sites and layers are compared without regard to case or spacing. A layer's name affects
+  matching only at its own site, though the briefing has one section for it across all sites.
 - A time with no offset is taken as UTC, and a date alone as its midnight. Pits dug at the same
   moment go in the order of their files' names. A file that's given twice gets two columns.
 - Pits are only checked for different winters once every file has been read, since one that can't be
@@ -60,3 +62,9 @@
 - Layers that no pit puts in order are listed by their expected heights, until a repeated name says
   otherwise. Looks alone don't change that order, so one of them can stay unlocated until it's named again.
 - Layers are numbered from the ground up, and the numbers can change when a pit is added.
+- The briefing spells a site as its first pit does, like the report. It spells a name as the history of
+  its section's first layer does.
+- The briefing's ties between names go by their lowercase characters, so "Dec 10" is before "Dec 4".
+- In the briefing, "from the surface down" is the order of the report's rows, even for unlocated layers.
+- Of a site's pits that were dug at the same moment, the briefing takes the last file by name as the
+  latest, and the others as earlier pits. So giving the latest file twice makes its changes `0`.

@@ -106,6 +106,10 @@ heights rounded to 0.001 cm, and the moved base is used everywhere. Tops, failur
 and layers with no thickness never move. A larger gap stays a gap. A file is refused for a larger
 overlap, a base further under the ground, or a move that would leave a layer no thickness.
 
+A failure that was measured at such a base is left behind by it. If hoar is recorded at 19.99-21 cm
+over a top at 20, a failure at 19.99 is in the lower layer alone, and isn't shown for the hoar. One at
+a base that's 0.01 cm under the ground gets its file refused.
+
 ## What's proved and what's tested
 The numbers are those of the rules in NOTES.md. Proved, for all pits and seasons:
 
