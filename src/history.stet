@@ -152,7 +152,7 @@ fn unlocated_rows(site: Site) -> List<List<Text>> {
       track.latest.name?.text else "",
       site.pits[last_seen].label,
       "{track.latest.layer}",
-      where_to_look(site.pits[site.pits.size - 1], expected),
+      where_to_look(site.latest_pit(), expected),
     ])
   }
 

@@ -1,6 +1,7 @@
 import cli
 import io
 import system
+import ./briefing
 import ./caaml { BadProfile }
 import ./columns { PitsPerTable }
 import ./grouping { max_days }
@@ -12,6 +13,7 @@ import ./report
 data Options {
   files: Files,               // a CAAML 6 file for each pit, in any order
   columns: PitsPerTable = 4,  // how many pits to print side by side
+  briefing: Bool,             // print a morning briefing across all sites, instead of the report
 }
 
 type Files = List<cli.File> where it.size > 0
@@ -56,7 +58,13 @@ fn main() -> u8 {
   season = read_season(options.files.sorted_by(file => file.text())) else return 1
   if has_different_winters(season) { return 1 }
 
-  io.write_stdout(report.season_report(season, options.columns)) catch e {
+  printout = if options.briefing {
+    briefing.season_briefing(season)
+  } else {
+    report.season_report(season, options.columns)
+  }
+
+  io.write_stdout(printout) catch e {
     return io.report(1, "snowlayers: the report is incomplete: {e}")
   }
 

@@ -133,6 +133,31 @@ test "just the successive pits that are over 180 days apart are named" (visits: 
   })
 }
 
+test "--briefing prints a briefing instead of the report, whatever --columns says" with scenarios {
+  with_tool(() => {
+    write_file("a", sample().xml())
+    write_file("b", Document { ..sample(), time: "2026-12-11", snow_height: "102" }.xml())
+    run = run_command("--briefing b a")
+    expect run.exit_code == 0 and run.stderr == ""
+    expect run.stdout.contains("\nBowl  2026-12-11         0          102\n")
+    expect not run.stdout.contains("== Bowl ==")
+    expect run_command("a b --columns 1 --briefing") == run
+  })
+}
+
+test "a briefing is refused just as the report is" with scenarios {
+  (arguments, exit_code) =
+    each(("april january", 1), ("april bad lost", 1), ("--columns 0 april", 2), ("", 2))
+  with_tool(() => {
+    write_file("april", one_layer_pit("Bowl", "2026-04-01", "80", "FC", "4F"))
+    write_file("january", one_layer_pit("Bowl", "2027-01-08", "50", "FC", "4F"))
+    write_file("bad", one_layer_pit("Bowl", "2026-04-02", "80", "XX", "4F"))
+    run = run_command("--briefing {arguments}")
+    expect run.exit_code == exit_code and run.stdout == ""
+    expect run == run_command(arguments)
+  })
+}
+
 test "a wrong command line exits with 2" with scenarios {
   with_tool(() => {
     expect run_command("").exit_code == 2

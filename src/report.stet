@@ -13,7 +13,7 @@ pub fn season_report(season: [Pit], per_table: PitsPerTable) -> Text {
 
   var sections: List<Text> = [legend]
   for site in tracking.track_season(season) {
-    sections.push("== {printf.replace_control_chars(site.pits[0].site.text)} ==\n")
+    sections.push("== {printf.replace_control_chars(site.name())} ==\n")
     sections += columns.side_by_side(site, per_table)
     sections += history.named_layers(site)
     sections.push(history.still_unlocated(site))

@@ -91,6 +91,11 @@ spec fn is_never_dropped(track: Track) -> Bool {
 
 pub fn Site.new() -> Site { Site {} }
 
+// As its first pit spells it.
+pub fn Site.name(self) -> Str { @pits[0].site.text }
+
+pub fn Site.latest_pit(self) -> read Pit { @pits[@pits.size - 1] }
+
 spec fn is_new(track: Track) -> Bool {
   every at in 0..track.sightings.size - 1 { track.sightings[at] is :not_yet_seen }
 }

@@ -1,0 +1,35 @@
+// Puts the morning briefing together, from the same matches as the report.
+import unicode
+import ./grouping
+import ./heights
+import ./pits { Pit }
+import ./tracking { Site }
+
+const legend = "Heights are in cm above the ground, and depths in cm below the surface.\n"
+
+fn site_row(site: Site, newest: Moment) -> List<Text> {
+  pit = site.latest_pit()
+  [
+    site.name(),
+    pit.label,
+    "{(newest - pit.dug_at) / 24h}",
+    heights.show(pit.snow_height),
+    pit.tests.filter(tested => tested.failed_at is none).map(tested => tested.notation).join(", "),
+  ]
+}
+
+fn sites_table(sites: [Site]) -> Text {
+  newest = sites.map(site => site.latest_pit().dug_at).max() else panic("a season has a pit")
+  header: List<Text> = ["Site", "Latest pit", "Days old", "Snow height", "No failure"]
+  rows = sites.map(site => site_row(site, newest))
+  unicode.format_table([header] + rows, [:left, :left, :right, :right])
+}
+
+pub fn season_briefing(season: [Pit]) -> Text {
+  require season.size > 0
+  proved require every dug in grouping.by_site(season) { grouping.is_one_winter(dug) }
+
+  sites = tracking.track_season(season)
+  sections: List<Text> = [legend, sites_table(sites)]
+  sections.join("\n")
+}
