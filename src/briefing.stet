@@ -3,6 +3,8 @@ import unicode
 import ./grouping
 import ./heights
 import ./pits { Pit }
+import ./sections { Row }
+import ./status
 import ./tracking { Site }
 
 const legend = "Heights are in cm above the ground, and depths in cm below the surface.\n"
@@ -25,11 +27,27 @@ fn sites_table(sites: [Site]) -> Text {
   unicode.format_table([header] + rows, [:left, :left, :right, :right])
 }
 
+fn cells_of(row: Row, sites: [Site]) -> List<Text> {
+  match row {
+    :layer(site, track) => status.cells(sites[site], track)
+  }
+}
+
+fn layers_table(title: Str, rows: [Row], sites: [Site]) -> Text {
+  lines = [status.header] + rows.map(row => cells_of(row, sites))
+  "== {title} ==\n" + unicode.format_table(lines, [:left, :right, :left, :right, :right])
+}
+
+fn weak_layers(sites: [Site]) -> List<Text> {
+  unnamed = sections.unnamed_rows(sites)
+  if unnamed.is_empty() { [] } else { [layers_table("Unnamed weak layers", unnamed, sites)] }
+}
+
 pub fn season_briefing(season: [Pit]) -> Text {
   require season.size > 0
   proved require every dug in grouping.by_site(season) { grouping.is_one_winter(dug) }
 
   sites = tracking.track_season(season)
-  sections: List<Text> = [legend, sites_table(sites)]
-  sections.join("\n")
+  opening: List<Text> = [legend, sites_table(sites)]
+  (opening + weak_layers(sites)).join("\n")
 }

@@ -31,3 +31,21 @@ test "each site has its own latest pit, its age in whole days, and the tests tha
 
     """
 }
+
+test "unnamed weak layers go by site and from the surface down, and other layers aren't listed" {
+  season = [
+    dug("Ridge", "2027-01-08", "10 DH F, 40 RG P, 20 DF 4F", [("CT9", 50)]),
+    dug("Aspen", "2027-01-08", "60 RG P"),
+    dug("Bowl", "2027-01-01", "20 FC 4F, 30 RG P, 1 SH F, 20 DF 4F"),
+    dug("Bowl", "2027-01-08", "19 FC 4F, 30 RG P, 25 DF 4F"),
+  ]
+  expect weak_layers(tracking.track_season(season)).join("\n") == """
+    == Unnamed weak layers ==
+    Site   Layer  Height     Depth  Change  Grains  Hardness  Tests and notes
+    Bowl       3  unlocated                 SH      F         last seen 2027-01-01, expected near 50 cm
+    Bowl       1  0-19          55      +4  FC      4F
+    Ridge      2  10-50         20     new  RG      P         CT9 on 2027-01-08
+    Ridge      1  0-10          60     new  DH      F
+
+    """
+}

@@ -8,7 +8,7 @@ import ./stability { TestResult, failed_at_base, failed_in }
 import ./tracking { Site, Track, was_ever_weak }
 
 // A column that held says nothing of any one layer, so it's marked as the whole pit's.
-fn test_note(tested: TestResult, span: Span) -> Text? {
+pub fn test_note(tested: TestResult, span: Span) -> Text? {
   claim if tested.failed_at is none {
     result == "{tested.notation} (whole pit)"
   } else if failed_in(tested, span) {
@@ -35,7 +35,7 @@ fn notes_on(pit: Pit, layer: Layer, confidence: Confidence) -> List<Text> {
   notes
 }
 
-fn where_to_look(pit: Pit, expected: Span) -> Text {
+pub fn where_to_look(pit: Pit, expected: Span) -> Text {
   if pit.is_above_snow(expected) { return "expected at or above the surface" }
 
   near = expected.top.round(0, :half_up) else panic("a length can be rounded")
