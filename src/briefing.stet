@@ -1,4 +1,5 @@
 // Puts the morning briefing together, from the same matches as the report.
+import printf
 import unicode
 import ./grouping
 import ./heights
@@ -27,20 +28,29 @@ fn sites_table(sites: [Site]) -> Text {
   unicode.format_table([header] + rows, [:left, :left, :right, :right])
 }
 
+fn heading(title: Str) -> Text { "== {printf.replace_control_chars(title)} ==\n" }
+
 fn cells_of(row: Row, sites: [Site]) -> List<Text> {
   match row {
     :layer(site, track) => status.cells(sites[site], track)
+    :not_named(site) => [sites[site].name(), "", "not named"]
   }
 }
 
 fn layers_table(title: Str, rows: [Row], sites: [Site]) -> Text {
   lines = [status.header] + rows.map(row => cells_of(row, sites))
-  "== {title} ==\n" + unicode.format_table(lines, [:left, :right, :left, :right, :right])
+  heading(title) + unicode.format_table(lines, [:left, :right, :left, :right, :right])
 }
 
 fn weak_layers(sites: [Site]) -> List<Text> {
+  named = sections.named_sections(sites)
+  var tables = named.map(section => layers_table(section.name.text, section.rows, sites))
   unnamed = sections.unnamed_rows(sites)
-  if unnamed.is_empty() { [] } else { [layers_table("Unnamed weak layers", unnamed, sites)] }
+  if not unnamed.is_empty() {
+    tables.push(layers_table("Unnamed weak layers", unnamed, sites))
+  }
+
+  if tables.is_empty() { ["No weak layer has been recorded.\n"] } else { tables }
 }
 
 pub fn season_briefing(season: [Pit]) -> Text {

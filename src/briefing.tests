@@ -49,3 +49,170 @@ test "unnamed weak layers go by site and from the surface down, and other layers
 
     """
 }
+
+test "a name has one section across the sites, and a failure on a boundary is on both rows" {
+  season = [
+    dug("Ridge", "2026-12-16", "30 RG P, 1.5 SH F dec  4 Hoar, 28 DF 4F", [
+      ("ECTX", none),
+      ("CTN", none),
+    ]),
+    dug("Bowl", "2026-12-19", "19 FC 4F, 22 RG 1F, 1 SH F, 30 RG 1F, 1 SH F, 16 PP F", [
+      ("ECTP3", 73),
+      ("CT17", 42),
+      ("ECTP19", 41),
+    ]),
+    dug("Bowl", "2026-12-12", "19 FC 4F, 23 RG 1F, 1 SH F, 35 DF 4F", [("CT6", 43)]),
+    dug("Bowl", "2026-12-04", "20 FC 4F, 25 RG 1F, 1 SH F Dec 4 hoar"),
+  ]
+  expect season_briefing(season) == """
+    Heights are in cm above the ground, and depths in cm below the surface.
+
+    Site   Latest pit  Days old  Snow height  No failure
+    Bowl   2026-12-19         0           89
+    Ridge  2026-12-16         3         59.5  ECTX, CTN
+
+    == Dec 4 hoar ==
+    Site   Layer  Height   Depth  Change  Grains  Hardness  Tests and notes
+    Bowl       3  41-42       47     +12  SH      F         CT17, ECTP19 (at its base) on 2026-12-19
+    Ridge      2  30-31.5     28     new  SH      F
+
+    == Unnamed weak layers ==
+    Site  Layer  Height  Depth  Change  Grains  Hardness  Tests and notes
+    Bowl      5  72-73      16     new  SH      F         ECTP3 on 2026-12-19
+    Bowl      2  19-41      48     +12  RG      1F        ECTP19 on 2026-12-19
+    Bowl      1  0-19       70     +11  FC      4F
+
+    """
+}
+
+test "a name that no latest pit locates comes last" {
+  season = [
+    dug("Bowl", "2027-01-01", "40 RG P, 1 SH F Alpha, 20 DF 4F", [("ECTP11", 41)]),
+    dug("Bowl", "2027-01-08", "40 RG P, 18 DF 4F", [("CTN", none)]),
+    dug("Ridge", "2027-01-01", "40 RG P, 1 SH F Zulu, 20 DF 4F", [("CT4", 41), ("CT9", 41)]),
+    dug("Ridge", "2027-01-04", "40 RG P, 18 DF 4F"),
+    dug("Ridge", "2027-01-08", "40 RG P, 1 SH F, 16.5 DF 4F", [("ECTX", none)]),
+  ]
+  expect season_briefing(season) == """
+    Heights are in cm above the ground, and depths in cm below the surface.
+
+    Site   Latest pit  Days old  Snow height  No failure
+    Bowl   2027-01-08         0           58  CTN
+    Ridge  2027-01-08         0         57.5  ECTX
+
+    == Zulu ==
+    Site   Layer  Height     Depth  Change  Grains  Hardness  Tests and notes
+    Bowl          not named
+    Ridge      2  40-41       16.5    -3.5  SH      F         CT4, CT9 on 2027-01-01
+
+    == Alpha ==
+    Site   Layer  Height     Depth  Change  Grains  Hardness  Tests and notes
+    Bowl       2  unlocated                 SH      F         last seen 2027-01-01, expected near 41 cm; ECTP11 on 2027-01-01
+    Ridge         not named
+
+    """
+}
+
+test "names go by their least depth at any site, and then by name, ignoring case" {
+  var season = [
+    dug("Bowl", "2027-01-06 16:30", "15 DH 4F Basal, 12 RG P"),
+    dug("Ridge", "2027-01-06 17:00", "10 DH 4F Basal, 30 RG P, 1 SH F beta, 25 DF 4F"),
+    dug(
+      "glades",
+      "2027-01-08 09:30",
+      "10 DH 4F Basal, 20 RG P, 1 SH F beta, 20 RG 1F, 1 SH F Gamma, 25 DF 4F",
+    ),
+  ]
+  season[2].dug_at += 7h  // Its clock is behind UTC.
+  expect season_briefing(season) == """
+    Heights are in cm above the ground, and depths in cm below the surface.
+
+    Site    Latest pit        Days old  Snow height  No failure
+    Bowl    2027-01-06 16:30         2           27
+    glades  2027-01-08 09:30         0           77
+    Ridge   2027-01-06 17:00         1           66
+
+    == Basal ==
+    Site    Layer  Height  Depth  Change  Grains  Hardness  Tests and notes
+    Bowl        1  0-15       12     new  DH      4F
+    glades      1  0-10       67     new  DH      4F
+    Ridge       1  0-10       56     new  DH      4F
+
+    == beta ==
+    Site    Layer  Height     Depth  Change  Grains  Hardness  Tests and notes
+    Bowl           not named
+    glades      3  30-31         46     new  SH      F
+    Ridge       3  40-41         25     new  SH      F
+
+    == Gamma ==
+    Site    Layer  Height     Depth  Change  Grains  Hardness  Tests and notes
+    Bowl           not named
+    glades      5  51-52         25     new  SH      F
+    Ridge          not named
+
+    """
+}
+
+test "a doubtful match is still noted after a firm one" {
+  season = [
+    dug("Bowl", "2027-01-01", "40 RG P, 1 SH F Jan 1, 10 DF 4F", [("CT3", 41)]),
+    dug("Bowl", "2027-01-05", "39 RG P"),
+    dug("Bowl", "2027-01-12", "39 RG P, 1 SH F, 20 DF 4F"),
+    dug("Bowl", "2027-01-15", "39 RG P, 1 SH F, 20 DF 4F"),
+  ]
+  expect season_briefing(season) == """
+    Heights are in cm above the ground, and depths in cm below the surface.
+
+    Site  Latest pit  Days old  Snow height  No failure
+    Bowl  2027-01-15         0           60
+
+    == Jan 1 ==
+    Site  Layer  Height  Depth  Change  Grains  Hardness  Tests and notes
+    Bowl      2  39-40      20       0  SH      F         CT3 on 2027-01-01; doubtful match on 2027-01-12
+
+    """
+}
+
+test "a name with two histories has a row for each" {
+  season = [
+    dug("Bowl", "2027-01-01", "20 RG P, 1 SH F A, 20 RG 1F, 2 FC 4F B, 20 DF 4F"),
+    dug("Bowl", "2027-01-08", "20 RG P, 2 FC 4F B, 20 RG 1F, 1 SH F A, 20 DF 4F"),
+  ]
+  expect season_briefing(season) == """
+    Heights are in cm above the ground, and depths in cm below the surface.
+
+    Site  Latest pit  Days old  Snow height  No failure
+    Bowl  2027-01-08         0           63
+
+    == A ==
+    Site  Layer  Height     Depth  Change  Grains  Hardness  Tests and notes
+    Bowl      6  42-43         20     new  SH      F
+    Bowl      2  unlocated                 SH      F         last seen 2027-01-01, expected near 10 cm
+
+    == B ==
+    Site  Layer  Height  Depth  Change  Grains  Hardness  Tests and notes
+    Bowl      4  20-22      41     +21  FC      4F
+
+    """
+}
+
+test "a name is spelled as in the history of its first layer, not of its oldest or shallowest" {
+  season = [
+    dug("Aspen", "2027-01-01", "20 RG P"),
+    dug("Bowl", "2027-01-02", "20 RG P, 1 SH F dec a, 20 RG 1F, 2 FC 4F B, 20 DF 4F"),
+    dug("Bowl", "2027-01-08", "20 RG P, 2 FC 4F B, 20 RG 1F, 1 SH F DEC A, 20 DF 4F"),
+    dug("Ridge", "2027-01-01", "20 RG P, 1 SH F Dec A"),
+  ]
+  expect season_briefing(season).lines().filter(line => line.starts_with("=="))
+    == ["== DEC A ==", "== B =="]
+}
+
+test "a file can't send control characters to the terminal" {
+  season = [dug("B\u{9b}", "2027-01-08", "9 SH F h\u{9b}", [("\u{9b}", 9), ("\u{9b}", none)])]
+  expect not season_briefing(season).contains("\u{9b}")
+}
+
+test "a season with no weak layer says so" {
+  expect season_briefing([dug("Bowl", "2027-01-08", "30 RG P")])
+    .ends_with("30\n\nNo weak layer has been recorded.\n")
+}

@@ -10,6 +10,11 @@ pub const header: List<Text> = [
 
 fn depth_in(pit: Pit, position: Size) -> Cm { pit.snow_height - pit.layers[position].span.top }
 
+pub fn latest_depth(site: Site, track: Track) -> Cm? {
+  some(:located(position, _)) = track.sightings.last() else return none
+  depth_in(site.latest_pit(), position)
+}
+
 // Against the last pit before the latest that located the layer.
 fn change(site: Site, track: Track, depth: Cm) -> Text {
   (earlier, position) = track.last_seen_before(site.pits.size - 1) else return "new"
