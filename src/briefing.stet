@@ -4,7 +4,7 @@ import unicode
 import ./grouping
 import ./heights
 import ./pits { Pit }
-import ./sections { Row }
+import ./sections { Row, Stray }
 import ./status
 import ./tracking { Site }
 
@@ -53,11 +53,33 @@ fn weak_layers(sites: [Site]) -> List<Text> {
   if tables.is_empty() { ["No weak layer has been recorded.\n"] } else { tables }
 }
 
+fn stray_row(site: Site, stray: Stray) -> List<Text> {
+  depth = site.latest_pit().snow_height - stray.height
+  [site.name(), heights.show(stray.height), heights.show(depth), stray.notation]
+}
+
+fn stray_rows(sites: [Site]) -> List<List<Text>> {
+  sites.flat_map(
+    site => sections.stray_failures(site.latest_pit()).map(stray => stray_row(site, stray))
+  )
+}
+
+fn strays_table(sites: [Site]) -> Text? {
+  rows = stray_rows(sites)
+  if rows.is_empty() { return none }
+
+  header: List<Text> = ["Site", "Height", "Depth", "Test"]
+  heading("Failures in no recorded layer")
+    + unicode.format_table([header] + rows, [:left, :right, :right])
+}
+
 pub fn season_briefing(season: [Pit]) -> Text {
   require season.size > 0
   proved require every dug in grouping.by_site(season) { grouping.is_one_winter(dug) }
 
   sites = tracking.track_season(season)
-  opening: List<Text> = [legend, sites_table(sites)]
-  (opening + weak_layers(sites)).join("\n")
+  var parts: List<Text> = [legend, sites_table(sites)]
+  parts += weak_layers(sites)
+  if strays_table(sites) is some(strays) { parts.push(strays) }
+  parts.join("\n")
 }

@@ -216,3 +216,55 @@ test "a season with no weak layer says so" {
   expect season_briefing([dug("Bowl", "2027-01-08", "30 RG P")])
     .ends_with("30\n\nNo weak layer has been recorded.\n")
 }
+
+fn without_layer(pit: Pit, position: Size) -> Pit {
+  Pit { ..pit, layers: pit.layers[..position] + pit.layers[position + 1..] }
+}
+
+test "a latest pit's failures in no layer go by site, depth and the file's order" {
+  sketch = "50 RG P, 30 RG 1F, 20 DF 4F"
+  season = [
+    without_layer(dug("Ridge", "2027-01-08", "40 RG P, 15 PP F", [("CT2", 47.5)]), 1),
+    without_layer(dug("Bowl", "2027-01-01", sketch, [("CT28", 20)]), 0),
+    without_layer(
+      dug("Bowl", "2027-01-08", sketch, [("CT25", 30), ("ECTP14", 45), ("CT12", 45), ("CT21", 50)]),
+      0,
+    ),
+  ]
+  expect season_briefing(season) == """
+    Heights are in cm above the ground, and depths in cm below the surface.
+
+    Site   Latest pit  Days old  Snow height  No failure
+    Bowl   2027-01-08         0          100
+    Ridge  2027-01-08         0           55
+
+    == Unnamed weak layers ==
+    Site  Layer  Height  Depth  Change  Grains  Hardness  Tests and notes
+    Bowl      1  50-80      20       0  RG      1F        CT21 (at its base) on 2027-01-08
+
+    == Failures in no recorded layer ==
+    Site   Height  Depth  Test
+    Bowl       45     55  ECTP14
+    Bowl       45     55  CT12
+    Bowl       30     70  CT25
+    Ridge    47.5    7.5  CT2
+
+    """
+}
+
+test "a failure below a short pit is listed even if there's no weak layer" {
+  pit = dug("Bowl", "2027-01-08", "50 RG P, 30 RG 1F, 20 DF 4F", [("CT24", 35), ("CTN", none)])
+  expect season_briefing([without_layer(pit, 0)]) == """
+    Heights are in cm above the ground, and depths in cm below the surface.
+
+    Site  Latest pit  Days old  Snow height  No failure
+    Bowl  2027-01-08         0          100  CTN
+
+    No weak layer has been recorded.
+
+    == Failures in no recorded layer ==
+    Site  Height  Depth  Test
+    Bowl      35     65  CT24
+
+    """
+}

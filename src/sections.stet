@@ -1,6 +1,6 @@
-// Decides which section of the briefing each weak layer is in, and in what order.
-import ./heights { Cm }
-import ./pits { Name }
+// Decides which section of the briefing each weak layer or stray failure is in, and in what order.
+import ./heights { Cm, Length }
+import ./pits { Name, Pit }
 import ./status
 import ./tracking { Site }
 
@@ -65,4 +65,20 @@ pub fn named_sections(sites: [Site]) -> List<Section> {
       depth = section.least_depth(sites)
       (depth is none, depth else 0, section.name.key[..])
     })
+}
+
+pub data Stray { height: Length, notation: Text }
+
+// A pit's failures that touch no recorded layer, from the surface down and then in the file's
+// order.
+pub fn stray_failures(pit: Pit) -> List<Stray> {
+  var strays = List<Stray>()
+  for tested in pit.tests {
+    height = tested.failed_at else continue
+    if pit.layers.all(layer => tested.contact(layer.span) is none) {
+      strays.push(Stray { height, notation: tested.notation })
+    }
+  }
+
+  strays.sorted_by(stray => pit.snow_height - stray.height)
 }
