@@ -1,6 +1,9 @@
 // Writes generated seasons as CAAML, reads the printed report back as a forecaster would, and holds
 // it to what was recorded. This covers the steps between the claims, and shares no code with them.
+// The briefing is then held to that report and to the field book.
 import random
+import unicode
+import ./briefing
 import ./documents { Document, failure_xml, layer_xml, nested }
 import ./reading
 import ./report
@@ -237,13 +240,18 @@ fn expect_site_is_true(sections: [Text], pages: [Page], width: Width) {
   expect listed == unlocated
 }
 
+// Each site's heading, and then its sections.
+fn split_report(printed: Str) -> List<List<Text>> {
+  printed.split_text("\n== ")
+    .list()[1..]
+    .map(text => text.split_text("\n\n").map(part => Text(part)))
+}
+
 fn expect_report_is_true(digs: [Dig], width: Width) {
   pages = List.filled_by(digs.size, at => Page(digs[at], at))
   printed = report.season_report(pages.map(page => reading.read_pit(page.xml())), width)
   site_names = Set.of(pages.map(page => page.site)).keys().sorted()
-  sites = printed.split_text("\n== ")
-    .list()[1..]
-    .map(text => text.split_text("\n\n").map(part => Text(part)))
+  sites = split_report(printed)
   expect sites.map(sections => sections[0]) == site_names.map(name => "{name} ==")
 
   for at, name in site_names {
@@ -274,15 +282,159 @@ fn any_layer(edit rng: random.Rng) -> Noted {
   }
 }
 
-// Generated seasons are small, so they don't make a long table, history or closing list.
-test "so does the report of a long, deep season" {
-  var rng = random.new(u64(each(0..20)))
-  digs = List.filled_by(24, _ => Dig {
+fn long_season(edit rng: random.Rng) -> List<Dig> {
+  List.filled_by(24, _ => Dig {
     is_at_aspen: rng.chance(0.2),
     day: rng.between(1, 4),
     stack: List.filled_by(rng.below(15), _ => any_layer(edit rng)),
     has_column_that_held: rng.chance(0.5),
   })
+}
 
+// Generated seasons are small, so they don't make a long table, history or closing list.
+test "so does the report of a long, deep season" {
+  var rng = random.new(u64(each(0..20)))
+  digs = long_season(edit rng)
   expect_report_is_true(digs, rng.between(1, 4))
+}
+
+fn Page.depth(self, height: Int) -> Int {
+  @dig.stack.sum(noted => noted.drawn.thickness + 1) - height
+}
+
+fn Page.minutes(self) -> Int {
+  @dig.day * 24 * 60 + (@label.last_bytes(2).to_int() else panic("a label ends with its minute"))
+}
+
+// What the briefing should say of one of the report's starred rows.
+data Briefed { site: Text, name: Text, depth: Int?, cells: List<Text> }
+
+// `closing` has the lines of the report's list of unlocated layers.
+fn Briefed.new(number: Int, row: Row, pages: [Page], closing: [Str]) -> Briefed {
+  var seen = List<(Page, Entry)>(), failed = "", doubted = ""
+  for at, page in pages {
+    entry = row.entry(at, pages) else continue
+    seen.push((page, entry))
+    results = page.results_for(entry).filter(text => not text.starts_with("CTN"))
+    if results.size > 0 { failed = "{results.join(", ")} on {page.label}" }
+    if row.cells[at].ends_with("?") { doubted = "doubtful match on {page.label}" }
+  }
+
+  (page, entry) = seen[seen.size - 1]
+  looks = entry.cell().words().map(word => Text(word))
+  var cells: List<Text> = [page.site, "{number}"], depth: Int? = none, missing = ""
+  if closing.first_where(line => line.trim().starts_with("*{number} ")) is some(line) {
+    cells += ["unlocated", "", ""]
+    missing = "last seen {page.label}, {cell_at(line, column_of(closing[1], "Now"))}"
+  } else {
+    now = page.depth(entry.top)
+    change = seen.get(seen.size - 2).map(((then, was)) => now - then.depth(was.top))
+    sign = if change is some(cm) and cm > 0 { "+" } else { "" }
+    cells += [looks[0], "{now}", if change is some(cm) { "{sign}{cm}" } else { "new" }]
+    depth = now
+  }
+
+  cells += [looks[1], looks[2], [missing, failed, doubted].filter(note => note != "").join("; ")]
+  Briefed { site: page.site, name: row.name, depth, cells }
+}
+
+fn titles(line: Str) -> List<Text> { line.split('|').map(title => Text(title)) }
+
+fn expected_section(title: Str, rows: [List<Text>]) -> Text {
+  header = titles("Site|Layer|Height|Depth|Change|Grains|Hardness|Tests and notes")
+  "== {title} ==\n" + unicode.format_table([header] + rows, [:left, :right, :left, :right, :right])
+}
+
+fn expected_layers(weak: [Briefed], latest: [Page]) -> List<Text> {
+  if weak.is_empty() { return ["No weak layer has been recorded.\n"] }
+
+  var named = List<(Int, Text, Text)>()
+  for label in Label.all {
+    layers = weak.filter(layer => layer.name == label.name)
+    if layers.is_empty() { continue }
+
+    var rows = List<List<Text>>()
+    for page in latest {
+      here = layers.filter(layer => layer.site == page.site).map(layer => layer.cells)
+      rows += if here.is_empty() { [[page.site, "", "not named"]] } else { here }
+    }
+
+    least = layers.filter_map(layer => layer.depth).min() else Int.max_value()
+    named.push((least, label.name, expected_section(label.name, rows)))
+  }
+
+  var sections = named.sorted().map(section => section.2)
+  unnamed = weak.filter(layer => layer.name == "").map(layer => layer.cells)
+  if unnamed.size > 0 {
+    sections.push(expected_section("Unnamed weak layers", unnamed))
+  }
+
+  sections
+}
+
+fn expected_briefing(weak: [Briefed], latest: [Page]) -> Text {
+  newest = latest.map(page => page.minutes()).max() else panic("there's a site")
+  var sites: List<List<Text>> = [titles("Site|Latest pit|Days old|Snow height|No failure")]
+  var strays: List<List<Text>> = [titles("Site|Height|Depth|Test")]
+  for page in latest {
+    days = (newest - page.minutes()) / (24 * 60)
+    held = if page.dig.has_column_that_held { "CTN" } else { "" }
+    sites.push([page.site, page.label, "{days}", "{page.depth(0)}", held])
+    for at in reverse page.failures.sorted() {
+      if page.entries.all(entry => at < entry.bottom or at > entry.top) {
+        strays.push([page.site, "{at}", "{page.depth(at)}", "CT{at}"])
+      }
+    }
+  }
+
+  var text = "Heights are in cm above the ground, and depths in cm below the surface.\n\n"
+  text += unicode.format_table(sites, [:left, :left, :right, :right])
+  for section in expected_layers(weak, latest) { text += "\n{section}" }
+  if strays.size > 1 {
+    text += "\n== Failures in no recorded layer ==\n"
+    text += unicode.format_table(strays, [:left, :right, :right])
+  }
+
+  text
+}
+
+fn expect_briefing_is_true(digs: [Dig]) {
+  pages = List.filled_by(digs.size, at => Page(digs[at], at))
+  season = pages.map(page => reading.read_pit(page.xml()))
+  var weak = List<Briefed>(), latest = List<Page>()
+  for sections in split_report(report.season_report(season, 4)) {
+    dug = pages.filter(page => "{page.site} ==" == sections[0]).sorted_by(page => page.label[..])
+    latest.push(dug[dug.size - 1])
+    rows = read_rows(sections[1..][..dug.size.ceil_div(4)], dug, 4)
+    closing = sections[sections.size - 1].lines()
+    for numbered in rows.entry_list().sorted_by(each => -each.key) {
+      if numbered.value.is_starred {
+        weak.push(Briefed(numbered.key, numbered.value, dug, closing))
+      }
+    }
+  }
+
+  printed = briefing.season_briefing(season)
+  expect printed == expected_briefing(weak, latest)
+
+  // Whatever the rules above say, no failure in a latest pit goes unmentioned.
+  for page in latest {
+    lines = printed.lines().filter(line => line.starts_with(page.site))
+    for at in page.failures {
+      expect lines.any(line => {
+        is_on_a_row = line.contains(" on {page.label}")
+          and line.words().any(word => word.trim_suffix(",") == "CT{at}")
+        is_on_a_row or line.ends_with(" CT{at}")
+      })
+    }
+  }
+}
+
+test "the briefing agrees with the report and with what was recorded" (digs: Digs) {
+  expect_briefing_is_true(digs)
+}
+
+test "so does the briefing of a long, deep season" {
+  var rng = random.new(u64(each(0..20)))
+  expect_briefing_is_true(long_season(edit rng))
 }

@@ -51,3 +51,12 @@ assert report.count("No weak layer is unlocated") == report.count("unlocated") =
 history = [line.split() for line in report.splitlines() if line.startswith(("2026-", "2027-"))]
 expected = [f"{20 + max(20 - day, 8)}-{21 + max(20 - day, 8)}" for day in range(DAYS)]
 assert [row[1] for row in history] == expected * SITES
+
+briefing = subprocess.check_output([os.environ["PROGRAM"], "--briefing", *files], text=True)
+_, sites, named, unnamed = [part.splitlines() for part in briefing.split("\n\n")]
+before, now = [sum(layer[0] for layer in snowpack(day)) for day in (DAYS - 2, DAYS - 1)]
+assert len(sites) == 1 + SITES
+assert named[0] == "== First hoar =="
+assert [row.split()[2:] for row in named[2:]] == [
+    ["3", "28-29", f"{now - 29}", f"{now - before}", "SH", "F"]] * SITES
+assert len(unnamed[2:]) == DAYS // DAYS_PER_STORM * SITES  # The other hoar, and the depth hoar.
