@@ -6,7 +6,7 @@ import ./heights
 import ./pits { Pit }
 import ./sections { Row, Stray }
 import ./status
-import ./tracking { Site }
+import ./tracking { Site, was_ever_weak }
 
 const legend = "Heights are in cm above the ground, and depths in cm below the surface.\n"
 
@@ -38,11 +38,31 @@ fn cells_of(row: Row, sites: [Site]) -> List<Text> {
 }
 
 fn layers_table(title: Str, rows: [Row], sites: [Site]) -> Text {
-  lines = [status.header] + rows.map(row => cells_of(row, sites))
-  heading(title) + unicode.format_table(lines, [:left, :right, :left, :right, :right])
+  // Under its header, the table has a line for each row.
+  claim before unicode.format_table(lines, _) {
+    lines.size == 1 + rows.size and every at, row in rows {
+      if row is :layer(site, track) { lines[1 + at] == status.cells(sites[site], track) }
+    }
+  }
+
+  cells = [status.header] + rows.map(row => cells_of(row, sites))
+  heading(title) + unicode.format_table(cells, [:left, :right, :left, :right, :right])
 }
 
 fn weak_layers(sites: [Site]) -> List<Text> {
+  spec by_name = sections.named_sections(sites)
+    .map(section => layers_table(section.name.text, section.rows, sites))
+  spec others = sections.unnamed_rows(sites)
+  claim if others.size > 0 {
+    result == by_name + [layers_table("Unnamed weak layers", others, sites)]
+  } else if by_name.size > 0 {
+    result == by_name
+  } else {
+    every site in sites {
+      every track in site.tracks { not was_ever_weak(track, site.pits) }
+    }
+  }
+
   named = sections.named_sections(sites)
   var tables = named.map(section => layers_table(section.name.text, section.rows, sites))
   unnamed = sections.unnamed_rows(sites)
@@ -54,17 +74,28 @@ fn weak_layers(sites: [Site]) -> List<Text> {
 }
 
 fn stray_row(site: Site, stray: Stray) -> List<Text> {
+  claim result.size == 4 and result[1] == heights.show(stray.height) and result[3] == stray.notation
+
   depth = site.latest_pit().snow_height - stray.height
   [site.name(), heights.show(stray.height), heights.show(depth), stray.notation]
 }
 
 fn stray_rows(sites: [Site]) -> List<List<Text>> {
+  claim every site in sites {
+    every stray in sections.stray_failures(site.latest_pit()) { result.has(stray_row(site, stray)) }
+  }
+
   sites.flat_map(
     site => sections.stray_failures(site.latest_pit()).map(stray => stray_row(site, stray))
   )
 }
 
 fn strays_table(sites: [Site]) -> Text? {
+  claim (result is none) == stray_rows(sites).is_empty()
+  claim before unicode.format_table(lines, _) {
+    lines.size >= 1 and lines[1..] == stray_rows(sites)
+  }
+
   rows = stray_rows(sites)
   if rows.is_empty() { return none }
 

@@ -98,7 +98,7 @@ pub proof fn a_boundary_weakens_the_lower_layer(pit: Pit, lower: Size, tested: T
   }
 }
 
-spec fn touches(tested: TestResult, layer: Layer) -> Bool {
+pub spec fn touches(tested: TestResult, layer: Layer) -> Bool {
   tested.failed_at is some(height) and layer.span.bottom <= height <= layer.span.top
 }
 

@@ -94,7 +94,11 @@ pub fn Site.new() -> Site { Site {} }
 // As its first pit spells it.
 pub fn Site.name(self) -> Str { @pits[0].site.text }
 
-pub fn Site.latest_pit(self) -> read Pit { @pits[@pits.size - 1] }
+pub fn Site.latest_pit(self) -> read Pit {
+  claim @pits.last() == result
+
+  @pits[@pits.size - 1]
+}
 
 spec fn is_new(track: Track) -> Bool {
   every at in 0..track.sightings.size - 1 { track.sightings[at] is :not_yet_seen }
@@ -356,6 +360,16 @@ pub fn Site.is_weak(self, track: Track) -> Bool {
   }
 
   false
+}
+
+pub proof fn a_named_layer_is_weak(site: Site, index: Size) {
+  require index < site.tracks.size
+
+  claim if site.tracks[index].latest.name is not none {
+    was_ever_weak(site.tracks[index], site.pits)
+  }
+
+  each_layer_was_located(site.tracks[index].sightings, site.pits)
 }
 
 fn track_site(dug: [Pit]) -> Site {
