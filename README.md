@@ -44,6 +44,48 @@ apart, it says that they seem to be from different winters, names both files of 
 no report and exits with 1. Pits at different sites aren't compared. A shorter summer isn't noticed:
 pits from 15 May and 1 November are matched as if they were from one winter.
 
+## The morning briefing
+`--briefing` prints a briefing across all the sites instead of the report. It has the same matches,
+refusals and exit codes, and `--columns` doesn't affect it.
+
+    tmp/main --briefing examples/*.xml examples/ridge/*.xml
+
+```text
+Heights are in cm above the ground, and depths in cm below the surface.
+
+Site        Latest pit        Days old  Snow height  No failure
+North Bowl  2027-01-03 09:30         0           82
+Ridge       2026-12-31 11:00         2           70  ECTX
+
+== Dec 4 hoar ==
+Site        Layer  Height     Depth  Change  Grains  Hardness  Tests and notes
+North Bowl      4  34-35         47     +12  SHxr    4F        CT17 SP, ECTP19 on 2027-01-03 09:30
+Ridge              not named
+
+== Unnamed weak layers ==
+Site        Layer  Height     Depth  Change  Grains  Hardness  Tests and notes
+North Bowl      1  unlocated                 DH      4F        last seen 2026-12-21 09:30, expected near 16 cm, below the recorded layers
+Ridge           2  39-40         30     new  SH      F         CT12 on 2026-12-31 11:00
+
+== Failures in no recorded layer ==
+Site   Height  Depth  Test
+Ridge      12     58  CT24
+```
+
+**`not named` doesn't mean that the layer is absent.** It only says that no layer at that site has
+that name, since a name never affects matching at another site. Ridge's layer 2 may well be the
+Dec 4 hoar. Name it in one of Ridge's pits, and it moves to that section.
+
+- Each site is shown as of its own latest pit. "Days old" is the whole days from that pit to the newest
+  of all, and not to today. "No failure" has that pit's tests in which nothing failed.
+- Names go by the least depth at which a latest pit locates them. Those that none locates come last.
+- Each weak layer has one row, with its number in the report. "Change" is how much deeper it is than in
+  the last earlier pit that located it, or `new` if none did. An unlocated layer has its last looks.
+- A row has the failures in or against its layer from the last pit that had any, however long ago, and
+  its last doubtful match. A later test with no failure doesn't erase them.
+- The last section has the latest pits' failures that touch no recorded layer, as in a gap or below a
+  short pit. It's left out if there are none, as is the one for unnamed layers.
+
 ## Naming a layer
 Write `name: Dec 4 hoar` in the layer's comment, on a line of its own or between semicolons. Once is
 enough, in any pit, and the layer is followed both ways from there. To overrule a match, give the
@@ -147,6 +189,13 @@ The numbers are those of the rules in NOTES.md. Proved, for all pits and seasons
     can't part them, or if they're at just the same heights.
 11. No site is tracked if two of its successive pits are more than 180 days apart. The check for that
     is made on every run, and stops just the seasons that have such a pair.
+12. A failure in a site's latest pit is on the briefing's row for a weak layer that it touches, or else
+    it touches no layer and is in the last section. A row's failures are just those that touched its
+    layer, in the last pit where any did.
+13. Each weak layer has exactly one row in the briefing, and no other layer has any. The row has the
+    layer's number, and its height and depth in the latest pit or else `unlocated`, as the report does.
+    Its change is from the last earlier pit that located it. A site has a `not named` row exactly when
+    none of its layers has the section's name.
 
 The proofs about printing stop at the rows and cells that are handed over to be lined up. They don't
 cover how a height or a grain is spelled, or putting the sections together.
@@ -160,6 +209,10 @@ Only tested:
 - That a layer whose base can be moved isn't refused as being under the ground.
 - The printed text. Generated seasons' reports are read back, and their columns, histories, warnings
   and closing lists are compared with what was recorded.
+- The rest of the briefing: its table of sites, the order of its sections, rows and results, how names
+  are spelled, the grains and hardness, the notes on unlocated layers and doubtful matches, and the
+  site and depth of a failure in no layer. Generated seasons' briefings are compared in full with what
+  their reports and the recorded pits call for.
 - That an unlocated layer is looked for and found again by its looks, where it's expected meanwhile,
   and which matches get a `?`.
 - Which files are named as being from different winters, and the exit code, on generated dates.
@@ -169,5 +222,6 @@ Only tested:
   often, or followed with no `?` less often, by about 0.2% of sightings (0.5% with short pits).
 - That merging or splitting like slabs doesn't change the matches between facets and hoar, or where
   hoar is expected, on generated seasons.
-- Size. A thousand pits of up to 101 layers take a few seconds. Pits with hundreds of layers may be
-  slow: two pits of 250 look-alike layers take up to 7 seconds, and of 500 a minute or two.
+- Size. A thousand pits of up to 101 layers take about ten seconds, for a report or a briefing.
+  Pits with hundreds of layers may be slow: two pits of 250 look-alike layers take up to 7 seconds,
+  and of 500 a minute or two.
