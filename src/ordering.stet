@@ -111,6 +111,7 @@ fn lift(tracks: [Track], order: [Size], lifted: [Size], passed: [Size]) -> List<
       }
     } by {
       prove below < index
+
       // Sharing a pit is the same from either side.
       prove not are_never_together(tracks[below], tracks[index])
     }
