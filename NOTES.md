@@ -1,7 +1,11 @@
 # Notes
 
 ## Open questions
-None.
+- **Should a deep layer that failed in its site's latest pit keep its row under `--deep`?** The ticket
+  puts every deep, unnamed layer in the short list. But that list has no tests, so the failure would
+  drop out of the briefing, against rule 12. For now such a layer keeps its usual row instead, unless
+  each of those failures is also on the row of a named layer, or of a weak one within N cm. The other
+  ways would be to print results in the short list, or to relax rule 12.
 
 ## Rules that must always hold
 1. Matched layers never cross: if one is below another in any pit, it's below it in every pit.
@@ -20,7 +24,9 @@ None.
 12. Every failure in a site's latest pit is in the briefing, and is never credited to a layer that it
     didn't touch.
 13. Every weak layer in the report has exactly one row in the briefing, and the two agree on where it
-    is or that it's unlocated.
+    is or that it's unlocated. With `--deep`, it may have one entry in the short list instead.
+14. Without `--deep`, nothing is shortened. `--deep` changes no match, no layer's number and no named
+    layer's section.
 
 ## Other rules
 - Names of sites and layers are compared without regard to case or spacing. A layer's name affects
@@ -68,3 +74,7 @@ None.
 - In the briefing, "from the surface down" is the order of the report's rows, even for unlocated layers.
 - Of a site's pits that were dug at the same moment, the briefing takes the last file by name as the
   latest, and the others as earlier pits. So giving the latest file twice makes its changes `0`.
+- An unlocated layer has no depth, so `--deep` leaves it its row, however deep it's expected.
+- If a failure in a latest pit is between two deep, unnamed weak layers, both keep their rows. A failure
+  in an earlier pit, or a doubtful match, keeps no row, and isn't shown in the short list.
+- `--deep`'s N is read as a 64-bit integer, like that of `--columns`, so one beyond that is refused.
