@@ -1,6 +1,7 @@
 // Puts the morning briefing together, from the same matches as the report.
 import printf
 import unicode
+import ./depths { DepthLimit }
 import ./grouping
 import ./heights
 import ./pits { Pit }
@@ -49,14 +50,39 @@ fn layers_table(title: Str, rows: [Row], sites: [Site]) -> Text {
   heading(title) + unicode.format_table(cells, [:left, :right, :left, :right, :right])
 }
 
-fn weak_layers(sites: [Site]) -> List<Text> {
+fn short_entry(site: Site, index: Size) -> Text {
+  depth = status.latest_depth(site, site.tracks[index]) else panic("a deep layer is located")
+  "{index + 1} ({heights.show(depth)})"
+}
+
+fn short_row(site: Site, deep: DepthLimit?) -> List<Text>? {
+  entries = sections.short_list(site, deep).map(index => short_entry(site, index))
+  if entries.is_empty() { none } else { [site.name(), entries.join(", ")] }
+}
+
+fn short_table(sites: [Site], deep: DepthLimit?) -> Text? {
+  limit = try deep
+  rows = sites.filter_map(site => short_row(site, deep))
+  if rows.is_empty() { return none }
+
+  header: List<Text> = ["Site", "Layers (depth)"]
+  heading("Unnamed weak layers deeper than {limit} cm") + unicode.format_table([header] + rows, [])
+}
+
+fn weak_layers(sites: [Site], deep: DepthLimit? = none) -> List<Text> {
   spec by_name = sections.named_sections(sites)
     .map(section => layers_table(section.name.text, section.rows, sites))
-  spec others = sections.unnamed_rows(sites)
-  claim if others.size > 0 {
-    result == by_name + [layers_table("Unnamed weak layers", others, sites)]
-  } else if by_name.size > 0 {
-    result == by_name
+  spec others = sections.unnamed_rows(sites, deep)
+  spec in_full = if others.size > 0 {
+    by_name + [layers_table("Unnamed weak layers", others, sites)]
+  } else {
+    by_name
+  }
+
+  claim if short_table(sites, deep) is some(short) {
+    result == in_full + [short]
+  } else if in_full.size > 0 {
+    result == in_full
   } else {
     every site in sites {
       every track in site.tracks { not was_ever_weak(track, site.pits) }
@@ -65,11 +91,12 @@ fn weak_layers(sites: [Site]) -> List<Text> {
 
   named = sections.named_sections(sites)
   var tables = named.map(section => layers_table(section.name.text, section.rows, sites))
-  unnamed = sections.unnamed_rows(sites)
+  unnamed = sections.unnamed_rows(sites, deep)
   if not unnamed.is_empty() {
     tables.push(layers_table("Unnamed weak layers", unnamed, sites))
   }
 
+  if short_table(sites, deep) is some(short) { tables.push(short) }
   if tables.is_empty() { ["No weak layer has been recorded.\n"] } else { tables }
 }
 
@@ -104,13 +131,13 @@ fn strays_table(sites: [Site]) -> Text? {
     + unicode.format_table([header] + rows, [:left, :right, :right])
 }
 
-pub fn season_briefing(season: [Pit]) -> Text {
+pub fn season_briefing(season: [Pit], deep: DepthLimit? = none) -> Text {
   require season.size > 0
   proved require every dug in grouping.by_site(season) { grouping.is_one_winter(dug) }
 
   sites = tracking.track_season(season)
   var parts: List<Text> = [legend, sites_table(sites)]
-  parts += weak_layers(sites)
+  parts += weak_layers(sites, deep)
   if strays_table(sites) is some(strays) { parts.push(strays) }
   parts.join("\n")
 }

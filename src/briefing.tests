@@ -268,3 +268,170 @@ test "a failure below a short pit is listed even if there's no weak layer" {
 
     """
 }
+
+fn spring_pit(tests: [(Str, Length?)]) -> Pit {
+  dug("Bowl", "2027-03-01", "15 DH 4F, 50 RG P, 1 SH 4F, 70 RG 1F, 1 SH F, 30 DF F", tests)
+}
+
+test "deep, unnamed layers go in a short list, from the surface down" {
+  expect season_briefing([spring_pit([("CT12", 137)])], 100) == """
+    Heights are in cm above the ground, and depths in cm below the surface.
+
+    Site  Latest pit  Days old  Snow height  No failure
+    Bowl  2027-03-01         0          167
+
+    == Unnamed weak layers ==
+    Site  Layer  Height   Depth  Change  Grains  Hardness  Tests and notes
+    Bowl      5  136-137     30     new  SH      F         CT12 on 2027-03-01
+
+    == Unnamed weak layers deeper than 100 cm ==
+    Site  Layers (depth)
+    Bowl  3 (101), 1 (152)
+
+    """
+}
+
+test "a layer at just the limit keeps its row, and each table is lined up by its own rows" {
+  (crust, depth) = each(("0.5", "100.5"), ("0.001", "100.001"))
+  season = [
+    dug("Bowl", "2027-03-01", "20 RG P, 0.5 SH 4F, {crust} MFcr K, 100 RG 1F"),
+    dug("Ridge", "2027-03-01", "20 RG P, 30 FC 4F, 100 RG 1F"),
+  ]
+  expect weak_layers(tracking.track_season(season), 100).join("\n") == """
+    == Unnamed weak layers ==
+    Site   Layer  Height  Depth  Change  Grains  Hardness  Tests and notes
+    Ridge      2  20-50     100     new  FC      4F
+
+    == Unnamed weak layers deeper than 100 cm ==
+    Site  Layers (depth)
+    Bowl  2 ({depth})
+
+    """
+}
+
+test "a named layer keeps its row at any depth, and an earlier pit's failure keeps no row" {
+  season = [
+    dug(
+      "Bowl",
+      "2027-02-01",
+      "15 DH 4F, 40 RG P, 1 SH 4F Dec 4 hoar, 40 RG 1F, 2 FC 4F, 30 DF 4F",
+      [("CT21", 98), ("CT25", 56)],
+    ),
+    dug("Bowl", "2027-02-08", "15 DH 4F, 39 RG P, 1 SH 4F, 38 RG 1F, 2 FC 4F, 25 RG 1F, 40 PP F", [
+      ("CTN", none),
+    ]),
+    dug("Glades", "2027-02-07", "30 RG 1F, 1 SH F, 20 DF F", [("CT8", 31)]),
+    dug("Ridge", "2027-02-05", "10 FC 4F, 80 RG 1F"),
+  ]
+  expect season_briefing(season, 60) == """
+    Heights are in cm above the ground, and depths in cm below the surface.
+
+    Site    Latest pit  Days old  Snow height  No failure
+    Bowl    2027-02-08         0          160  CTN
+    Glades  2027-02-07         1           51
+    Ridge   2027-02-05         3           90
+
+    == Dec 4 hoar ==
+    Site    Layer  Height     Depth  Change  Grains  Hardness  Tests and notes
+    Bowl        3  54-55        105     +33  SH      4F        CT25 on 2027-02-01
+    Glades         not named
+    Ridge          not named
+
+    == Unnamed weak layers ==
+    Site    Layer  Height  Depth  Change  Grains  Hardness  Tests and notes
+    Glades      2  30-31      20     new  SH      F         CT8 on 2027-02-07
+
+    == Unnamed weak layers deeper than 60 cm ==
+    Site   Layers (depth)
+    Bowl   5 (65), 1 (145)
+    Ridge  1 (80)
+
+    """
+}
+
+test "the short list takes the place of an empty section, before the failures in no layer" {
+  pit = dug("Bowl", "2027-03-01", "12 DH 4F, 100 RG P, 10 RG P, 18 DF F", [("CT4", 117)])
+  expect season_briefing([without_layer(pit, 2)], 50) == """
+    Heights are in cm above the ground, and depths in cm below the surface.
+
+    Site  Latest pit  Days old  Snow height  No failure
+    Bowl  2027-03-01         0          140
+
+    == Unnamed weak layers deeper than 50 cm ==
+    Site  Layers (depth)
+    Bowl  1 (128)
+
+    == Failures in no recorded layer ==
+    Site  Height  Depth  Test
+    Bowl     117     23  CT4
+
+    """
+}
+
+test "an empty short list is left out" {
+  expect season_briefing([spring_pit([("CT12", 137)])], each(152, Int.max_value())) == """
+    Heights are in cm above the ground, and depths in cm below the surface.
+
+    Site  Latest pit  Days old  Snow height  No failure
+    Bowl  2027-03-01         0          167
+
+    == Unnamed weak layers ==
+    Site  Layer  Height   Depth  Change  Grains  Hardness  Tests and notes
+    Bowl      5  136-137     30     new  SH      F         CT12 on 2027-03-01
+    Bowl      3  65-66      101     new  SH      4F
+    Bowl      1  0-15       152     new  DH      4F
+
+    """
+}
+
+test "a deep layer that isn't weak isn't in the short list" {
+  expect season_briefing([dug("Bowl", "2027-03-01", "120 RG P, 30 DF F")], 1) == """
+    Heights are in cm above the ground, and depths in cm below the surface.
+
+    Site  Latest pit  Days old  Snow height  No failure
+    Bowl  2027-03-01         0          150
+
+    No weak layer has been recorded.
+
+    """
+}
+
+test "an unlocated layer keeps its row, however deep it was or is expected" {
+  season = [
+    dug("Bowl", "2027-01-01", "30 RG P, 1 SH F, 120 RG 1F"),
+    dug("Bowl", "2027-01-08", "30 RG P, 120 RG 1F"),
+  ]
+  expect season_briefing(season).contains("unlocated")
+  expect season_briefing(season, 50) == season_briefing(season)
+}
+
+test "a deep layer keeps its row if a failure in the latest pit would be lost with it" {
+  height: Length = each(66, 65.5)
+  expect weak_layers(tracking.track_season([spring_pit([("CT22", height)])]), 20).join("\n") == """
+    == Unnamed weak layers ==
+    Site  Layer  Height  Depth  Change  Grains  Hardness  Tests and notes
+    Bowl      3  65-66     101     new  SH      4F        CT22 on 2027-03-01
+
+    == Unnamed weak layers deeper than 20 cm ==
+    Site  Layers (depth)
+    Bowl  5 (30), 1 (152)
+
+    """
+}
+
+test "a failure between two deep weak layers keeps both rows, and one at the ground keeps one" {
+  sites = tracking.track_season([spring_pit([("CT22", 65), ("CT29", 0)])])
+  expect weak_layers(sites, 100) == weak_layers(sites)
+}
+
+test "a deep layer is in the short list if each of its failures is on a row that stays" {
+  // The layer over it is named, or is weak and within the limit.
+  upper = each("10 FC 4F A, 110 RG 1F", "20 FC 4F, 100 RG 1F")
+  sketch = "15 DH 4F, {upper}"
+  briefed = season_briefing([dug("Bowl", "2027-03-01", sketch, [("CT22", 15)])], 100)
+  expect briefed.contains("CT22 (at its base) on 2027-03-01\n")
+  expect briefed.ends_with("Layers (depth)\nBowl  1 (120)\n")
+
+  season = [dug("Bowl", "2027-03-01", sketch, [("CT22", 15), ("CT24", 8)])]
+  expect season_briefing(season, 100) == season_briefing(season)
+}

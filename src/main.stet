@@ -4,6 +4,7 @@ import system
 import ./briefing
 import ./caaml { BadProfile }
 import ./columns { PitsPerTable }
+import ./depths { DepthLimit }
 import ./grouping { max_days }
 import ./pits { Pit }
 import ./reading
@@ -11,14 +12,17 @@ import ./report
 
 // Follows buried snow layers through a season's CAAML snow profiles.
 data Options {
-  files: Files,               // a CAAML 6 file for each pit, in any order
+  files: Files,  // a CAAML 6 file for each pit, in any order
   columns: PitsPerTable = 4,  // how many pits to print side by side
-  briefing: Bool,             // print a morning briefing across all sites, instead of the report
-}
+  briefing: Bool,  // print a morning briefing across all sites, instead of the report
+  deep: DepthLimit?,  // put the briefing's unnamed weak layers over N cm deep in a short list
+} where deep is none or briefing, "--deep is only for use with --briefing"
 
 type Files = List<cli.File> where it.size > 0
 
-Options is cli.Cli { files as "FILE", columns as "-c --columns N" }
+Options is cli.Cli {
+  files as "FILE", columns as "-c --columns N", deep as "--deep N"
+}
 
 // Logs every file that can't be read, and then returns none. A report that left out a pit could
 // show a weak layer as it was weeks ago, or not at all.
@@ -51,15 +55,25 @@ fn has_different_winters(season: [Pit]) -> Bool {
   not pairs.is_empty()
 }
 
+// If N is forgotten, --deep takes a file's name for it. The parser then says only that there's no
+// file, since it counts those before it looks at any option's value.
+fn usage_error(take e: cli.Error) -> cli.Error {
+  if e.reason is :too_few and Env.args().any(arg => arg.starts_with("--deep")) {
+    return cli.invalid("snowlayers", "expected --briefing --deep N, and at least one FILE")
+  }
+
+  e
+}
+
 fn main() -> u8 {
-  options = cli.read<Options>("snowlayers") catch e { return cli.report(e) }
+  options = cli.read<Options>("snowlayers") catch e { return cli.report(usage_error(e)) }
 
   // The files' names settle the order of pits that were dug at the same moment.
   season = read_season(options.files.sorted_by(file => file.text())) else return 1
   if has_different_winters(season) { return 1 }
 
   printout = if options.briefing {
-    briefing.season_briefing(season)
+    briefing.season_briefing(season, options.deep)
   } else {
     report.season_report(season, options.columns)
   }

@@ -164,3 +164,35 @@ test "a wrong command line exits with 2" with scenarios {
     expect run_command("--columns 0 a").exit_code == 2
   })
 }
+
+test "--deep shortens the briefing, and is in the help" with scenarios {
+  with_tool(() => {
+    layers: List<Text> = [layer_xml("0", "80", "RG", "1F"), layer_xml("80", "20", "FC", "4F")]
+    write_file("a", Document { layers }.xml())
+    run = run_command("--briefing --deep 79 a")
+    expect run.exit_code == 0 and run.stderr == ""
+    expect run.stdout.ends_with("deeper than 79 cm ==\nSite  Layers (depth)\nBowl  1 (80)\n")
+    expect run_command("--deep 80 a --briefing") == run_command("--briefing a")
+    expect run_command("--help").stdout.contains("--deep N")
+  })
+}
+
+test "--deep needs --briefing, and a whole number of at least 1" with scenarios {
+  arguments = each(
+    "--deep 100 a",
+    "--deep 100 lost",
+    "--briefing --deep 0 a",
+    "--briefing --deep -5 a",
+    "--briefing --deep 1.5 a",
+    "--briefing --deep= a",
+    "--briefing --deep a a",
+    "--briefing --deep a",
+    "--briefing --deep=0",
+    "--briefing a --deep",
+  )
+  with_tool(() => {
+    write_file("a", sample().xml())
+    run = run_command(arguments)
+    expect run.exit_code == 2 and run.stdout == "" and run.stderr.contains("--deep")
+  })
+}

@@ -1,4 +1,5 @@
 // Decides which section of the briefing each weak layer or stray failure is in, and in what order.
+import ./depths { DepthLimit, is_short_listed }
 import ./heights { Cm, Length }
 import ./pits { Name, Pit, touches }
 import ./stability { TestResult }
@@ -82,7 +83,22 @@ fn rows_under(sites: [Site], key: Text?) -> List<Row> {
   rows
 }
 
-pub fn unnamed_rows(sites: [Site]) -> List<Row> { rows_under(sites, none) }
+pub fn unnamed_rows(sites: [Site], deep: DepthLimit?) -> List<Row> {
+  rows_under(sites, none).filter(
+    row => not (row is :layer(at, index)
+      and is_short_listed(sites[at], sites[at].tracks[index], deep))
+  )
+}
+
+// The positions of a site's tracks that are in the short list, from the surface down.
+pub fn short_list(site: Site, deep: DepthLimit?) -> List<Size> {
+  var listed = List<Size>()
+  for index, track in reverse site.tracks {
+    if is_short_listed(site, track, deep) { listed.push(index) }
+  }
+
+  listed
+}
 
 // Each name once. The layers are visited in the order of the rows, so the first row spells it.
 fn names_at(sites: [Site]) -> List<Name> {
@@ -132,12 +148,17 @@ pub fn named_sections(sites: [Site]) -> List<Section> {
     })
 }
 
-// Each weak layer has one row in all of the sections together, and no other layer has any.
-pub proof fn each_weak_layer_has_one_row(sites: [Site], at: Size, index: Size) {
+// Each weak layer has one row in all of the sections together, or else one entry in the short list.
+// No other layer has either.
+pub proof fn each_weak_layer_has_one_row(sites: [Site], at: Size, index: Size, deep: DepthLimit?) {
   require at < sites.size and index < sites[at].tracks.size
 
-  claim if named_sections(sites) returns named and unnamed_rows(sites) returns unnamed {
-    named.sum(section => rows_for(section.rows, at, index)) + rows_for(unnamed, at, index)
+  claim if named_sections(sites) returns named
+      and unnamed_rows(sites, deep) returns unnamed
+      and short_list(sites[at], deep) returns listed {
+    named.sum(section => rows_for(section.rows, at, index))
+        + rows_for(unnamed, at, index)
+        + listed.count(each => each == index)
       == if was_ever_weak(sites[at].tracks[index], sites[at].pits) { 1 } else { 0 }
   }
 }
