@@ -4,6 +4,7 @@
 import random
 import unicode
 import ./briefing
+import ./depths { DepthLimit }
 import ./documents { Document, failure_xml, layer_xml, nested }
 import ./reading
 import ./report
@@ -306,8 +307,9 @@ fn Page.minutes(self) -> Int {
   @dig.day * 24 * 60 + (@label.last_bytes(2).to_int() else panic("a label ends with its minute"))
 }
 
-// What the briefing should say of one of the report's starred rows.
-data Briefed { site: Text, name: Text, depth: Int?, cells: List<Text> }
+// What the briefing should say of one of the report's starred rows. `failed_at` has the heights of
+// the latest pit's failures in or against it.
+data Briefed { site: Text, name: Text, depth: Int?, failed_at: List<Int>, cells: List<Text> }
 
 // `closing` has the lines of the report's list of unlocated layers.
 fn Briefed.new(number: Int, row: Row, pages: [Page], closing: [Str]) -> Briefed {
@@ -323,6 +325,7 @@ fn Briefed.new(number: Int, row: Row, pages: [Page], closing: [Str]) -> Briefed 
   (page, entry) = seen[seen.size - 1]
   looks = entry.cell().words().map(word => Text(word))
   var cells: List<Text> = [page.site, "{number}"], depth: Int? = none, missing = ""
+  var failed_at = List<Int>()
   if closing.first_where(line => line.trim().starts_with("*{number} ")) is some(line) {
     cells += ["unlocated", "", ""]
     missing = "last seen {page.label}, {cell_at(line, column_of(closing[1], "Now"))}"
@@ -332,10 +335,22 @@ fn Briefed.new(number: Int, row: Row, pages: [Page], closing: [Str]) -> Briefed 
     sign = if change is some(cm) and cm > 0 { "+" } else { "" }
     cells += [looks[0], "{now}", if change is some(cm) { "{sign}{cm}" } else { "new" }]
     depth = now
+    failed_at = page.failures.filter(at => entry.bottom <= at <= entry.top)
   }
 
   cells += [looks[1], looks[2], [missing, failed, doubted].filter(note => note != "").join("; ")]
-  Briefed { site: page.site, name: row.name, depth, cells }
+  Briefed { site: page.site, name: row.name, depth, failed_at, cells }
+}
+
+fn Briefed.is_out_of_reach(self, deep: DepthLimit?) -> Bool {
+  @name == "" and @depth is some(cm) and deep is some(limit) and cm > limit
+}
+
+// The ticket's rule, except where it would leave a failure in a latest pit on no row.
+fn Briefed.is_shortened(self, weak: [Briefed], deep: DepthLimit?) -> Bool {
+  staying = weak.filter(layer => layer.site == @site and not layer.is_out_of_reach(deep))
+  mentioned = staying.flat_map(layer => layer.failed_at)
+  @is_out_of_reach(deep) and @failed_at.all(at => mentioned.has(at))
 }
 
 fn titles(line: Str) -> List<Text> { line.split('|').map(title => Text(title)) }
@@ -345,7 +360,7 @@ fn expected_section(title: Str, rows: [List<Text>]) -> Text {
   "== {title} ==\n" + unicode.format_table([header] + rows, [:left, :right, :left, :right, :right])
 }
 
-fn expected_layers(weak: [Briefed], latest: [Page]) -> List<Text> {
+fn expected_layers(weak: [Briefed], latest: [Page], deep: DepthLimit?) -> List<Text> {
   if weak.is_empty() { return ["No weak layer has been recorded.\n"] }
 
   var named = List<(Int, Text, Text)>()
@@ -364,15 +379,29 @@ fn expected_layers(weak: [Briefed], latest: [Page]) -> List<Text> {
   }
 
   var sections = named.sorted().map(section => section.2)
-  unnamed = weak.filter(layer => layer.name == "").map(layer => layer.cells)
+  unnamed = weak
+    .filter(layer => layer.name == "" and not layer.is_shortened(weak, deep))
+    .map(layer => layer.cells)
   if unnamed.size > 0 {
     sections.push(expected_section("Unnamed weak layers", unnamed))
+  }
+
+  var short: List<List<Text>> = [titles("Site|Layers (depth)")]
+  for page in latest {
+    here = weak.filter(layer => layer.site == page.site and layer.is_shortened(weak, deep))
+    entries = here.map(layer => "{layer.cells[1]} ({layer.cells[3]})")
+    if entries.size > 0 { short.push([page.site, entries.join(", ")]) }
+  }
+
+  if short.size > 1 and deep is some(limit) {
+    title = "== Unnamed weak layers deeper than {limit} cm ==\n"
+    sections.push(title + unicode.format_table(short, [:left, :left]))
   }
 
   sections
 }
 
-fn expected_briefing(weak: [Briefed], latest: [Page]) -> Text {
+fn expected_briefing(weak: [Briefed], latest: [Page], deep: DepthLimit?) -> Text {
   newest = latest.map(page => page.minutes()).max() else panic("there's a site")
   var sites: List<List<Text>> = [titles("Site|Latest pit|Days old|Snow height|No failure")]
   var strays: List<List<Text>> = [titles("Site|Height|Depth|Test")]
@@ -389,7 +418,7 @@ fn expected_briefing(weak: [Briefed], latest: [Page]) -> Text {
 
   var text = "Heights are in cm above the ground, and depths in cm below the surface.\n\n"
   text += unicode.format_table(sites, [:left, :left, :right, :right])
-  for section in expected_layers(weak, latest) { text += "\n{section}" }
+  for section in expected_layers(weak, latest, deep) { text += "\n{section}" }
   if strays.size > 1 {
     text += "\n== Failures in no recorded layer ==\n"
     text += unicode.format_table(strays, [:left, :right, :right])
@@ -398,7 +427,7 @@ fn expected_briefing(weak: [Briefed], latest: [Page]) -> Text {
   text
 }
 
-fn expect_briefing_is_true(digs: [Dig]) {
+fn expect_briefing_is_true(digs: [Dig], deep: DepthLimit? = none) {
   pages = List.filled_by(digs.size, at => Page(digs[at], at))
   season = pages.map(page => reading.read_pit(page.xml()))
   var weak = List<Briefed>(), latest = List<Page>()
@@ -414,8 +443,8 @@ fn expect_briefing_is_true(digs: [Dig]) {
     }
   }
 
-  printed = briefing.season_briefing(season)
-  expect printed == expected_briefing(weak, latest)
+  printed = briefing.season_briefing(season, deep)
+  expect printed == expected_briefing(weak, latest, deep)
 
   // Whatever the rules above say, no failure in a latest pit goes unmentioned.
   for page in latest {
@@ -437,4 +466,20 @@ test "the briefing agrees with the report and with what was recorded" (digs: Dig
 test "so does the briefing of a long, deep season" {
   var rng = random.new(u64(each(0..20)))
   expect_briefing_is_true(long_season(edit rng))
+}
+
+// Generated pits are shallow, so a larger limit would seldom shorten anything.
+type SmallLimit = Int where 1 <= it <= 60
+
+test "--deep shortens just the deep, unnamed layers, and loses no failure" (
+  digs: Digs,
+  limit: SmallLimit,
+) {
+  expect_briefing_is_true(digs, limit)
+}
+
+test "so it does in a long, deep season" {
+  var rng = random.new(u64(each(0..20)))
+  digs = long_season(edit rng)
+  expect_briefing_is_true(digs, rng.between(1, 150))
 }

@@ -2,6 +2,7 @@
 """Runs the built program on a pit a day for 200 days at each of five sites, up to 101 layers deep."""
 import os
 import subprocess
+from concurrent.futures import ThreadPoolExecutor
 from datetime import date, timedelta
 from pathlib import Path
 
@@ -45,14 +46,17 @@ for site in range(SITES):
         files.append(Path(f"{site}-{day}.xml"))
         files[-1].write_text(document(site, day))
 
-report = subprocess.check_output([os.environ["PROGRAM"], *files], text=True)
+with ThreadPoolExecutor() as pool:
+    report, briefing, shortened = pool.map(
+        lambda options: subprocess.check_output([os.environ["PROGRAM"], *options, *files], text=True),
+        [[], ["--briefing"], ["--briefing", "--deep", "100"]])
+
 assert report.count("Layer 3: First hoar\n") == SITES
 assert report.count("No weak layer is unlocated") == report.count("unlocated") == SITES
 history = [line.split() for line in report.splitlines() if line.startswith(("2026-", "2027-"))]
 expected = [f"{20 + max(20 - day, 8)}-{21 + max(20 - day, 8)}" for day in range(DAYS)]
 assert [row[1] for row in history] == expected * SITES
 
-briefing = subprocess.check_output([os.environ["PROGRAM"], "--briefing", *files], text=True)
 _, sites, named, unnamed = [part.splitlines() for part in briefing.split("\n\n")]
 before, now = [sum(layer[0] for layer in snowpack(day)) for day in (DAYS - 2, DAYS - 1)]
 assert len(sites) == 1 + SITES
@@ -60,3 +64,12 @@ assert named[0] == "== First hoar =="
 assert [row.split()[2:] for row in named[2:]] == [
     ["3", "28-29", f"{now - 29}", f"{now - before}", "SH", "F"]] * SITES
 assert len(unnamed[2:]) == DAYS // DAYS_PER_STORM * SITES  # The other hoar, and the depth hoar.
+
+*kept, short = [part.splitlines() for part in shortened.split("\n\n")]
+rows = [row.split() for row in unnamed[2:]]  # "Site", its digit, the layer, its height, its depth...
+assert kept[1:3] == [sites, named]
+assert [row.split() for row in kept[3][2:]] == [row for row in rows if int(row[4]) <= 100]
+assert short == ["== Unnamed weak layers deeper than 100 cm ==", "Site    Layers (depth)"] + [
+    f"Site {site}  " + ", ".join(
+        f"{row[2]} ({row[4]})" for row in rows if row[1] == str(site) and int(row[4]) > 100)
+    for site in range(SITES)]
