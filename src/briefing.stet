@@ -1,13 +1,13 @@
 // Puts the morning briefing together, from the same matches as the report.
 import printf
 import unicode
-import ./depths { DepthLimit }
+import ./depths { DepthLimit, belongs_in_short_list }
 import ./grouping
 import ./heights
 import ./pits { Pit }
 import ./sections { Row, Stray }
 import ./status
-import ./tracking { Site, was_ever_weak }
+import ./tracking { Site, layer_in, was_ever_weak }
 
 const legend = "Heights are in cm above the ground, and depths in cm below the surface.\n"
 
@@ -51,16 +51,39 @@ fn layers_table(title: Str, rows: [Row], sites: [Site]) -> Text {
 }
 
 fn short_entry(site: Site, index: Size) -> Text {
+  require index < site.tracks.size
+
+  spec now = site.pits.size - 1
+  claim layer_in(site.tracks[index], site.pits, now) is some(layer)
+    and result == "{index + 1} ({heights.show(site.pits[now].snow_height - layer.span.top)})"
+
   depth = status.latest_depth(site, site.tracks[index]) else panic("a deep layer is located")
   "{index + 1} ({heights.show(depth)})"
 }
 
 fn short_row(site: Site, deep: DepthLimit?) -> List<Text>? {
+  claim (result is none)
+    == every track in site.tracks { not belongs_in_short_list(site, track, deep) }
+  claim if result is some(cells) {
+    cells.size == 2
+      and cells[0] == site.name()
+      and cells[1]
+        == sections.short_list(site, deep).map(index => short_entry(site, index)).join(", ")
+  }
+
   entries = sections.short_list(site, deep).map(index => short_entry(site, index))
   if entries.is_empty() { none } else { [site.name(), entries.join(", ")] }
 }
 
 fn short_table(sites: [Site], deep: DepthLimit?) -> Text? {
+  claim (result is none) == every site in sites {
+    every track in site.tracks { not belongs_in_short_list(site, track, deep) }
+  }
+
+  claim before unicode.format_table(lines, _) {
+    lines.size >= 1 and lines[1..] == sites.filter_map(site => short_row(site, deep))
+  }
+
   limit = try deep
   rows = sites.filter_map(site => short_row(site, deep))
   if rows.is_empty() { return none }

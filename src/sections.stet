@@ -1,5 +1,5 @@
 // Decides which section of the briefing each weak layer or stray failure is in, and in what order.
-import ./depths { DepthLimit, is_short_listed }
+import ./depths { DepthLimit, belongs_in_short_list, is_short_listed }
 import ./heights { Cm, Length }
 import ./pits { Name, Pit, touches }
 import ./stability { TestResult }
@@ -84,6 +84,17 @@ fn rows_under(sites: [Site], key: Text?) -> List<Row> {
 }
 
 pub fn unnamed_rows(sites: [Site], deep: DepthLimit?) -> List<Row> {
+  claim every at, site in sites {
+    every index, track in site.tracks {
+      rows_for(result, at, index)
+        == if is_listed_under(none, site, index) and not belongs_in_short_list(site, track, deep) {
+          1
+        } else {
+          0
+        }
+    }
+  }
+
   rows_under(sites, none).filter(
     row => not (row is :layer(at, index)
       and is_short_listed(sites[at], sites[at].tracks[index], deep))
@@ -92,8 +103,21 @@ pub fn unnamed_rows(sites: [Site], deep: DepthLimit?) -> List<Row> {
 
 // The positions of a site's tracks that are in the short list, from the surface down.
 pub fn short_list(site: Site, deep: DepthLimit?) -> List<Size> {
+  claim every index, track in site.tracks {
+    result.count(each => each == index)
+      == if belongs_in_short_list(site, track, deep) { 1 } else { 0 }
+  }
+
+  claim every index in result { index < site.tracks.size }
+  claim every at in 1..result.size { result[at - 1] > result[at] }
+
   var listed = List<Size>()
   for index, track in reverse site.tracks {
+    invariant every other, layer in site.tracks {
+      listed.count(each => each == other)
+        == if other >= index and belongs_in_short_list(site, layer, deep) { 1 } else { 0 }
+    }
+
     if is_short_listed(site, track, deep) { listed.push(index) }
   }
 
@@ -152,6 +176,16 @@ pub fn named_sections(sites: [Site]) -> List<Section> {
 // No other layer has either.
 pub proof fn each_weak_layer_has_one_row(sites: [Site], at: Size, index: Size, deep: DepthLimit?) {
   require at < sites.size and index < sites[at].tracks.size
+
+  claim if named_sections(sites) returns named {
+    named.sum(section => rows_for(section.rows, at, index))
+      == if sites[at].tracks[index].latest.name is not none
+          and was_ever_weak(sites[at].tracks[index], sites[at].pits) {
+            1
+          } else {
+            0
+          }
+  }
 
   claim if named_sections(sites) returns named
       and unnamed_rows(sites, deep) returns unnamed
