@@ -86,6 +86,28 @@ Dec 4 hoar. Name it in one of Ridge's pits, and it moves to that section.
 - The last section has the latest pits' failures that touch no recorded layer, as in a gap or below a
   short pit. It's left out if there are none, as is the one for unnamed layers.
 
+### Shortening it
+With `--briefing --deep N`, an unnamed weak layer whose Depth is more than N cm goes in a short list
+instead of having its row. The list follows the section for unnamed layers, and is left out if it's
+empty. It gives each site's layers from the surface down, by number and depth:
+
+```text
+== Unnamed weak layers deeper than 60 cm ==
+Site   Layers (depth)
+Bowl   5 (65), 1 (145)
+Ridge  1 (80)
+```
+
+These keep their rows:
+- A named layer, a layer at exactly N cm, and an unlocated layer, which has no depth.
+- **A deep layer that a test failed in or against in its site's latest pit,** so that the failure isn't
+  lost. It does go in the list if each such failure is also on the row of a named layer, or of a weak
+  one within N cm, as one on the boundary between them is.
+
+The list has no tests or notes, so it doesn't show that a layer failed in an earlier pit, or that its
+match was doubtful. N is a whole number of at least 1. Any other N, or `--deep` without `--briefing`,
+is a wrong command line.
+
 ## Naming a layer
 Write `name: Dec 4 hoar` in the layer's comment, on a line of its own or between semicolons. Once is
 enough, in any pit, and the layer is followed both ways from there. To overrule a match, give the
@@ -191,11 +213,14 @@ The numbers are those of the rules in NOTES.md. Proved, for all pits and seasons
     is made on every run, and stops just the seasons that have such a pair.
 12. A failure in a site's latest pit is on the briefing's row for a weak layer that it touches, or else
     it touches no layer and is in the last section. A row's failures are just those that touched its
-    layer, in the last pit where any did.
+    layer, in the last pit where any did. With `--deep`, some such weak layer still has its row.
 13. Each weak layer has exactly one row in the briefing, and no other layer has any. The row has the
     layer's number, and its height and depth in the latest pit or else `unlocated`, as the report does.
     Its change is from the last earlier pit that located it. A site has a `not named` row exactly when
-    none of its layers has the section's name.
+    none of its layers has the section's name. With `--deep`, a layer has one entry in the short list
+    instead of its row exactly when "Shortening it" says so. The entries have the layers' numbers and
+    depths, and go from the surface down.
+14. With no `--deep`, no layer is in the short list. With any N, the named layers' sections are the same.
 
 The proofs about printing stop at the rows and cells that are handed over to be lined up. They don't
 cover how a height or a grain is spelled, or putting the sections together.
@@ -212,7 +237,9 @@ Only tested:
 - The rest of the briefing: its table of sites, the order of its sections, rows and results, how names
   are spelled, the grains and hardness, the notes on unlocated layers and doubtful matches, and the
   site and depth of a failure in no layer. Generated seasons' briefings are compared in full with what
-  their reports and the recorded pits call for.
+  their reports and the recorded pits call for, with `--deep` and without.
+- That `--deep` changes no match, that its N reaches the briefing and the list's heading, and which
+  command lines are refused.
 - That an unlocated layer is looked for and found again by its looks, where it's expected meanwhile,
   and which matches get a `?`.
 - Which files are named as being from different winters, and the exit code, on generated dates.
