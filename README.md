@@ -175,55 +175,59 @@ over a top at 20, a failure at 19.99 is in the lower layer alone, and isn't show
 a base that's 0.01 cm under the ground gets its file refused.
 
 ## What's proved and what's tested
-The numbers are those of the rules in NOTES.md. Proved, for all pits and seasons:
+The proofs hold for all pits and seasons, but they share three limits:
+- **They don't say that a match by looks is right.** They'd still hold if every such match were wrong,
+  or none were made. A layer's history, failures and change are only as good as its matches.
+- They start from the values that Python found in the XML. A layer or a test that it skips, such as a
+  `Layer` outside CAAML's namespace, isn't covered.
+- They stop at each table's rows and cells. They don't cover how a height or a grain is spelled, lining
+  the tables up, or putting the sections together.
+
+Proved, with the numbers of the rules in NOTES.md:
 
 1. Matched layers never cross, between any two pits at a site.
-2. If a pit is read both from the top and from the bottom, it's the same pit, in whatever order its
-   layers are listed. The proof starts from the values that Python found, to nine decimal places,
-   where each depth and its height add up to the snow height. Rounding to 0.001 cm doesn't part a
-   layer's base from a layer or a failure that was measured there.
+2. A pit that's accepted both from the top and from the bottom is the same pit, in whatever order its
+   layers are listed. That's if each depth and its height add up to the snow height, to nine decimal
+   places. Rounding to 0.001 cm doesn't part a layer's base from a layer or a failure measured there.
 3. A layer counts as weak exactly when, in some pit, it's named, flagged, made of facets or hoar, or
-   failed in a test. Once seen, it's located or unlocated in every later pit. Where it's unlocated,
-   its cell in the columns says so, as does its row in the history that each named layer gets. The
-   closing list has a row for just the weak layers that the latest pit leaves unlocated, and the
-   all-clear is given only if there are none.
-4. Reading keeps each layer and test once. Grouping keeps each pit once, at its site, in order of
-   time. Each of a pit's layers is on exactly one row, that row is in the pit's table with the layer
-   in its cell, and each pit is in one table.
+   failed in a test. Once seen, it's located or unlocated in every later pit. Where a weak layer is
+   unlocated, its cell in the columns says so, as does its history if it's named. The closing list has
+   just the weak layers that the latest pit leaves unlocated, and the all-clear is given only if there
+   are none.
+4. Reading keeps each layer and test once. Each pit is kept once, at its site, in order of time, and is
+   in one table. Each of its layers is on exactly one row of that table.
 5. A row joins just the layers that were matched, is next looked for by its latest looks, and never
    has two names. Once a row is mainly facets or hoar, or has any surface hoar, it only goes on to
    a layer with no facets or hoar where that layer repeats the row's name.
-6. Beside a located layer, a history has just the failures that were in it or on one of its faces,
-   and the tests with no failure, marked "whole pit". An unlocated layer has none. A failure between
-   two layers that touch makes the lower one weak. It doesn't count against the upper one, unless
-   that has no thickness. A test is only read as having no failure if it says so, and has no
-   failure's depth, score, character, release or propagation.
+6. Where a layer is located, its history has just the failures in it or at its top or base, and the
+   tests with no failure, marked "whole pit". Where it's unlocated, it has no tests. A test is only read
+   as having no failure if it has `noFailure`, and no depth, character, release, propagation or score
+   for a failure.
 7. No report is made from fewer pits than there were files, though only because that's checked on
    every run.
 8. As each pit is added, a layer that repeats a row's name joins that row, unless another match by
-   name rules it out. That one has taken the same row or layer, or the earlier pits show the two
-   rows in the opposite order, directly or through other matched layers.
-9. Every failure in or against a recorded layer makes a layer that it touches weak. One at a layer's
-   base counts against that layer exactly when no other layer has its top there.
+   name is in the way. It's in the way if it has taken the same row or layer, or if the earlier pits
+   show the two rows in the opposite order, directly or through other matched layers.
+9. Every failure in or against a recorded layer makes a layer that it touches weak. Between two layers
+   that touch, that's the lower one, and not the upper one unless it has no thickness. One at a layer's
+   base makes that layer weak if no other layer has its top there.
 10. In a pit that's accepted, a base is moved exactly when its layer has some thickness and it's within
     0.1 cm of the top under it, or of the ground for the lowest. None moves by more, no top or failure
     moves, and no layer loses all its thickness. Layers are refused as overlapping only if such a move
     can't part them, or if they're at just the same heights.
 11. No site is tracked if two of its successive pits are more than 180 days apart. The check for that
     is made on every run, and stops just the seasons that have such a pair.
-12. A failure in a site's latest pit is on the briefing's row for a weak layer that it touches, or else
-    it touches no layer and is in the last section. A row's failures are just those that touched its
-    layer, in the last pit where any did. With `--deep`, some such weak layer still has its row.
-13. Each weak layer has exactly one row in the briefing, and no other layer has any. The row has the
-    layer's number, and its height and depth in the latest pit or else `unlocated`, as the report does.
-    Its change is from the last earlier pit that located it. A site has a `not named` row exactly when
-    none of its layers has the section's name. With `--deep`, a layer has one entry in the short list
-    instead of its row exactly when "Shortening it" says so. The entries have the layers' numbers and
-    depths, and go from the surface down.
+12. A failure in a site's latest pit is on the briefing's row for a weak layer that it touches, with
+    `--deep` or without. If it touches no layer, it's in the last section. A row has just the failures
+    that touched its layer, from the last pit where any did. **A site has only one latest pit,** so the
+    failures of another pit from the same day may be left out.
+13. Each weak layer has exactly one row in the briefing, or else one entry in the short list where
+    "Shortening it" says so. No other layer has either.
+    - A row has the layer's number, and its height and depth in the latest pit or else `unlocated`, as
+      the report does. Its change is from the last earlier pit that located it.
+    - The short list's entries have the layers' numbers and depths, and go from the surface down.
+    - A site gets a `not named` row exactly when none of its layers has the section's name.
 14. With no `--deep`, no layer is in the short list. With any N, the named layers' sections are the same.
-
-The proofs about printing stop at the rows and cells that are handed over to be lined up. They don't
-cover how a height or a grain is spelled, or putting the sections together.
 
 Checked on every run: that a pit's layers don't overlap, and that every file gave a pit.
 
@@ -235,15 +239,15 @@ Only tested:
 - The printed text. Generated seasons' reports are read back, and their columns, histories, warnings
   and closing lists are compared with what was recorded.
 - The rest of the briefing: its table of sites, the order of its sections, rows and results, how names
-  are spelled, the grains and hardness, the notes on unlocated layers and doubtful matches, and the
-  site and depth of a failure in no layer. Generated seasons' briefings are compared in full with what
-  their reports and the recorded pits call for, with `--deep` and without.
+  are spelled, the grains and hardness, the notes on unlocated layers and doubtful matches, the text of
+  a `not named` row, and the site and depth of a failure in no layer. Generated seasons' briefings are
+  compared in full with what their reports and the recorded pits call for, with `--deep` and without.
 - That `--deep` changes no match, that its N reaches the briefing and the list's heading, and which
   command lines are refused.
 - That an unlocated layer is looked for and found again by its looks, where it's expected meanwhile,
   and which matches get a `?`.
 - Which files are named as being from different winters, and the exit code, on generated dates.
-- That a file is refused if it gives two layers one name. The proof of rule 8 covers just the first.
+- That a file is refused if it gives two layers one name. Rule 8 relies on that.
 - That the matches are the right ones. The tests fail if hoar is followed less than 99% of the time
   in the first two kinds of season above. In the other three, they fail if it's matched wrongly more
   often, or followed with no `?` less often, by about 0.2% of sightings (0.5% with short pits).
