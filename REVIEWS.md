@@ -73,3 +73,101 @@ These follow README.md or NOTES.md, but could hurt. Each was seen.
   link, a pipe, a folder, a file name that isn't UTF-8, and a full disk for the output.
 - Short, empty and scoured pits, and facets that round off step by step.
 - 180 noisy daily pits of up to 40 layers took a second, and two pits of 250 look-alike layers three.
+
+## 2027-01-08, second review, at 962e4ca
+Two more bugs were found. The code hasn't changed since the review above, so its bug is still open.
+Heights are in cm above the ground, and each example's pits are at one site.
+
+### Bug 1: an unlocated weak layer is expected where the report's own matches rule it out
+**Input.** A full pit, and then a short one in which the hoar is overlooked. Run `tmp/main a.xml b.xml`.
+
+| `a.xml`, 2026-12-10, snow height 112 | `b.xml`, 2026-12-12, snow height 105 |
+|-|-|
+| 64-112 PP F | 80-105 PP F |
+| 63-64 SH F, `name: Dec 4` | |
+| 44-63 DF 4F | 64-80 DF 4F |
+| 16-44 RG 1F | |
+| 0-16 RG P | |
+
+**The right answer.** The hoar is expected near 80 cm. The report matches the layers on both sides of
+it, with no `?`, and they meet at 80. SPEC.md says that the order from the ground up is preserved.
+
+**What it did.** It sends the forecaster 34 cm too low, under the slab that the hoar lay on, and says
+that the pit stopped short of it. So hoar that's 25 cm deep is given as 59 cm deep. The history, the
+closing list and the briefing all say this:
+
+```text
+    Layer          2026-12-10   2026-12-12
+ 5                 64-112 PP F  80-105 PP F
+*4  Dec 4          63-64 SH F   unlocated
+ 3                 44-63 DF 4F  64-80 DF 4F
+
+*4  Dec 4  2026-12-10  63-64 SH F  expected near 46 cm, below the recorded layers
+```
+
+It also happens in full pits, where a repeated name settles the match. Here the hoar lay on `Nov slab`,
+so it belongs near 100 cm. It's `expected near 61 cm`, which is 9 cm under that slab's base:
+
+| 2026-12-01, snow height 80 | 2026-12-08, snow height 130 |
+|-|-|
+| 61-80 DF 4F | 100-130 DF 4F |
+| 60-61 SH F, `name: Dec 4` | |
+| 40-60 RG 1F, `name: Nov slab` | 70-100 RG 1F, `name: Nov slab` |
+| 0-40 RG P | 0-70 RG P |
+
+In 71 of 6,000 simulated seasons of three to six pits, the closing list had a weak layer on the wrong
+side of a located layer that an earlier pit had shown it with, by 2 to 41 cm.
+
+### Bug 2: naming a layer can cut it off from its history and its failure
+**Input.** Run `tmp/main a.xml b.xml c.xml`, with and without the name in `c.xml`.
+
+| `a.xml`, 2026-12-08, snow height 96 | `b.xml`, 2026-12-10, snow height 89 | `c.xml`, 2026-12-17, snow height 75 |
+|-|-|-|
+| 76-96 DF 4F, `name: Wind slab` | 74-89 DF 4F | 60-75 RG 1F |
+| 63-76 DF 4F | 62-74 RG(FC) 4F, with a CT4 at 70 | 51-60 FC 4F, `name: Dec facets` |
+| 36-63 DF 4F | 37-62 DF 4F | 32-51 RG 1F |
+| 0-36 RG P | 0-37 RG P | 0-32 RG P |
+
+**The right answer.** `Dec facets` has a history of three pits, with the CT4. Without that name, those
+three layers are one unnamed row with no `?`. README.md says of a name that "Once is enough, in any
+pit, and the layer is followed both ways from there." No other name is on that row.
+
+**What it did.** With the name, the row is split in two:
+
+```text
+    Layer          2026-12-08   2026-12-10       2026-12-17
+*5  Wind slab      76-96 DF 4F  74-89 DF 4F      60-75 RG 1F
+*4                 63-76 DF 4F  62-74 RG(FC) 4F  unlocated
+*3  Dec facets                                   51-60 FC 4F
+```
+
+The history of `Dec facets` has one pit and no test, and the briefing calls it `new`. The CT4 is on an
+unnamed layer that's now `unlocated`. The row is whole again if `Wind slab`, a different layer, loses
+its name, or if `Dec facets` is repeated in `b.xml`.
+
+It's rare. A new name was put on facets, hoar or a crust in an unnamed row 11,400 times. That changed
+the row 16 times, and 6 of those lost a match that had no `?`, with all the history before it.
+
+### For the owner to decide
+These are beside the seven above. Each was seen.
+1. **A test that held, but has a depth, replaces a real failure in the briefing.** Hoar has a CT3, and in
+   the next pit a test at its depth has the score `CTN`. Its row then has just `CTN on 2026-12-04`, and
+   "No failure" is blank. With `noFailure` and a depth, it has `CT`. NOTES.md counts both as failures, but
+   README.md says that "a later test with no failure doesn't erase them". Should they be refused?
+2. **Two tests that tell of a failure are printed as having held:** a saw test with `noFailure` and a
+   cut of 30/100 but no depth, and a test with just `<noFailure>false</noFailure>`.
+3. **Nearly equal names keep things apart, with no warning.** `Dec 4` isn't `Dec4`, `Dec 4.` or
+   `Dec 4, still reactive`, so unchanged hoar is unlocated and starts a second row. `Joe's` and `Joe’s`
+   are two sites. NOTES.md's "without regard to spacing" only holds for how much space is between words.
+4. **Naming a slab often changes its matches.** A new name did so 534 times in 11,976, and repeating
+   the name that its row already had did so 202 times in 9,223.
+
+### What else was tried, and held
+- In those 6,000 seasons, repeating a row's name on its facets, hoar or crust never changed the row. An
+  added pit with no layers changed no match of hoar, and a lone pit given twice always matched itself.
+  Taking all the tests out changed hoar's matches in one season.
+- The years 1 and 9999, offsets with no colon, and names with accents, `ß` or a no-break space.
+- Running through a link, eight at once, with another locale, time zone or `PYTHONPATH`, and beside a
+  stray `caaml.py`. With no `main.foreign` it says what's missing. Its own report is refused as a pit.
+- 600 unrelated pits of 15 layers at one site took 11 seconds, and 150 daily pits that grow to 150 thin
+  layers took one.
