@@ -1,4 +1,4 @@
-import ./documents { sample }
+import ./documents { prefixed, sample }
 
 fn refusal(xml: Str) -> Text {
   _ = Caaml.parse(xml) catch problem { return problem.reason }
@@ -19,9 +19,8 @@ test "values come back as they were written" {
 
 test "a namespace prefix and other people's elements make no difference" {
   plain = sample().xml()
-  prefixed = plain.replace("<", "<c:").replace("<c:/", "</c:").replace("xmlns", "xmlns:c")
   extended = plain.replace("<locRef>", `<locRef><name xmlns="urn:other">No</name>`)
-  expect Caaml.parse(prefixed) == Caaml.parse(plain)
+  expect Caaml.parse(prefixed(plain)) == Caaml.parse(plain)
   expect Caaml.parse(extended) == Caaml.parse(plain)
 }
 

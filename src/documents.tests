@@ -45,6 +45,11 @@ pub fn Document.xml(self) -> Text {
     """
 }
 
+// Puts `c:` on every element. One that then loses it has no namespace.
+pub fn prefixed(xml: Str) -> Text {
+  xml.replace("<", "<c:").replace("<c:/", "</c:").replace("xmlns", "xmlns:c")
+}
+
 pub fn sample() -> Document {
   Document {
     layers: [

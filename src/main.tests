@@ -1,6 +1,6 @@
 import time
 import server/scenarios { CommandResult, run_command, write_file }
-import ./documents { Document, layer_xml, nested, sample }
+import ./documents { Document, failure_xml, layer_xml, nested, prefixed, sample }
 
 fn with_tool(scene: fn()) { scenarios.run(main, autostart: false, scene) }
 
@@ -194,5 +194,81 @@ test "--deep needs --briefing, and a whole number of at least 1" with scenarios 
     write_file("a", sample().xml())
     run = run_command(arguments)
     expect run.exit_code == 2 and run.stdout == "" and run.stderr.contains("--deep")
+  })
+}
+
+test "hoar and its failure are briefed when their lists have no namespace" with scenarios {
+  pit = Document {
+    time: "2026-12-08",
+    snow_height: "71",
+    layers: [
+      layer_xml("0", "30", "RG", "1F"),
+      layer_xml("30", "1", "SH", "F"),
+      layer_xml("31", "40", "RG", "P"),
+    ],
+    tests: [failure_xml("ComprTest", "30", nested("testScore", "3"))],
+  }
+
+  with_tool(() => {
+    write_file("a", prefixed(pit.xml()).replace("c:strat", "strat").replace("c:stb", "stb"))
+    stdout = """
+      Heights are in cm above the ground, and depths in cm below the surface.
+
+      Site  Latest pit  Days old  Snow height  No failure
+      Bowl  2026-12-08         0           71
+
+      == Unnamed weak layers ==
+      Site  Layer  Height  Depth  Change  Grains  Hardness  Tests and notes
+      Bowl      2  40-41      30     new  SH      F         CT3 on 2026-12-08
+
+      """
+    expect run_command("--briefing a") == CommandResult { exit_code: 0, stdout }
+  })
+}
+
+test "a layer or a name with no namespace is read, but not another program's layer" with scenarios {
+  pit = Document {
+    time: "2026-12-08",
+    snow_height: "71",
+    layers: [
+      layer_xml("0", "30", "RG", "1F"),
+      layer_xml("30", "1", "SH", "F", "NAME"),
+      layer_xml("31", "18", "RG", "P"),
+      "FACETS",
+      layer_xml("51", "20", "RG", "P"),
+      "FOREIGN",
+    ],
+  }
+
+  xml = prefixed(pit.xml())
+    .replace("NAME", nested("metaData/comment", "name: Dec 4"))
+    .replace("FACETS", layer_xml("49", "2", "FC", "4F"))
+    .replace(
+      "FOREIGN",
+      layer_xml("5", "1", "SH", "F").replace("<Layer", `<Layer xmlns="urn:other"`),
+    )
+  with_tool(() => {
+    write_file("a", xml)
+    stdout = """
+      Heights are in cm above the ground. * is a weak layer, and ? a doubtful match.
+
+      == Bowl ==
+
+          Layer          2026-12-08
+          (snow height)  71
+       5                 41-71 RG 1F
+      *4  Dec 4          40-41 SH F
+       3                 22-40 RG P
+      *2                 20-22 FC 4F
+       1                 0-20 RG P
+
+      Layer 4: Dec 4
+      Pit         Height  Depth  Thickness  Grains  Hardness  Tests and notes
+      2026-12-08  40-41      30          1  SH      F
+
+      No weak layer is unlocated in the latest pit.
+
+      """
+    expect run_command("a") == CommandResult { exit_code: 0, stdout }
   })
 }
