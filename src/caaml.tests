@@ -1,4 +1,5 @@
-import ./documents { prefixed, sample }
+import random
+import ./documents { nested, prefixed, sample }
 
 fn refusal(xml: Str) -> Text {
   _ = Caaml.parse(xml) catch problem { return problem.reason }
@@ -79,4 +80,54 @@ test "look-alike elements in another namespace are ignored, wherever they are" {
 test "a test with no namespace is still read" {
   plain = sample().xml()
   expect Caaml.parse(plain.replace("<ComprTest>", `<ComprTest xmlns="">`)) == Caaml.parse(plain)
+}
+
+// Has every element that's read.
+fn full_sample() -> Text {
+  more = ["grainFormSecondary", "hardnessTop", "hardnessBottom", "layerOfConcern"]
+  results = ["fractureCharacter", "releaseType", "fracturePropagation", "cutLength", "columnLength"]
+  sample()
+    .xml()
+    .replace("<metaData>", more.map(name => nested(name, name)).join("") + "<metaData>")
+    .replace("<Results>", "<Results>" + results.map(name => nested(name, name)).join(""))
+    .replace("<stbTests>", "<stbTests>" + nested("ExtColumnTest/noFailure", ""))
+}
+
+// Each element inside the profile has an even chance of keeping its prefix.
+fn with_prefixes_forgotten(xml: Str, edit rng: random.Rng) -> Text {
+  var written = "", prefixes = List<Text>()
+  for tag in xml.replace("xmlns", "xmlns:c").split('<').list()[1..] {
+    if tag.strip_prefix("/") is some(rest) {
+      written.add("</{prefixes.remove(prefixes.size - 1)}{rest}")
+    } else {
+      prefixes.push(if prefixes.is_empty() or rng.chance(0.5) { "c:" } else { "" })
+      written.add("<{prefixes[prefixes.size - 1]}{tag}")
+    }
+  }
+
+  written
+}
+
+test "whichever prefixes are forgotten, the same profile is read" (seed: u64) {
+  var rng = random.new(seed)
+  expect Caaml.parse(with_prefixes_forgotten(full_sample(), edit rng)) == Caaml.parse(full_sample())
+}
+
+test "whichever prefixes are forgotten, a repeated element is refused" (seed: u64) {
+  var rng = random.new(seed)
+  name = each("locRef", "height", "thickness", "comment", "noFailure", "Results")
+  xml = full_sample().replace("<{name}>", "<{name}></{name}><{name}>")
+  expect refusal(xml).contains("has more than one")
+  expect refusal(with_prefixes_forgotten(xml, edit rng)) == refusal(xml)
+}
+
+test "the profile itself needs its namespace, and another program's elements keep theirs" {
+  xml = prefixed(sample().xml())
+  expect refusal(
+    xml.replace("c:SnowProfile ", "SnowProfile ").replace("/c:SnowProfile>", "/SnowProfile>")
+  ) == "it isn't a CAAML 6 SnowProfile"
+
+  foreign = `<o:Layer xmlns:o="urn:other"><Layer><depthTop>5</depthTop></Layer></o:Layer>`
+  expect Caaml.parse(xml.replace("<c:stratProfile>", "<c:stratProfile>{foreign}"))
+    == Caaml.parse(xml)
 }
