@@ -152,6 +152,8 @@ How slabs are recorded can still matter in these cases:
 
 ## The CAAML that's read
 A CAAML 6 `SnowProfile`, parsed by Python's `xml.etree.ElementTree`. Other elements are ignored.
+The profile itself needs CAAML's namespace. Inside it, an element with no namespace is read as CAAML's
+own, so a forgotten prefix does no harm. Elements of other namespaces are ignored.
 
 | In | Required | Optional |
 |-|-|-|
@@ -179,7 +181,7 @@ The proofs hold for all pits and seasons, but they share three limits:
 - **They don't say that a match by looks is right.** They'd still hold if every such match were wrong,
   or none were made. A layer's history, failures and change are only as good as its matches.
 - They start from the values that Python found in the XML. A layer or a test that it skips, such as a
-  `Layer` outside CAAML's namespace, isn't covered.
+  `Layer` in another namespace, isn't covered.
 - They stop at each table's rows and cells. They don't cover how a height or a grain is spelled, lining
   the tables up, or putting the sections together.
 
@@ -232,7 +234,8 @@ Proved, with the numbers of the rules in NOTES.md:
 Checked on every run: that a pit's layers don't overlap, and that every file gave a pit.
 
 Only tested:
-- Reading the XML, and turning its numbers, codes, times and names into values.
+- Reading the XML, and turning its numbers, codes, times and names into values. Generated choices of
+  forgotten prefixes give the same profile, or the same refusal.
 - That a pit is refused from both ends or from neither, and that the whole report is the same from
   either end, on generated pits and seasons.
 - That a layer whose base can be moved isn't refused as being under the ground.

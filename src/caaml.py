@@ -17,10 +17,21 @@ def local_name(element):
     return element.tag.rpartition("}")[2]
 
 
+def namespace(element):
+    return element.tag.rpartition("}")[0].removeprefix("{")
+
+
+def fill_in_namespaces(root):
+    """Gives an element with none its parent's, since a forgotten prefix mustn't hide anything."""
+    for parent in root.iter():
+        for child in parent:
+            if not namespace(child):
+                child.tag = "{" + namespace(parent) + "}" + child.tag
+
+
 def find_all(element, path):
     """Follows a path whose steps are all in the element's own namespace."""
-    namespace = element.tag.rpartition("}")[0].removeprefix("{")
-    return element.findall(path, {"": namespace})
+    return element.findall(path, {"": namespace(element)})
 
 
 def find(element, path):
@@ -63,9 +74,7 @@ def read_layer(layer):
 
 
 def is_test(element):
-    """One with no namespace counts, since a forgotten prefix mustn't hide a failure."""
-    is_foreign = element.tag.startswith("{") and not element.tag.startswith(NAMESPACE_PREFIX)
-    return element.tag.endswith("Test") and not is_foreign
+    return element.tag.startswith(NAMESPACE_PREFIX) and element.tag.endswith("Test")
 
 
 def read_test(test):
@@ -90,6 +99,7 @@ def read_root(document):
         raise BadProfile(f"it isn't readable XML: {error}") from error
     if not root.tag.startswith(NAMESPACE_PREFIX) or local_name(root) != "SnowProfile":
         raise BadProfile("it isn't a CAAML 6 SnowProfile")
+    fill_in_namespaces(root)
     return root
 
 
