@@ -197,20 +197,23 @@ test "--deep needs --briefing, and a whole number of at least 1" with scenarios 
   })
 }
 
-test "hoar and its failure are briefed when their lists have no namespace" with scenarios {
-  pit = Document {
-    time: "2026-12-08",
-    snow_height: "71",
-    layers: [
-      layer_xml("0", "30", "RG", "1F"),
-      layer_xml("30", "1", "SH", "F"),
-      layer_xml("31", "40", "RG", "P"),
-    ],
-    tests: [failure_xml("ComprTest", "30", nested("testScore", "3"))],
-  }
+fn hoar_pit(dug_at: Str, tests: [Text]) -> Text {
+  layers: List<Text> = [
+    layer_xml("0", "30", "RG", "1F"),
+    layer_xml("30", "1", "SH", "F"),
+    layer_xml("31", "40", "RG", "P"),
+  ]
+  Document { time: dug_at, snow_height: "71", layers, tests }.xml()
+}
 
+fn scored_test(element: Str, depth_top: Str, score: Str) -> Text {
+  failure_xml(element, depth_top, nested("testScore", score))
+}
+
+test "hoar and its failure are briefed when their lists have no namespace" with scenarios {
+  xml = prefixed(hoar_pit("2026-12-08", [scored_test("ComprTest", "30", "3")]))
   with_tool(() => {
-    write_file("a", prefixed(pit.xml()).replace("c:strat", "strat").replace("c:stb", "stb"))
+    write_file("a", xml.replace("c:strat", "strat").replace("c:stb", "stb"))
     stdout = """
       Heights are in cm above the ground, and depths in cm below the surface.
 
@@ -270,5 +273,36 @@ test "a layer or a name with no namespace is read, but not another program's lay
 
       """
     expect run_command("a") == CommandResult { exit_code: 0, stdout }
+  })
+}
+
+test "tests that held don't replace a failure or make a layer weak, though they have depths"
+    with scenarios {
+  held = [scored_test("ComprTest", "30", "CTN"), scored_test("ExtColumnTest", "51", "ECTX")]
+  with_tool(() => {
+    write_file("a", hoar_pit("2026-12-01", [scored_test("ComprTest", "30", "3")]))
+    write_file("b", hoar_pit("2026-12-04", held))
+    stdout = """
+      Heights are in cm above the ground, and depths in cm below the surface.
+
+      Site  Latest pit  Days old  Snow height  No failure
+      Bowl  2026-12-04         0           71  CTN, ECTX
+
+      == Unnamed weak layers ==
+      Site  Layer  Height  Depth  Change  Grains  Hardness  Tests and notes
+      Bowl      2  40-41      30       0  SH      F         CT3 on 2026-12-01
+
+      """
+    expect run_command("--briefing a b") == CommandResult { exit_code: 0, stdout }
+  })
+}
+
+test "a test with just noFailure and a depth gets its file refused" with scenarios {
+  unclear = nested("ComprTest", nested("failedOn/Layer/depthTop", "30") + "<noFailure/>")
+  with_tool(() => {
+    write_file("a", hoar_pit("2026-12-01", [scored_test("ComprTest", "30", "3")]))
+    write_file("b", hoar_pit("2026-12-04", [unclear]))
+    stderr = "snowlayers: b: test 1: it has both noFailure and a failure's depth\n"
+    expect run_command("--briefing a b") == CommandResult { exit_code: 1, stderr }
   })
 }
