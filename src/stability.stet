@@ -42,6 +42,25 @@ spec fn tells_of_a_failure(record: TestRecord) -> Bool {
     or (record.score is some(score) and not is_score_for_holding(record.element, score))
 }
 
+spec fn has_no_other_result(record: TestRecord) -> Bool {
+  record.character is none
+    and record.release is none
+    and record.propagation is none
+    and record.cut_length is none
+}
+
+// Its score says that it held, and it has no other result.
+spec fn plainly_held(record: TestRecord) -> Bool {
+  has_no_other_result(record) and record.score is some(score) and match record.element {
+    "ComprTest" => score == "CTN" or score == "N"
+    "ExtColumnTest" => score == "ECTX" or score == "X"
+    "RBlockTest" => score == "RB7" or score == "7"
+    "ShovelShearTest" => score == "STN" or score == "N"
+    "DeepTapTest" => score == "DTN" or score == "N"
+    else => false
+  }
+}
+
 // As in "ECTX" or just "X".
 fn is_score_for_holding(element: Str, score: Str) -> Bool {
   shorthand(element) is some((prefix, held))
@@ -50,12 +69,20 @@ fn is_score_for_holding(element: Str, score: Str) -> Bool {
 
 // A test with no shorthand goes by its element's name, so that its failure isn't lost.
 pub fn TestResult.read(record: TestRecord, ruler: Ruler) -> TestResult {
-  // A column is only said to have held if the record says so, and nothing in it says otherwise.
-  claim if succeeds {
+  // With no height, it touches no layer. So it can't make one weak, or replace its last failure.
+  claim if plainly_held(record) { succeeds and result.failed_at is none }
+
+  // Any other is only said to have held if the record says so, and nothing in it says otherwise.
+  claim if succeeds and not plainly_held(record) {
     (result.failed_at is none) == (record.has_no_failure and not tells_of_a_failure(record))
   }
 
-  claim if succeeds and record.depth_top is some(written) {
+  // Nor is one that's marked as having held taken for a failure, with no result to show for it.
+  claim if succeeds and record.has_no_failure and result.failed_at is not none {
+    record.score is not none or not has_no_other_result(record)
+  }
+
+  claim if succeeds and not plainly_held(record) and record.depth_top is some(written) {
     heights.parse_length(written.number, written.unit) is some(reading)
       and result.failed_at == ruler.height(reading)
   }
