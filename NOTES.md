@@ -1,11 +1,7 @@
 # Notes
 
 ## Open questions
-- **Should a deep layer that failed in its site's latest pit keep its row under `--deep`?** The ticket
-  puts every deep, unnamed layer in the short list. But that list has no tests, so the failure would
-  drop out of the briefing, against rule 12. For now such a layer keeps its usual row instead, unless
-  each of those failures is also on the row of a named layer, or of a weak one within N cm. The other
-  ways would be to print results in the short list, or to relax rule 12.
+None.
 
 ## Rules that must always hold
 1. Matched layers never cross: if one is below another in any pit, it's below it in every pit.
