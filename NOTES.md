@@ -23,6 +23,7 @@ None.
     is or that it's unlocated. With `--deep`, it may have one entry in the short list instead.
 14. Without `--deep`, nothing is shortened. `--deep` changes no match, no layer's number and no named
     layer's section.
+15. A test that held never makes a layer weak or replaces a failure.
 
 ## Other rules
 - Names of sites and layers are compared without regard to case or spacing. A layer's name affects
@@ -50,8 +51,9 @@ None.
   only the lower one is made weak. A failure that touches no layer makes none weak.
 - A failure is in the history of each layer that it touches, and is marked "at its base" where it
   was. A test with no failure is marked "whole pit". An unlocated layer gets no tests.
-- A test with a depth counts as a failure there, whatever else it says. One with a failure's results
-  but no depth is refused, even if it also has `noFailure`.
+- A score only says that its own kind of test held. A character, a release, a propagation or a cut
+  length is another result, and a test with one and a depth failed there, whatever else it says. One with
+  a failure's results but no depth is refused, even if it also has `noFailure`.
 - A slab is any layer but facets, hoar, a crust, ice or graupel. Slabs that touch are alike if they
   have the same classes of grain and the same hardness, and neither is named or flagged.
 - An earlier match of slabs is never undone. Hoar that it blocks stays unlocated until I name it again.

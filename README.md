@@ -160,11 +160,15 @@ own, so a forgotten prefix does no harm. Elements of other namespaces are ignore
 | `SnowProfile` | `locRef/name`, `timeRef/recordTime/TimeInstant/timePosition` | |
 | `snowProfileResultsOf/SnowProfileMeasurements` | `dir`, `snowPackCond/hS/Components/height` | |
 | its `stratProfile/Layer` | `depthTop`, `thickness` | `grainFormPrimary`, `grainFormSecondary`, `hardness`, `hardnessTop`, `hardnessBottom`, `layerOfConcern`, `metaData/comment` |
-| its `stbTests/…Test` | `failedOn/Layer/depthTop` or `noFailure` | in `failedOn/Results`: `testScore`, `fractureCharacter`, `releaseType`, `fracturePropagation`, `cutLength` with `columnLength` |
+| its `stbTests/…Test` | `failedOn/Layer/depthTop`, `noFailure` or a score that says it held | in `failedOn/Results`: `testScore`, `fractureCharacter`, `releaseType`, `fracturePropagation`, `cutLength` with `columnLength` |
 
 `depthTop` places a layer's top: below the surface if `dir="top down"`, and above the ground if
 `dir="bottom up"`. Lengths are in `mm`, `cm` (the default) or `m`. Grains are ICSSG codes such as
 `FCxr`, and hardness is on the hand scale, as in `4F`, `4F+` or `4F-1F`.
+
+A test had no failure if its score is CTN, ECTX, RB7, STN or DTN, with or without the prefix, and it has
+no other result. Any depth is then ignored, and it needs no `noFailure`. A test with `noFailure` and a
+depth but no results contradicts itself, so its file is refused.
 
 Exporters round, so a pit's layers are taken in the order of their tops. A base that's within 0.1 cm
 of the top of the layer under it, or of the ground for the lowest, is moved there. That's judged by
@@ -202,9 +206,7 @@ Proved, with the numbers of the rules in NOTES.md:
    has two names. Once a row is mainly facets or hoar, or has any surface hoar, it only goes on to
    a layer with no facets or hoar where that layer repeats the row's name.
 6. Where a layer is located, its history has just the failures in it or at its top or base, and the
-   tests with no failure, marked "whole pit". Where it's unlocated, it has no tests. A test is only read
-   as having no failure if it has `noFailure`, and no depth, character, release, propagation or score
-   for a failure.
+   tests with no failure, marked "whole pit". Where it's unlocated, it has no tests.
 7. No report is made from fewer pits than there were files, though only because that's checked on
    every run.
 8. As each pit is added, a layer that repeats a row's name joins that row, unless another match by
@@ -230,6 +232,10 @@ Proved, with the numbers of the rules in NOTES.md:
     - The short list's entries have the layers' numbers and depths, and go from the surface down.
     - A site gets a `not named` row exactly when none of its layers has the section's name.
 14. With no `--deep`, no layer is in the short list. With any N, the named layers' sections are the same.
+15. A test whose score says that it held, and that has no other result, is read as having no failure,
+    whatever its depth. So by 3 and 12 it makes no layer weak and replaces no failure. Any other test is
+    only read so if it has `noFailure`, and no depth, character, release, propagation or score for a
+    failure. One with `noFailure` and no results is never read as a failure.
 
 Checked on every run: that a pit's layers don't overlap, and that every file gave a pit.
 

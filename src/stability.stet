@@ -67,6 +67,24 @@ fn is_score_for_holding(element: Str, score: Str) -> Bool {
     and score.trim_prefix(prefix) == held.trim_prefix(prefix)
 }
 
+fn has_more_than_a_score(record: TestRecord) -> Bool {
+  details_of(record).size > 0 or record.cut_length is not none
+}
+
+fn has_held(record: TestRecord) -> Bool {
+  is_scored_so = record.score is some(score) and is_score_for_holding(record.element, score)
+
+  // A depth then only says which layer was tried. A saw test has no such score.
+  if is_scored_so and not has_more_than_a_score(record) and record.element != "PropSawTest" {
+    return true
+  }
+
+  record.has_no_failure
+    and record.depth_top is none
+    and details_of(record).is_empty()
+    and (is_scored_so or record.score is none)
+}
+
 // A test with no shorthand goes by its element's name, so that its failure isn't lost.
 pub fn TestResult.read(record: TestRecord, ruler: Ruler) -> TestResult {
   // With no height, it touches no layer. So it can't make one weak, or replace its last failure.
@@ -89,10 +107,10 @@ pub fn TestResult.read(record: TestRecord, ruler: Ruler) -> TestResult {
 
   unknown_held = "{record.element} no failure"
   (prefix, held) = shorthand(record.element) else (record.element[..], unknown_held[..])
-  has_results = details_of(record).size > 0
-    or (record.score is some(score) and not is_score_for_holding(record.element, score))
-  if record.has_no_failure and record.depth_top is none and not has_results {
-    return TestResult { notation: held, failed_at: none }
+  if has_held(record) { return TestResult { notation: held, failed_at: none } }
+
+  if record.has_no_failure and record.score is none and not has_more_than_a_score(record) {
+    fail BadProfile { reason: "it has both noFailure and a failure's depth" }
   }
 
   height = ruler.height(fields.length("depthTop", record.depth_top))

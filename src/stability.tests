@@ -41,6 +41,30 @@ test "a failure's score isn't printed as a column that held" {
   expect read_result(scored.replace("ECTP3", each("ECTX", "X"))).notation == "ECTX"
 }
 
+test "a score that says that a test held is enough, whatever its depth" {
+  (element, held, short) = each(
+    ("ComprTest", "CTN", "N"),
+    ("ExtColumnTest", "ECTX", "X"),
+    ("RBlockTest", "RB7", "7"),
+    ("ShovelShearTest", "STN", "N"),
+    ("DeepTapTest", "DTN", "N"),
+  )
+  xml = failure_xml(element, each("30", "101", "deep", ""), nested("testScore", each(held, short)))
+  expect read_result(xml.replace("<failedOn>", each("", "<noFailure/>") + "<failedOn>"))
+    == TestResult { notation: held, failed_at: none }
+}
+
+test "a test with a depth and any other result failed there" {
+  results = each(
+    nested("testScore", "ECTN"),
+    nested("testScore", "ECTX") + nested("fractureCharacter", "SP"),
+    nested("cutLength", "30") + nested("columnLength", "100"),
+  )
+  xml = failure_xml("ExtColumnTest", "30", results)
+  expect read_result(xml.replace("<failedOn>", each("", "<noFailure/>") + "<failedOn>")).failed_at
+    == 70
+}
+
 test "a failure on a boundary concerns both layers" {
   failure = TestResult { notation: "CT12", failed_at: 70 }
   expect failure.contact(Span { bottom: 69, top: 70 }) == :within_layer
