@@ -435,3 +435,42 @@ test "a deep layer is in the short list if each of its failures is on a row that
   season = [dug("Bowl", "2027-03-01", sketch, [("CT22", 15), ("CT24", 8)])]
   expect season_briefing(season, 100) == season_briefing(season)
 }
+
+test "hoar is expected on its own side of a named slab, but may hide in slabs recorded as one" {
+  short = dug("Ridge", "2026-12-08", "60 RG P, 20 RG 1F Wind slab, 45 DF 4F")
+  season = [
+    dug("Bowl", "2026-12-01", "40 RG P, 20 RG 1F Nov slab, 1 SH F Dec 4, 19 DF 4F"),
+    dug("Bowl", "2026-12-08", "70 RG P, 30 RG 1F Nov slab, 30 DF 4F"),
+    dug("Ridge", "2026-12-01", "100 RG P, 1 SH F Dec 4, 10 RG 1F Wind slab, 30 DF 4F"),
+    Pit { ..short, layers: short.layers[1..] },
+    dug("Trees", "2026-12-01", "100 RG P, 1 SH F Dec 4, 20 RG P"),
+    dug("Trees", "2026-12-08", "121 RG P"),
+  ]
+  expect season_briefing(season) == """
+    Heights are in cm above the ground, and depths in cm below the surface.
+
+    Site   Latest pit  Days old  Snow height  No failure
+    Bowl   2026-12-08         0          130
+    Ridge  2026-12-08         0          125
+    Trees  2026-12-08         0          121
+
+    == Nov slab ==
+    Site   Layer  Height     Depth  Change  Grains  Hardness  Tests and notes
+    Bowl       2  70-100        30     +10  RG      1F
+    Ridge         not named
+    Trees         not named
+
+    == Wind slab ==
+    Site   Layer  Height     Depth  Change  Grains  Hardness  Tests and notes
+    Bowl          not named
+    Ridge      3  60-80         45     +15  RG      1F
+    Trees         not named
+
+    == Dec 4 ==
+    Site   Layer  Height     Depth  Change  Grains  Hardness  Tests and notes
+    Bowl       3  unlocated                 SH      F         last seen 2026-12-01, expected near 100 cm
+    Ridge      2  unlocated                 SH      F         last seen 2026-12-01, expected near 60 cm, below the recorded layers
+    Trees      2  unlocated                 SH      F         last seen 2026-12-01, expected near 101 cm
+
+    """
+}

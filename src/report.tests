@@ -397,3 +397,34 @@ test "a base moves by exactly 0.1 cm either way, and a larger gap stays" {
 
     """
 }
+
+test "overlooked hoar is expected where the layers on both sides of it now meet" {
+  short = dug("2026-12-12", "64 RG P, 16 DF 4F, 25 PP F")
+  season = [
+    dug("2026-12-10", "16 RG P, 28 RG 1F, 19 DF 4F, 1 SH F Dec 4, 48 PP F"),
+    Pit { ..short, layers: short.layers[1..] },
+  ]
+  expect season_report(season, 4) == """
+    Heights are in cm above the ground. * is a weak layer, and ? a doubtful match.
+
+    == Bowl ==
+
+        Layer          2026-12-10   2026-12-12
+        (snow height)  112          105
+     5                 64-112 PP F  80-105 PP F
+    *4  Dec 4          63-64 SH F   unlocated
+     3                 44-63 DF 4F  64-80 DF 4F
+     2                 16-44 RG 1F
+     1                 0-16 RG P
+
+    Layer 4: Dec 4
+    Pit         Height     Depth  Thickness  Grains  Hardness  Tests and notes
+    2026-12-10  63-64         48          1  SH      F
+    2026-12-12  unlocated                                      expected near 80 cm
+
+    Weak layers that are unlocated in the latest pit, and may still be there:
+        Layer  Last seen   As          Now
+    *4  Dec 4  2026-12-10  63-64 SH F  expected near 80 cm
+
+    """
+}
