@@ -199,6 +199,24 @@ fn expect_history_is_true(history: Str, row: Row, pages: [Page]) {
   }
 }
 
+// `note` ends with where the row's layer is expected in the pit `at`. Any pit may show its order.
+fn expect_on_its_own_side(note: Str, row: Row, at: Size, rows: [Row], pages: [Page]) {
+  said = note.cut_text("expected ").1 else panic("the note says where to look")
+  height = if said == "at or above the surface" {
+    pages[at].depth(0)
+  } else {
+    said.words().get(1)?.to_int() else panic("the note gives a height")
+  }
+
+  for other in rows {
+    located = other.entry(at, pages) else continue
+    for pit in 0..pages.size {
+      (some(own), some(beside)) = (row.entry(pit, pages), other.entry(pit, pages)) else continue
+      expect if beside.top < own.top { height > located.bottom } else { height < located.top }
+    }
+  }
+}
+
 // `sections` has the site's tables, its histories and its closing list.
 fn expect_site_is_true(sections: [Text], pages: [Page], width: Width) {
   table_count = pages.size.ceil_div(width)
@@ -228,6 +246,11 @@ fn expect_site_is_true(sections: [Text], pages: [Page], width: Width) {
     expect history.contains("this name too")
       == (from_ground.count(each => each.name == row.name) > 1)
     expect_history_is_true(history, row, pages)
+    for at, page in pages {
+      if row.cells[at] != "unlocated" { continue }
+      note = history.lines().first_where(line => line.starts_with(page.label)) else ""
+      expect_on_its_own_side(note, row, at, from_ground, pages)
+    }
   }
 
   expect sections.size == table_count + histories.size + 1
@@ -239,6 +262,9 @@ fn expect_site_is_true(sections: [Text], pages: [Page], width: Width) {
   })
 
   expect listed == unlocated
+  for at, row in from_ground.filter(row => row.cells.last() == "unlocated").reversed() {
+    expect_on_its_own_side(closing[2 + at], row, pages.size - 1, from_ground, pages)
+  }
 }
 
 // Each site's heading, and then its sections.
