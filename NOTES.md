@@ -24,6 +24,7 @@ None.
 14. Without `--deep`, nothing is shortened. `--deep` changes no match, no layer's number and no named
     layer's section.
 15. A test that held never makes a layer weak or replaces a failure.
+16. An unlocated layer is never expected on the wrong side of a located one that a pit showed it with.
 
 ## Other rules
 - Names of sites and layers are compared without regard to case or spacing. A layer's name affects
@@ -61,6 +62,8 @@ None.
   was last seen. A match by name is never doubtful.
 - An unlocated layer is "expected near" the height of its top. It's "partly below the recorded layers"
   if the pit reaches that height but not its base.
+- For rule 16, a later pit's order counts too, so adding a pit can move an estimate in a history. An
+  estimate is on the wrong side if it is so either exactly or as it's printed, to the nearest cm.
 - If repeated names would make layers cross, one of them isn't matched. Its name gets two histories,
   each with a warning.
 - Layers that no pit puts in order are listed by their expected heights, until a repeated name says

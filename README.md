@@ -122,9 +122,15 @@ Layers are compared by grain, hardness and thickness, allowing for the way snow 
 distance from the match below, allowing for settling. New snow and melted snow are left unmatched.
 
 Facets, hoar and crusts are matched first, with neighboring slabs of the same grain and hardness
-taken as one. So it doesn't matter to their matches, or to where they're expected while unlocated,
-whether you record such slabs as one or as several. The slabs are then matched between them, as you
-recorded them.
+taken as one. So it doesn't matter to their matches whether you record such slabs as one or as
+several. The slabs are then matched between them, as you recorded them.
+
+An unlocated layer is expected where settling would have taken it. That may be inside a neighbor, since
+hoar can hide in slabs that are recorded as one. But if it would be at or under the base of a located
+layer that a pit showed below it, it's expected near the top of the highest such layer. Likewise, if it
+would be at or over the top of one that a pit showed above it, it's expected near the base of the
+lowest. **This rule comes first, so merging or splitting like slabs can change such an estimate.** It
+changes no match, so if you find the layer there, repeat its name.
 
 **Matching is judgment, and isn't always right, even where there's no `?`.** These are the later
 sightings of hoar in 300 simulated seasons of weekly pits, with uneven snow, one thin layer in five
@@ -236,6 +242,10 @@ Proved, with the numbers of the rules in NOTES.md:
     whatever its depth. So by 3 and 12 it makes no layer weak and replaces no failure. Any other test is
     only read so if it has `noFailure`, and no depth, character, release, propagation or score for a
     failure. One with `noFailure` and no results is never read as a failure.
+16. An unlocated layer's top is expected above the base of every located layer that a pit showed below
+    it, and under the top of every one that a pit showed above it. It may be level with one that has no
+    thickness. An estimate is only moved if it's on the wrong side of such a layer, and then to that
+    layer's near face. That the closing list and the briefing print this height is only tested.
 
 Checked on every run: that a pit's layers don't overlap, and that every file gave a pit.
 
@@ -253,15 +263,15 @@ Only tested:
   compared in full with what their reports and the recorded pits call for, with `--deep` and without.
 - That `--deep` changes no match, that its N reaches the briefing and the list's heading, and which
   command lines are refused.
-- That an unlocated layer is looked for and found again by its looks, where it's expected meanwhile,
-  and which matches get a `?`.
+- That an unlocated layer is looked for and found again by its looks, where settling would have taken
+  it meanwhile, and which matches get a `?`.
 - Which files are named as being from different winters, and the exit code, on generated dates.
 - That a file is refused if it gives two layers one name. Rule 8 relies on that.
 - That the matches are the right ones. The tests fail if hoar is followed less than 99% of the time
   in the first two kinds of season above. In the other three, they fail if it's matched wrongly more
   often, or followed with no `?` less often, by about 0.2% of sightings (0.5% with short pits).
 - That merging or splitting like slabs doesn't change the matches between facets and hoar, or where
-  hoar is expected, on generated seasons.
+  hoar is expected before rule 16 is applied, on generated seasons.
 - Size. A thousand pits of up to 101 layers take about ten seconds, for a report or a briefing.
   Pits with hundreds of layers may be slow: two pits of 250 look-alike layers take up to 7 seconds,
   and of 500 a minute or two.

@@ -4,6 +4,7 @@ import unicode
 import ./alignment { Confidence }
 import ./heights { Span }
 import ./pits { Layer, Name, Pit }
+import ./placing
 import ./stability { TestResult, failed_at_base, failed_in }
 import ./tracking { Site, Track, was_ever_weak }
 
@@ -35,15 +36,20 @@ fn notes_on(pit: Pit, layer: Layer, confidence: Confidence) -> List<Text> {
   notes
 }
 
-pub fn where_to_look(pit: Pit, expected: Span) -> Text {
+fn describe_place(pit: Pit, expected: Span) -> Text {
   if pit.is_above_snow(expected) { return "expected at or above the surface" }
 
-  near = expected.top.round(0, :half_up) else panic("a length can be rounded")
+  near = placing.near(expected)
   place = "expected near {heights.show(near)} cm"
   if pit.layers.any(layer => layer.span.bottom <= expected.bottom) { return place }
 
   is_top_dug = pit.layers.any(layer => layer.span.bottom < min(near, expected.top))
   "{place}, {if is_top_dug { "partly below" } else { "below" }} the recorded layers"
+}
+
+// For the track `index`, which the pit `at` left unlocated.
+pub fn where_to_look(site: Site, index: Size, at: Size, estimate: Span) -> Text {
+  describe_place(site.pits[at], placing.expected(site, index, at, estimate))
 }
 
 fn located_row(pit: Pit, layer: Layer, confidence: Confidence) -> List<Text> {
@@ -75,9 +81,9 @@ fn history_rows(site: Site, index: Size) -> List<List<Text>> {
       :not_yet_seen => at < first
       :located(position, confidence) =>
         at >= first and result[at - first] == located_row(pit, pit.layers[position], confidence)
-      :unlocated(expected) => at >= first
+      :unlocated(estimate) => at >= first
         and result[at - first]
-          == [pit.label, "unlocated", "", "", "", "", where_to_look(pit, expected)]
+          == [pit.label, "unlocated", "", "", "", "", where_to_look(site, index, at, estimate)]
     }
   }
 
@@ -87,8 +93,15 @@ fn history_rows(site: Site, index: Size) -> List<List<Text>> {
       :not_yet_seen => {}
       :located(position, confidence) =>
         rows.push(located_row(pit, pit.layers[position], confidence))
-      :unlocated(expected) =>
-        rows.push([pit.label, "unlocated", "", "", "", "", where_to_look(pit, expected)])
+      :unlocated(estimate) => rows.push([
+        pit.label,
+        "unlocated",
+        "",
+        "",
+        "",
+        "",
+        where_to_look(site, index, at, estimate),
+      ])
     }
   }
 
@@ -142,7 +155,7 @@ fn unlocated_rows(site: Site) -> List<List<Text>> {
 
   var rows = List<List<Text>>()
   for index, track in reverse site.tracks {
-    some(:unlocated(expected)) = track.sightings.last() else continue
+    some(:unlocated(estimate)) = track.sightings.last() else continue
     if not site.is_weak(track) { continue }
 
     last_seen = track.sightings.find_last_where(sighting => sighting is :located(_, _))
@@ -152,7 +165,7 @@ fn unlocated_rows(site: Site) -> List<List<Text>> {
       track.latest.name?.text else "",
       site.pits[last_seen].label,
       "{track.latest.layer}",
-      where_to_look(site.latest_pit(), expected),
+      where_to_look(site, index, site.pits.size - 1, estimate),
     ])
   }
 

@@ -57,7 +57,7 @@ test "what's said of a layer's place agrees with the height that's printed" (
   [bottom, top] = faces.sorted().map(face => heights.Cm.units(face * 100)) else panic("it has two")
   dug_to = heights.Cm.units(floor * 100)
   layers: List<Layer> = [Layer { span: Span { bottom: dug_to, top: 10 } }]
-  said = where_to_look(Pit { ..weekly_pits(["10 RG P"])[0], layers }, Span { bottom, top })
+  said = describe_place(Pit { ..weekly_pits(["10 RG P"])[0], layers }, Span { bottom, top })
   near = said.words().get(2)?.to_int() else panic("it gives a height")
 
   expect said.contains("below") == (bottom < dug_to)

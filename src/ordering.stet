@@ -5,7 +5,7 @@
 import ./alignment { Pair, are_ascending }
 import ./tracking { Track, position_in }
 
-fn share_a_pit(a: Track, b: Track) -> Bool {
+pub fn share_a_pit(a: Track, b: Track) -> Bool {
   claim result == not are_never_together(a, b)
 
   for pit, sighting in a.sightings {

@@ -253,7 +253,8 @@ test "how a season's slabs are recorded doesn't change what becomes of its hoar"
   expect redrawn == separate
 }
 
-// For each row that starts as hoar, where it's expected in the pits that leave it unlocated.
+// For each row that starts as hoar, its estimates in the pits that leave it unlocated. These are
+// what's reported, except where placing.stet moves one.
 fn expected_hoar(seed: u64, winter: Winter) -> Map<(Int, Int), List<Span>> {
   (truth, season) = winter.simulate(seed)
   var estimates = Map<(Int, Int), List<Span>>()
@@ -263,14 +264,14 @@ fn expected_hoar(seed: u64, winter: Winter) -> Map<(Int, Int), List<Span>> {
     if truth[first][position].kind != :hoar { continue }
 
     estimates[(first, truth[first][position].id)] = track.sightings.filter_map(sighting => {
-      if sighting is :unlocated(expected) { expected } else { none }
+      if sighting is :unlocated(estimate) { estimate } else { none }
     })
   }
 
   estimates
 }
 
-test "nor does it change where hoar is expected while it's unlocated" (
+test "nor does it change the estimates for hoar while it's unlocated" (
   seed: u64,
   hardening: Hardening,
   habits: [Habit; 2],

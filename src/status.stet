@@ -85,22 +85,27 @@ fn doubt_note(site: Site, track: Track) -> Text? {
   "doubtful match on {site.pits[at].label}"
 }
 
-fn unlocated_note(site: Site, track: Track) -> Text? {
-  some(:unlocated(expected)) = track.sightings.last() else return none
+fn unlocated_note(site: Site, index: Size) -> Text? {
+  track = site.tracks[index]
+  some(:unlocated(estimate)) = track.sightings.last() else return none
   (seen, _) =
     track.last_seen_before(site.pits.size) else panic("a track starts with a layer that was seen")
-  "last seen {site.pits[seen].label}, {history.where_to_look(site.latest_pit(), expected)}"
+  now = history.where_to_look(site, index, site.pits.size - 1, estimate)
+  "last seen {site.pits[seen].label}, {now}"
 }
 
-fn notes(site: Site, track: Track) -> List<Text> {
-  claim if failure_note(site, track) is some(failures) { result.has(failures) }
+fn notes(site: Site, index: Size) -> List<Text> {
+  require index < site.tracks.size
+
+  claim if failure_note(site, site.tracks[index]) is some(failures) { result.has(failures) }
   claim every note in result {
-    note == failure_note(site, track)
-      or note == unlocated_note(site, track)
-      or note == doubt_note(site, track)
+    note == failure_note(site, site.tracks[index])
+      or note == unlocated_note(site, index)
+      or note == doubt_note(site, site.tracks[index])
   }
 
-  [unlocated_note(site, track), failure_note(site, track), doubt_note(site, track)].filter_map(
+  track = site.tracks[index]
+  [unlocated_note(site, index), failure_note(site, track), doubt_note(site, track)].filter_map(
     note => note
   )
 }
@@ -127,14 +132,14 @@ pub fn cells(site: Site, index: Size) -> List<Text> {
     result[2] == "unlocated" and result[3] == "" and result[4] == ""
   }
 
-  claim result[7] == notes(site, site.tracks[index]).join("; ")
+  claim result[7] == notes(site, index).join("; ")
 
   track = site.tracks[index]
   last_seen = track.latest.layer
   which: List<Text> = [site.name(), "{index + 1}"]
   which
     + place(site, track)
-    + [last_seen.grain_text(), last_seen.hardness_text(), notes(site, track).join("; ")]
+    + [last_seen.grain_text(), last_seen.hardness_text(), notes(site, index).join("; ")]
 }
 
 // A failure in a site's latest pit that touches a recorded layer also touches a weak one. No later

@@ -14,7 +14,7 @@ import ./settling { Settling }
 pub type Sighting =
   | not_yet_seen
   | located(position: Size, Confidence)  // The position is in that pit's layers.
-  | unlocated(expected: Span)
+  | unlocated(estimate: Span)            // What's reported is checked by placing.stet.
 
 // One layer through the season, with a sighting for each pit.
 pub data Track { sightings: List<Sighting>, latest: Sought }
