@@ -428,3 +428,47 @@ test "overlooked hoar is expected where the layers on both sides of it now meet"
 
     """
 }
+
+test "two layers of hoar that are later seen as one don't take turns at it" {
+  season = [
+    dug("2026-12-01", "40 RG P, 1 SH F Nov 20, 1 DF 4F, 1 SH F Nov 25, 27 PP F"),
+    dug("2026-12-08", "40 RG P, 1 RG/SH F, 24 DF 4F", [("CT5", 41)]),
+    dug("2026-12-09", "40 RG P, 1 RG/SH F, 23 DF 4F", [("CT8", 41)]),
+    dug("2026-12-10", "40 RG P, 1 RG/SH F, 23 DF 4F"),
+  ]
+  expect season_report(season, 4) == """
+    Heights are in cm above the ground. * is a weak layer, and ? a doubtful match.
+
+    == Bowl ==
+
+        Layer          2026-12-01   2026-12-08      2026-12-09      2026-12-10
+        (snow height)  70           65              64              64
+     5                 43-70 PP F   41-65 DF 4F     41-64 DF 4F     41-64 DF 4F
+    *4  Nov 25         42-43 SH F   40-41 RG(SH) F  40-41 RG(SH) F  40-41 RG(SH) F
+     3                 41-42 DF 4F
+    *2  Nov 20         40-41 SH F   unlocated       unlocated       unlocated
+     1                 0-40 RG P    0-40 RG P       0-40 RG P       0-40 RG P
+
+    Layer 4: Nov 25
+    Pit         Height  Depth  Thickness  Grains  Hardness  Tests and notes
+    2026-12-01  42-43      27          1  SH      F
+    2026-12-08  40-41      24          1  RG(SH)  F         CT5
+    2026-12-09  40-41      23          1  RG(SH)  F         CT8
+    2026-12-10  40-41      23          1  RG(SH)  F
+
+    Layer 2: Nov 20
+    Pit         Height     Depth  Thickness  Grains  Hardness  Tests and notes
+    2026-12-01  40-41         29          1  SH      F
+    2026-12-08  unlocated                                      expected near 40 cm
+    2026-12-09  unlocated                                      expected near 40 cm
+    2026-12-10  unlocated                                      expected near 40 cm
+
+    Weak layers that are unlocated in the latest pit, and may still be there:
+        Layer   Last seen   As          Now
+    *2  Nov 20  2026-12-01  40-41 SH F  expected near 40 cm
+
+    """
+
+  given_twice = season_report([season[0], season[1], season[1]], 4)
+  expect given_twice.contains("*4  Nov 25         42-43 SH F   40-41 RG(SH) F  40-41 RG(SH) F\n")
+}
