@@ -25,6 +25,8 @@ None.
     layer's section.
 15. A test that held never makes a layer weak or replaces a failure.
 16. An unlocated layer is never expected on the wrong side of a located one that a pit showed it with.
+17. A layer that hasn't changed since the last pit, among unchanged neighbors, stays on its row unless a
+    name says otherwise. README.md says what counts as unchanged.
 
 ## Other rules
 - Names of sites and layers are compared without regard to case or spacing. A layer's name affects
@@ -57,9 +59,11 @@ None.
   a failure's results but no depth is refused, even if it also has `noFailure`.
 - A slab is any layer but facets, hoar, a crust, ice or graupel. Slabs that touch are alike if they
   have the same classes of grain and the same hardness, and neither is named or flagged.
+- Where hoar or a crust is only a layer's second grain, the row that was last seen with that second
+  grain is preferred to an unlocated one within 10 cm of it.
 - An earlier match of slabs is never undone. Hoar that it blocks stays unlocated until I name it again.
 - A match is doubtful if its evidence is thin, or if the surface has been down to the layer since it
-  was last seen. A match by name is never doubtful.
+  was last seen. A match by name is never doubtful, but one of an unchanged layer can be.
 - An unlocated layer is "expected near" the height of its top. It's "partly below the recorded layers"
   if the pit reaches that height but not its base.
 - For rule 16, a later pit's order counts too, so adding a pit can move an estimate in a history. An

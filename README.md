@@ -121,7 +121,12 @@ Each pit is aligned with all the layers seen so far at its site, including the u
 Layers are compared by grain, hardness and thickness, allowing for the way snow ages, and by their
 distance from the match below, allowing for settling. New snow and melted snow are left unmatched.
 
-Facets, hoar and crusts are matched first, with neighboring slabs of the same grain and hardness
+A layer that hasn't changed since the last pit stays on its row, unless a name says otherwise. That's
+if it and the layers on each side of it have the same classes of grain, hardness and thickness as they
+had. It may have moved by up to 5 cm, if it can't be taken for another such layer, or have sunk further,
+if no other three layers look like those.
+
+Of the rest, facets, hoar and crusts are matched first, with neighboring slabs of the same grain and hardness
 taken as one. So it doesn't matter to their matches whether you record such slabs as one or as
 several. The slabs are then matched between them, as you recorded them.
 
@@ -152,6 +157,7 @@ as a suggestion, and repeat a name to settle it.
 How slabs are recorded can still matter in these cases:
 - A weak layer is a slab itself, or used to be one. It can't be told from a neighbor that looks the same.
 - Slabs that differ in grain or hardness are recorded as one, which loses evidence.
+- A layer stays on its row because the parts of slabs beside it are unchanged, though the whole slabs aren't.
 - In about one simulated season in 5,000, a weak layer's match would cross an earlier match of slabs,
   which is never undone. It's left unlocated and the layer goes on in a new row, until you give it
   one name in both pits.
@@ -265,6 +271,7 @@ Only tested:
   command lines are refused.
 - That an unlocated layer is looked for and found again by its looks, where settling would have taken
   it meanwhile, and which matches get a `?`.
+- That an unchanged layer stays on its row, on generated seasons with one more pit.
 - Which files are named as being from different winters, and the exit code, on generated dates.
 - That a file is refused if it gives two layers one name. Rule 8 relies on that.
 - That the matches are the right ones. The tests fail if hoar is followed less than 99% of the time

@@ -36,6 +36,12 @@ const top_sinking_cost = 50.0
 // crust, so there it's free.
 const passing_cost = 60.0
 
+// By its grains, RG(SH) is more like hoar than like itself. So this is the cost to unlocated hoar,
+// or a crust, of taking such a layer from a close neighbor that has since been seen with that
+// second grain.
+const taking_cost = 35.0
+const close_neighbor: Cm = 10
+
 // The forecaster's word, or a match that's already decided, outweighs any number of matches by
 // looks.
 const fixed_points = 1e12
@@ -74,6 +80,8 @@ pub type Confidence = firm | doubtful
 
 pub fn Pair.is_below(self, other: Pair) -> Bool { @sought < other.sought and @found < other.found }
 
+pub fn Pair.overlaps(self, other: Pair) -> Bool { @sought == other.sought or @found == other.found }
+
 pub spec fn are_ascending(pairs: [Pair]) -> Bool {
   every upper in 0..pairs.size {
     every lower in 0..upper { pairs[lower].is_below(pairs[upper]) }
@@ -81,8 +89,14 @@ pub spec fn are_ascending(pairs: [Pair]) -> Bool {
 }
 
 // A pit is aligned twice: first in outline (see outline.stet), and then as it was recorded. That
-// only leaves the slabs to match. `doubted` has the layers whose match in outline was doubtful.
-pub type View = outline | recorded(doubted: List<Size>)
+// only leaves the slabs to match. `decided` has the layers that were matched in outline, by their
+// positions, and how firmly.
+pub type View = outline | recorded(decided: Map<Size, Confidence>)
+
+fn View.decided(self, found: Size) -> Confidence? {
+  :recorded(decided) = self else return none
+  decided.get(found)
+}
 
 // A possible match, with the spans that it would move a layer between.
 data Candidate {
@@ -178,6 +192,13 @@ pub fn namesakes(known: [Sought], layers: [Layer]) -> List<Pair> {
   pairs
 }
 
+// Whether names keep the two apart. `named` has the pairs that share one.
+pub fn Pair.goes_against_a_name(self, known: [Sought], layers: [Layer], named: [Pair]) -> Bool {
+  are_both_named = known[@sought].name is not none and layers[@found].name is not none
+  is_spoken_for = named.any(other => @overlaps(other))
+  (are_both_named or is_spoken_for) and not named.has(self)
+}
+
 // Returns none if the two can't be the same layer. `is_spoken_for` says that one of them has a
 // namesake on the other side.
 fn match_points(
@@ -187,6 +208,7 @@ fn match_points(
   dug_at: Moment,
   is_spoken_for: Bool,
   is_by_top: Bool,
+  is_fixed: Bool,
 ) -> F64? {
   claim if is_same_name(target.name, layer.name) { result is not none }
   claim if result is not none { may_be_matched(target, layer) }
@@ -196,13 +218,29 @@ fn match_points(
   if target.needs_weak_grains and not layer.has_weak_grains() { return none }
 
   elapsed = dug_at - target.seen_at
-  if is_by_top {
-    return likeness.score_tops(target.layer, layer, elapsed, bed)
+  shared_snow = min(target.layer.span.thickness(), layer.span.thickness())
+  points = if is_by_top {
+    likeness.score_tops(target.layer, layer, elapsed, bed)
+  } else {
+    likeness.score(target.layer, layer, elapsed, bed)
+      .map(looks => looks + points_per_cm * F64(shared_snow))
   }
 
-  shared_snow = min(target.layer.span.thickness(), layer.span.thickness())
-  looks = try likeness.score(target.layer, layer, elapsed, bed)
-  looks + points_per_cm * F64(shared_snow)
+  // An unchanged layer keeps its row even where its looks earn nothing.
+  if points is none and is_fixed and likeness.look_the_same(target.layer, layer) {
+    0.0
+  } else {
+    points
+  }
+}
+
+fn takes_from_a_neighbor(target: Sought, layer: Layer, known: [Sought]) -> Bool {
+  second = layer.secondary?.class else return false
+  likeness.is_marker(second) and target.layer.primary?.class == second and known.any(other => {
+    other.layer.secondary?.class == second
+      and other.seen_at > target.seen_at
+      and (other.expected.top - target.expected.top).abs() <= close_neighbor
+  })
 }
 
 // A layer is familiar if it would be a firm match with no other to support it.
@@ -298,8 +336,18 @@ fn find_candidates(
       is_spoken_for = is_named_here or is_known_by_name[found]
       bed = layers.get(found - 1)?.primary?.class
       is_by_top = is_in_outline and are_slabs
-      earned = match_points(target, layer, bed, dug_at, is_spoken_for, is_by_top) else continue
-      points = if is_fixed { fixed_points } else { earned }
+      earned =
+        match_points(target, layer, bed, dug_at, is_spoken_for, is_by_top, is_fixed) else continue
+
+      // An unchanged layer's match is fixed too, but it's only as firm as its evidence.
+      points = if is_fixed and view.decided(found) is not none {
+        fixed_points
+      } else if takes_from_a_neighbor(target, layer, known) {
+        earned - taking_cost
+      } else {
+        earned
+      }
+
       candidates.push(Candidate {
         pair,
         from: target.expected,
@@ -424,8 +472,7 @@ pub fn align(
     next = chains[at].previous
     evidence = candidates[at].evidence(next.map(below => candidates[below]))
     pair = candidates[at].pair
-    has_thin_evidence =
-      evidence < firm_points or (view is :recorded(doubted) and doubted.has(pair.found))
+    has_thin_evidence = evidence < firm_points or view.decided(pair.found) == :doubtful
     confidence = confidence_in(known[pair.sought], layers[pair.found], has_thin_evidence)
     matches.insert(0, Match { pair, confidence })
   }

@@ -106,7 +106,7 @@ fn best_total_above(candidates: [Candidate], below: Candidate?) -> F64 {
 
 test "the search does as well as trying every chain" (before: DrawnPit, after: DrawnPit) {
   (known, layers) = (sought_in(sketch_of(before)), stack(sketch_of(after)))
-  view = each(View.outline, :recorded([]))
+  view = each(View.outline, :recorded(Map()))
   candidates = find_candidates(known, layers, next_week(), view, [])
   var total = 0.0, below: Candidate? = none
   for pair in align(known, layers, next_week(), view, []).map(each => each.pair) {

@@ -52,7 +52,7 @@ table aging_cost(before: Class, after: Class) -> F64? {
 }
 
 // Thin, unusual layers say more about where we are in the snowpack than one more slab does.
-fn is_marker(class: Class) -> Bool { class is :surface_hoar | :crust | :ice | :graupel }
+pub fn is_marker(class: Class) -> Bool { class is :surface_hoar | :crust | :ice | :graupel }
 
 // The bulk of the snowpack, which one observer records as a single layer and another as several.
 pub fn is_slab(layer: Layer) -> Bool {
@@ -60,6 +60,13 @@ pub fn is_slab(layer: Layer) -> Bool {
 }
 
 pub fn are_slabs(a: Layer, b: Layer) -> Bool { is_slab(a) and is_slab(b) }
+
+// They have the same classes of grain and the same hardness.
+pub fn look_the_same(a: Layer, b: Layer) -> Bool {
+  a.primary?.class == b.primary?.class
+    and a.secondary?.class == b.secondary?.class
+    and a.hardness?.level == b.hardness?.level
+}
 
 fn grain_points(before: Grain?, after: Grain?) -> F64? {
   (from, to) = ((try before).class, (try after).class)

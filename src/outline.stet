@@ -23,9 +23,7 @@ fn are_one_slab(lower: Layer, upper: Layer) -> Bool {
   is_plain_slab(lower)
     and is_plain_slab(upper)
     and lower.span.top == upper.span.bottom
-    and lower.primary?.class == upper.primary?.class
-    and lower.secondary?.class == upper.secondary?.class
-    and lower.hardness?.level == upper.hardness?.level
+    and likeness.look_the_same(lower, upper)
 }
 
 pub fn Outline.add(edit self, pit: Pit) {

@@ -9,6 +9,7 @@ import ./ordering
 import ./outline { Outline }
 import ./pits { Layer, Pit, is_weak_in }
 import ./settling { Settling }
+import ./steady
 
 // What one pit says of a layer. There's deliberately no case for a layer that has gone.
 pub type Sighting =
@@ -305,16 +306,32 @@ fn Site.add(edit self, take pit: Pit, view: View, wanted: [Pair], placed: Map<Si
   @pits.push(pit)
 }
 
+// The matches that keep the pit's unchanged layers on their tracks, unless a name says otherwise.
+fn Site.staying(self, pit: Pit, named: [Pair]) -> List<Pair> {
+  previous = @pits.last() else return []
+  known = @known()
+  steady.unchanged(previous.layers, pit.layers)
+    .map(pair => Pair { ..pair, sought: @track_of(pair.sought) })
+    .filter(pair => not pair.goes_against_a_name(known, pit.layers, named))
+}
+
+// The index of the track that has one of the latest pit's layers.
+fn Site.track_of(self, position: Size) -> Size {
+  @tracks.find_where(track => track.sightings.last() is some(:located(at, _)) and at == position)
+    else panic("every layer is on a track")
+}
+
 // If names cross, the ones that suit the rest of the pit are joined.
 pub fn Site.add_in_outline(edit self, take pit: Pit) {
   known = @known()
   var named = alignment.namesakes(known, pit.layers)
+  staying = @staying(pit, named)
   if not every i in 1..named.size { named[i - 1].is_below(named[i]) } {
     best = alignment.align(known, pit.layers, pit.dug_at, :outline, []).map(matched => matched.pair)
-    named.sort_by(pair => not best.has(pair))
+    named.sort_by(pair => (not staying.has(pair), not best.has(pair)))
   }
 
-  @add(pit, :outline, named, Map())
+  @add(pit, :outline, named + staying, Map())
 }
 
 // Each track whose name is in the pit is joined to a layer of that name, unless that clashes with
@@ -333,16 +350,18 @@ spec fn honors_names(earlier: [Track], pit: Pit, tracks: [Track]) -> Bool {
   }
 }
 
-// `decided` has the matches from the pit's outline, which only give way to names, and `placed` has
-// its estimates.
+// `decided` has the matches from the pit's outline, which only give way to names and to unchanged
+// layers. `placed` has its estimates.
 fn Site.add_as_recorded(edit self, take pit: Pit, decided: [Match], placed: Map<Size, Span>) {
   claim @pits == old @pits + [old pit]
   claim honors_names(old @tracks, old pit, @tracks)
 
   pairs = decided.map(matched => matched.pair)
-  named = alignment.namesakes(@known(), pit.layers).sorted_by(pair => not pairs.has(pair))
-  doubted = decided.filter(matched => matched.confidence == :doubtful)
-  @add(pit, :recorded(doubted.map(matched => matched.pair.found)), named + pairs, placed)
+  namesakes = alignment.namesakes(@known(), pit.layers)
+  staying = @staying(pit, namesakes)
+  named = namesakes.sorted_by(pair => (not staying.has(pair), not pairs.has(pair)))
+  view: View = :recorded(Map.of(decided, matched => (matched.pair.found, matched.confidence)))
+  @add(pit, view, named + (staying + pairs), placed)
 }
 
 // A layer that was weak in any pit counts as weak all season.

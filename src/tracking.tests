@@ -58,6 +58,29 @@ test "a pit that stops short of the ground leaves the deep layers unlocated" {
   expect tracks.map(track => track.sightings.map(mark).join("")) == ["0?0", "1?1", "202", "313"]
 }
 
+test "two layers that are seen as one don't take turns at it as the snow around them settles" {
+  (thin, both) = each(("SH F", "RG/SH F"), ("SH F", "DF/SH F"), ("MFcr K", "FC/MFcr K"))
+  rows = tracked([
+    "40 RG P, 1 {thin} A, 1 DF 4F, 1 {thin} B, 27 PP F",
+    "40 RG P, 1 {both}, 24 DF 4F",
+    "38 RG P, 1 {both}, 22 RG 4F",
+    "37 RG P, 0.8 {both}, 20 RG 1F",
+  ])
+  expect rows.any(row => row.ends_with("111"))
+}
+
+test "a name outweighs a layer's being unchanged" {
+  expect tracked(["50 RG P, 1 SH F A, 9 DF F", "50 RG P, 1 SH F B, 9 DF F"])
+    == ["00", "1?", ".1", "22"]
+  expect tracked(["50 RG P, 1 SH F A, 9 DF F, 1 SH F", "50 RG P, 1 SH F, 9 DF F, 1 SH F A"])
+    .has("13")
+}
+
+test "new snow that hasn't changed in a week stays on its row, but is still doubtful" {
+  track = track_season(weekly_pits(["50 RG P, 9 PP F", "50 RG P, 9 PP F"]))[0].tracks[1]
+  expect track.sightings[1] == :located(1, :doubtful)
+}
+
 test "a name is remembered through pits that don't repeat it" {
   expect tracked(["50 RG P, 1 SH F A", "50 RG P, 1 SH F", "50 RG P, 2 RG P A"]) == ["000", "111"]
 }
