@@ -472,3 +472,38 @@ test "two layers of hoar that are later seen as one don't take turns at it" {
   given_twice = season_report([season[0], season[1], season[1]], 4)
   expect given_twice.contains("*4  Nov 25         42-43 SH F   40-41 RG(SH) F  40-41 RG(SH) F\n")
 }
+
+test "facets that are named in the last pit keep their history and their failure" {
+  season = [
+    dug("2026-12-08", "36 RG P, 27 DF 4F, 13 DF 4F, 20 DF 4F Wind slab"),
+    dug("2026-12-10", "37 RG P, 25 DF 4F, 12 RG/FC 4F, 15 DF 4F", [("CT4", 70)]),
+    dug("2026-12-17", "32 RG P, 19 RG 1F, 9 FC 4F Dec facets, 15 RG 1F"),
+  ]
+  expect season_report(season, 4) == """
+    Heights are in cm above the ground. * is a weak layer, and ? a doubtful match.
+
+    == Bowl ==
+
+        Layer          2026-12-08   2026-12-10       2026-12-17
+        (snow height)  96           89               75
+    *4  Wind slab      76-96 DF 4F  74-89 DF 4F      60-75 RG 1F
+    *3  Dec facets     63-76 DF 4F  62-74 RG(FC) 4F  51-60 FC 4F
+     2                 36-63 DF 4F  37-62 DF 4F      32-51 RG 1F
+     1                 0-36 RG P    0-37 RG P        0-32 RG P
+
+    Layer 4: Wind slab
+    Pit         Height  Depth  Thickness  Grains  Hardness  Tests and notes
+    2026-12-08  76-96       0         20  DF      4F
+    2026-12-10  74-89       0         15  DF      4F
+    2026-12-17  60-75       0         15  RG      1F
+
+    Layer 3: Dec facets
+    Pit         Height  Depth  Thickness  Grains  Hardness  Tests and notes
+    2026-12-08  63-76      20         13  DF      4F
+    2026-12-10  62-74      15         12  RG(FC)  4F        CT4
+    2026-12-17  51-60      15          9  FC      4F
+
+    No weak layer is unlocated in the latest pit.
+
+    """
+}
