@@ -130,3 +130,30 @@ test "a layer that hasn't changed, among unchanged neighbors, stays on its row" 
     }
   }
 }
+
+fn Bed.is_facets_hoar_or_crust(self) -> Bool {
+  @grains.cut('/').0 is "FC" | "DH" | "SH" | "MFcr" or @grains.ends_with("/SH")
+}
+
+fn row_of(tracks: [tracking.Track], pit: Size, at: Size) -> read tracking.Track {
+  tracks.first_where(track => position(track.sightings[pit]) == at)
+    else panic("every layer is on a track")
+}
+
+test "a new name for facets, hoar or a crust doesn't change its earlier matches" {
+  set_time_limit(120s)
+  batch = each(0..4)
+  for seed in batch * 1000..(batch + 1) * 1000 {
+    var rng = random.new(u64(seed))
+    digs = any_season(edit rng)
+    (now, tracks) = (digs.size - 1, tracks_of(digs))
+    for at, bed in digs[now].beds {
+      row = row_of(tracks, now, at)
+      if not bed.is_facets_hoar_or_crust() or row.latest.name is not none { continue }
+
+      var named = copy digs
+      named[now].beds[at].name = "New"
+      expect (seed, row_of(tracks_of(named), now, at).sightings) == (seed, row.sightings)
+    }
+  }
+}
