@@ -113,6 +113,10 @@ Write `name: Dec 4 hoar` in the layer's comment, on a line of its own or between
 enough, in any pit, and the layer is followed both ways from there. To overrule a match, give the
 right layer the same name in the other pit. To keep two layers apart, give them different names.
 
+A new name for facets, hoar or a crust doesn't change its matches in earlier pits, unless its row
+already has another name. **Naming a slab may change them,** since a named slab is no longer taken as
+one with its like neighbors.
+
 Layers of one name share one row and one history, unless that goes against an order that the pits
 show, directly or through other matched layers. Then each has its own history, with a warning.
 
@@ -272,6 +276,7 @@ Only tested:
 - That an unlocated layer is looked for and found again by its looks, where settling would have taken
   it meanwhile, and which matches get a `?`.
 - That an unchanged layer stays on its row, on generated seasons with one more pit.
+- That a new name for facets, hoar or a crust changes none of its earlier matches, on generated seasons.
 - Which files are named as being from different winters, and the exit code, on generated dates.
 - That a file is refused if it gives two layers one name. Rule 8 relies on that.
 - That the matches are the right ones. The tests fail if hoar is followed less than 99% of the time

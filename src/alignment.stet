@@ -72,6 +72,10 @@ pub fn Sought.found_again(self, layer: Layer, seen_at: Moment) -> Sought {
   }
 }
 
+pub fn Sought.renamed(self, name: Name) -> Sought {
+  Sought { ..self, layer: Layer { ..@layer, name }, name }
+}
+
 // A position in each of the two lists.
 pub data Pair { sought: Size, found: Size }
 

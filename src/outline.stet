@@ -26,7 +26,7 @@ fn are_one_slab(lower: Layer, upper: Layer) -> Bool {
     and likeness.look_the_same(lower, upper)
 }
 
-pub fn Outline.add(edit self, pit: Pit) {
+fn Outline.join(edit self, pit: Pit) {
   var layers = List<Layer>(), tops = List<Size>(), start: Size = 0
   for position, layer in pit.layers {
     if pit.layers.get(position + 1) is some(next) and are_one_slab(layer, next) { continue }
@@ -39,6 +39,49 @@ pub fn Outline.add(edit self, pit: Pit) {
 
   @joined.add_in_outline(Pit { ..pit, layers })
   @tops.push(tops)
+}
+
+// The positions of the layers, other than slabs, whose names no track has yet.
+fn newly_named(pit: Pit, site: Site) -> List<Size> {
+  var positions = List<Size>()
+  for position, layer in pit.layers {
+    name = layer.name else continue
+    is_known = site.tracks.any(track => track.latest.name?.key == name.key)
+    if not is_known and not likeness.is_slab(layer) { positions.push(position) }
+  }
+
+  positions
+}
+
+// `site` has the earlier pits, as they were recorded.
+//
+// A layer with a new name is matched as if it had none, and the name then replaces any that the
+// outline had guessed for it. But if that would put it on a row of `site` with another name, the
+// pit is matched again with the new name in force.
+pub fn Outline.add(edit self, pit: Pit, site: Site) {
+  var hidden = newly_named(pit, site)
+  while not hidden.is_empty() {
+    var unnamed = copy pit, outline = copy self, rows = copy site
+    for position in hidden { unnamed.layers[position].name = none }
+    outline.join(unnamed)
+    rows.add_as_recorded(unnamed, outline.matches(site, unnamed), outline.estimates(site))
+
+    free = hidden.filter(position => rows.tracks[rows.track_of(position)].latest.name is none)
+    if free == hidden {
+      for at, top in outline.tops[site.pits.size] {
+        if pit.layers[top].name is some(name) and hidden.has(top) {
+          outline.joined.rename(at, name)
+        }
+      }
+
+      self = outline
+      return
+    }
+
+    hidden = free
+  }
+
+  @join(pit)
 }
 
 // Two slabs that are matched in outline only share a top. That's taken for their match if either is

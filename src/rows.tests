@@ -1,7 +1,7 @@
 // Checks what keeps a layer on its row, in short seasons that are made to confuse: layers are
 // often thin, alike, named once, overlooked or turning into something else.
 import random
-import ./pits { Pit }
+import ./pits { Name, Pit }
 import ./sketches { weekly_pits }
 import ./tracking { Sighting }
 
@@ -156,4 +156,16 @@ test "a new name for facets, hoar or a crust doesn't change its earlier matches"
       expect (seed, row_of(tracks_of(named), now, at).sightings) == (seed, row.sightings)
     }
   }
+}
+
+test "nor does it where only the outline would have put the layer on a named row" {
+  var season = weekly_pits([
+    "2 IF 4F, 2 IF 4F, 27 RG 1F A, 10 RG/FC F, 1 RG/FC F, 2 RG/FC F, 2 RG/SH P",
+    "2 IF 4F, 2 IF 4F, 1 RG/FC F, 2 RG/FC F, 2 RG/SH P, 2 FC/SH 4F",
+  ])
+  season[1].dug_at = season[0].dug_at + 48h
+  unnamed = tracking.track_season(season)[0].tracks
+  season[1].layers[4].name = Name("New")
+  expect row_of(tracking.track_season(season)[0].tracks, 1, 4).sightings
+    == row_of(unnamed, 1, 4).sightings
 }

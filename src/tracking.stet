@@ -7,7 +7,7 @@ import ./heights { Span }
 import ./lineage
 import ./ordering
 import ./outline { Outline }
-import ./pits { Layer, Pit, is_weak_in }
+import ./pits { Layer, Name, Pit, is_weak_in }
 import ./settling { Settling }
 import ./steady
 
@@ -316,7 +316,7 @@ fn Site.staying(self, pit: Pit, named: [Pair]) -> List<Pair> {
 }
 
 // The index of the track that has one of the latest pit's layers.
-fn Site.track_of(self, position: Size) -> Size {
+pub fn Site.track_of(self, position: Size) -> Size {
   @tracks.find_where(track => track.sightings.last() is some(:located(at, _)) and at == position)
     else panic("every layer is on a track")
 }
@@ -332,6 +332,36 @@ pub fn Site.add_in_outline(edit self, take pit: Pit) {
   }
 
   @add(pit, :outline, named + staying, Map())
+}
+
+// Gives this name to a layer of the latest pit, and to all the others on its track. It's only for
+// the outline, whose names are partly guesses.
+pub fn Site.rename(edit self, position: Size, name: Name) {
+  index = @track_of(position)
+  spec before = @pits
+  spec tracks = @tracks
+  for at, sighting in @tracks[index].sightings {
+    invariant @pits.size == before.size
+    invariant every pit in 0..before.size {
+      @pits[pit].layers.size == before[pit].layers.size
+        and every found, layer in before[pit].layers {
+          is_done = pit < at and position_in(tracks[index], pit) == found
+          @pits[pit].layers[found] == if is_done { Layer { ..layer, name } } else { layer }
+        }
+    }
+
+    if sighting is :located(found, _) { @pits[at].layers[found].name = name }
+  }
+
+  @tracks[index].latest = @tracks[index].latest.renamed(name)
+
+  prove every other, track in @tracks { is_one_layer(track, @pits) } by {
+    if other == index {
+      a_renamed_track_is_one_layer(tracks[other], track, before, @pits, name)
+    } else {
+      the_same_layers_are_on(track.sightings, before, @pits)
+    }
+  }
 }
 
 // Each track whose name is in the pit is joined to a layer of that name, unless that clashes with
@@ -352,7 +382,7 @@ spec fn honors_names(earlier: [Track], pit: Pit, tracks: [Track]) -> Bool {
 
 // `decided` has the matches from the pit's outline, which only give way to names and to unchanged
 // layers. `placed` has its estimates.
-fn Site.add_as_recorded(edit self, take pit: Pit, decided: [Match], placed: Map<Size, Span>) {
+pub fn Site.add_as_recorded(edit self, take pit: Pit, decided: [Match], placed: Map<Size, Span>) {
   claim @pits == old @pits + [old pit]
   claim honors_names(old @tracks, old pit, @tracks)
 
@@ -398,7 +428,7 @@ fn track_site(dug: [Pit]) -> Site {
 
   var in_outline = Outline(), site = Site()
   for pit in dug {
-    in_outline.add(pit)
+    in_outline.add(pit, site)
     spec before = site.tracks
     site.add_as_recorded(pit, in_outline.matches(site, pit), in_outline.estimates(site))
 

@@ -69,6 +69,12 @@ test "two layers that are seen as one don't take turns at it as the snow around 
   expect rows.any(row => row.ends_with("111"))
 }
 
+test "a new name that parts a layer from a named row can still join it to another" {
+  first: Text = "50 RG P, 1 SH F A, 2 DF F, 1 SH F"
+  expect tracked([first, "50 RG P, 1 SH F, 9 PP F"]).has("11")
+  expect tracked([first, "50 RG P, 1 SH F B, 9 PP F"]).has("31")
+}
+
 test "a name outweighs a layer's being unchanged" {
   expect tracked(["50 RG P, 1 SH F A, 9 DF F", "50 RG P, 1 SH F B, 9 DF F"])
     == ["00", "1?", ".1", "22"]

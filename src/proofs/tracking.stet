@@ -54,3 +54,59 @@ proof fn each_layer_was_located(sightings: [Sighting], dug: [Pit]) {
     }
   }
 }
+
+spec fn layer_at(sighting: Sighting, pit: Pit) -> Layer? {
+  if sighting is :located(position, _) { pit.layers.get(position) } else { none }
+}
+
+proof fn the_same_layers_are_on(sightings: [Sighting], before: [Pit], after: [Pit]) {
+  require before.size == sightings.size and after.size == sightings.size
+  require every at, each in sightings { layer_at(each, after[at]) == layer_at(each, before[at]) }
+
+  claim layers_on(sightings, after) == layers_on(sightings, before)
+  decreases sightings.size
+
+  spec last = sightings.size - 1
+  if last >= 0 {
+    the_same_layers_are_on(sightings[..last], before[..last], after[..last])
+  }
+}
+
+spec fn is_renamed(sightings: [Sighting], before: [Pit], after: [Pit], name: Name) -> Bool {
+  before.size == sightings.size and after.size == sightings.size and every at, each in sightings {
+    layer_at(each, after[at]) == layer_at(each, before[at]).map(layer => Layer { ..layer, name })
+  }
+}
+
+proof fn renamed_layers_are_on(sightings: [Sighting], before: [Pit], after: [Pit], name: Name) {
+  require is_renamed(sightings, before, after, name)
+
+  claim lineage.are_renamed(layers_on(sightings, before), layers_on(sightings, after), name)
+  decreases sightings.size
+
+  spec last = sightings.size - 1
+  if last >= 0 {
+    renamed_layers_are_on(sightings[..last], before[..last], after[..last], name)
+  }
+}
+
+proof fn a_renamed_track_is_one_layer(
+  was: Track,
+  track: Track,
+  before: [Pit],
+  after: [Pit],
+  name: Name,
+) {
+  require is_one_layer(was, before) and is_renamed(was.sightings, before, after, name)
+  require track.sightings == was.sightings and track.latest == was.latest.renamed(name)
+
+  claim is_one_layer(track, after)
+
+  renamed_layers_are_on(was.sightings, before, after, name)
+  lineage.renames_a_row(
+    was.latest,
+    layers_on(was.sightings, before),
+    layers_on(was.sightings, after),
+    name,
+  )
+}
