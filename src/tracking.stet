@@ -341,7 +341,6 @@ pub fn Site.rename(edit self, position: Size, name: Name) {
   spec before = @pits
   spec tracks = @tracks
   for at, sighting in @tracks[index].sightings {
-    invariant @pits.size == before.size
     invariant every pit in 0..before.size {
       @pits[pit].layers.size == before[pit].layers.size
         and every found, layer in before[pit].layers {
