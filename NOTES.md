@@ -54,9 +54,9 @@ None.
   only the lower one is made weak. A failure that touches no layer makes none weak.
 - A failure is in the history of each layer that it touches, and is marked "at its base" where it
   was. A test with no failure is marked "whole pit". An unlocated layer gets no tests.
-- A score only says that its own kind of test held. A character, a release, a propagation or a cut
-  length is another result, and a test with one and a depth failed there, whatever else it says. One with
-  a failure's results but no depth is refused, even if it also has `noFailure`.
+- A score only counts as holding on its own kind of test, as ECTX does on an extended column. A test
+  with a depth and any other score, or a character, release, propagation or cut length, failed there,
+  even if it has `noFailure`. One with a failure's results but no depth is refused all the same.
 - A slab is any layer but facets, hoar, a crust, ice or graupel. Slabs that touch are alike if they
   have the same classes of grain and the same hardness, and neither is named or flagged.
 - Where hoar or a crust is only a layer's second grain, the row that was last seen with that second

@@ -161,7 +161,8 @@ as a suggestion, and repeat a name to settle it.
 How slabs are recorded can still matter in these cases:
 - A weak layer is a slab itself, or used to be one. It can't be told from a neighbor that looks the same.
 - Slabs that differ in grain or hardness are recorded as one, which loses evidence.
-- A layer stays on its row because the parts of slabs beside it are unchanged, though the whole slabs aren't.
+- The parts of slabs on each side of a layer are unchanged, which keeps it on its row, though the
+  whole slabs aren't.
 - In about one simulated season in 5,000, a weak layer's match would cross an earlier match of slabs,
   which is never undone. It's left unlocated and the layer goes on in a new row, until you give it
   one name in both pits.
@@ -286,4 +287,4 @@ Only tested:
   hoar is expected before rule 16 is applied, on generated seasons.
 - Size. A thousand pits of up to 101 layers take about ten seconds, for a report or a briefing.
   Pits with hundreds of layers may be slow: two pits of 250 look-alike layers take up to 7 seconds,
-  and of 500 a minute or two.
+  and of 500 a minute or two. A pit with a new name can take twice as long, since it's matched again.

@@ -171,3 +171,7 @@ These are beside the seven above. Each was seen.
   stray `caaml.py`. With no `main.foreign` it says what's missing. Its own report is refused as a pit.
 - 600 unrelated pits of 15 layers at one site took 11 seconds, and 150 daily pits that grow to 150 thin
   layers took one.
+
+## 2027-01-08, after the ticket that followed these reviews
+The three bugs above are fixed. So are the first review's point 4, on namespaces, and the second's
+point 1, on tests that held. The owner has left the other points as they are.
