@@ -206,57 +206,57 @@ The proofs hold for all pits and seasons, but they share three limits:
 - They stop at each table's rows and cells. They don't cover how a height or a grain is spelled, lining
   the tables up, or putting the sections together.
 
-Proved, with the numbers of the rules in NOTES.md:
+Proved:
 
-1. Matched layers never cross, between any two pits at a site.
-2. A pit that's accepted both from the top and from the bottom is the same pit, in whatever order its
-   layers are listed. That's if each depth and its height add up to the snow height, to nine decimal
-   places. Rounding to 0.001 cm doesn't part a layer's base from a layer or a failure measured there.
-3. A layer counts as weak exactly when, in some pit, it's named, flagged, made of facets or hoar, or
-   failed in a test. Once seen, it's located or unlocated in every later pit. Where a weak layer is
-   unlocated, its cell in the columns says so, as does its history if it's named. The closing list has
-   just the weak layers that the latest pit leaves unlocated, and the all-clear is given only if there
-   are none.
-4. Reading keeps each layer and test once. Each pit is kept once, at its site, in order of time, and is
-   in one table. Each of its layers is on exactly one row of that table.
-5. A row joins just the layers that were matched, is next looked for by its latest looks, and never
-   has two names. Once a row is mainly facets or hoar, or has any surface hoar, it only goes on to
-   a layer with no facets or hoar where that layer repeats the row's name.
-6. Where a layer is located, its history has just the failures in it or at its top or base, and the
-   tests with no failure, marked "whole pit". Where it's unlocated, it has no tests.
-7. No report is made from fewer pits than there were files, though only because that's checked on
-   every run.
-8. As each pit is added, a layer that repeats a row's name joins that row, unless another match by
-   name is in the way. It's in the way if it has taken the same row or layer, or if the earlier pits
-   show the two rows in the opposite order, directly or through other matched layers.
-9. Every failure in or against a recorded layer makes a layer that it touches weak. Between two layers
-   that touch, that's the lower one, and not the upper one unless it has no thickness. One at a layer's
-   base makes that layer weak if no other layer has its top there.
-10. In a pit that's accepted, a base is moved exactly when its layer has some thickness and it's within
-    0.1 cm of the top under it, or of the ground for the lowest. None moves by more, no top or failure
-    moves, and no layer loses all its thickness. Layers are refused as overlapping only if such a move
-    can't part them, or if they're at just the same heights.
-11. No site is tracked if two of its successive pits are more than 180 days apart. The check for that
-    is made on every run, and stops just the seasons that have such a pair.
-12. A failure in a site's latest pit is on the briefing's row for a weak layer that it touches, with
-    `--deep` or without. If it touches no layer, it's in the last section. A row has just the failures
-    that touched its layer, from the last pit where any did. **A site has only one latest pit,** so the
-    failures of another pit from the same day may be left out.
-13. Each weak layer has exactly one row in the briefing, or else one entry in the short list where
-    "Shortening it" says so. No other layer has either.
-    - A row has the layer's number, and its height and depth in the latest pit or else `unlocated`, as
-      the report does. Its change is from the last earlier pit that located it.
-    - The short list's entries have the layers' numbers and depths, and go from the surface down.
-    - A site gets a `not named` row exactly when none of its layers has the section's name.
-14. With no `--deep`, no layer is in the short list. With any N, the named layers' sections are the same.
-15. A test whose score says that it held, and that has no other result, is read as having no failure,
-    whatever its depth. So by 3 and 12 it makes no layer weak and replaces no failure. Any other test is
-    only read so if it has `noFailure`, and no depth, character, release, propagation or score for a
-    failure. One with `noFailure` and no results is never read as a failure.
-16. An unlocated layer's top is expected above the base of every located layer that a pit showed below
-    it, and under the top of every one that a pit showed above it. It may be level with one that has no
-    thickness. An estimate is only moved if it's on the wrong side of such a layer, and then to that
-    layer's near face. That the closing list and the briefing print this height is only tested.
+- Matched layers never cross, between any two pits at a site.
+- A pit that's accepted both from the top and from the bottom is the same pit, in whatever order its
+  layers are listed. That's if each depth and its height add up to the snow height, to nine decimal
+  places. Rounding to 0.001 cm doesn't part a layer's base from a layer or a failure measured there.
+- A layer counts as weak exactly when, in some pit, it's named, flagged, made of facets or hoar, or
+  failed in a test. Once seen, it's located or unlocated in every later pit. Where a weak layer is
+  unlocated, its cell in the columns says so, as does its history if it's named. The closing list has
+  just the weak layers that the latest pit leaves unlocated, and the all-clear is given only if there
+  are none.
+- Reading keeps each layer and test once. Each pit is kept once, at its site, in order of time, and is
+  in one table. Each of its layers is on exactly one row of that table.
+- A row joins just the layers that were matched, is next looked for by its latest looks, and never
+  has two names. Once a row is mainly facets or hoar, or has any surface hoar, it only goes on to
+  a layer with no facets or hoar where that layer repeats the row's name.
+- Where a layer is located, its history has just the failures in it or at its top or base, and the
+  tests with no failure, marked "whole pit". Where it's unlocated, it has no tests.
+- No report is made from fewer pits than there were files, though only because that's checked on
+  every run.
+- As each pit is added, a layer that repeats a row's name joins that row, unless another match by
+  name is in the way. It's in the way if it has taken the same row or layer, or if the earlier pits
+  show the two rows in the opposite order, directly or through other matched layers.
+- Every failure in or against a recorded layer makes a layer that it touches weak. Between two layers
+  that touch, that's the lower one, and not the upper one unless it has no thickness. One at a layer's
+  base makes that layer weak if no other layer has its top there.
+- In a pit that's accepted, a base is moved exactly when its layer has some thickness and it's within
+  0.1 cm of the top under it, or of the ground for the lowest. None moves by more, no top or failure
+  moves, and no layer loses all its thickness. Layers are refused as overlapping only if such a move
+  can't part them, or if they're at just the same heights.
+- No site is tracked if two of its successive pits are more than 180 days apart. The check for that
+  is made on every run, and stops just the seasons that have such a pair.
+- A failure in a site's latest pit is on the briefing's row for a weak layer that it touches, with
+  `--deep` or without. If it touches no layer, it's in the last section. A row has just the failures
+  that touched its layer, from the last pit where any did. **A site has only one latest pit,** so the
+  failures of another pit from the same day may be left out.
+- Each weak layer has exactly one row in the briefing, or else one entry in the short list where
+  "Shortening it" says so. No other layer has either.
+  - A row has the layer's number, and its height and depth in the latest pit or else `unlocated`, as
+    the report does. Its change is from the last earlier pit that located it.
+  - The short list's entries have the layers' numbers and depths, and go from the surface down.
+  - A site gets a `not named` row exactly when none of its layers has the section's name.
+- With no `--deep`, no layer is in the short list. With any N, the named layers' sections are the same.
+- A test whose score says that it held, and that has no other result, is read as having no failure,
+  whatever its depth. So it makes no layer weak and replaces no failure. Any other test is
+  only read so if it has `noFailure`, and no depth, character, release, propagation or score for a
+  failure. One with `noFailure` and no results is never read as a failure.
+- An unlocated layer's top is expected above the base of every located layer that a pit showed below
+  it, and under the top of every one that a pit showed above it. It may be level with one that has no
+  thickness. An estimate is only moved if it's on the wrong side of such a layer, and then to that
+  layer's near face. That the closing list and the briefing print this height is only tested.
 
 Checked on every run: that a pit's layers don't overlap, and that every file gave a pit.
 
@@ -279,12 +279,12 @@ Only tested:
 - That an unchanged layer stays on its row, on generated seasons with one more pit.
 - That a new name for facets, hoar or a crust changes none of its earlier matches, on generated seasons.
 - Which files are named as being from different winters, and the exit code, on generated dates.
-- That a file is refused if it gives two layers one name. Rule 8 relies on that.
+- That a file is refused if it gives two layers one name. NOTES.md's rule 8 relies on that.
 - That the matches are the right ones. The tests fail if hoar is followed less than 99% of the time
   in the first two kinds of season above. In the other three, they fail if it's matched wrongly more
   often, or followed with no `?` less often, by about 0.2% of sightings (0.5% with short pits).
 - That merging or splitting like slabs doesn't change the matches between facets and hoar, or where
-  hoar is expected before rule 16 is applied, on generated seasons.
+  hoar is expected before NOTES.md's rule 12 is applied, on generated seasons.
 - Size. A thousand pits of up to 101 layers take about ten seconds, for a report or a briefing.
   Pits with hundreds of layers may be slow: two pits of 250 look-alike layers take up to 7 seconds,
   and of 500 a minute or two. A pit with a new name can take twice as long, since it's matched again.

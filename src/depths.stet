@@ -59,7 +59,7 @@ fn is_shown_anyway(site: Site, tested: TestResult, limit: DepthLimit) -> Bool {
 }
 
 // The short list has no tests, so a layer keeps its row if a failure in the latest pit would
-// otherwise go unmentioned. That's rule 12.
+// otherwise go unmentioned. That's rule 6 in NOTES.md.
 pub fn is_short_listed(site: Site, track: Track, deep: DepthLimit?) -> Bool {
   claim if track.sightings.size == site.pits.size {
     result == belongs_in_short_list(site, track, deep)

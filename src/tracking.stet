@@ -431,7 +431,7 @@ fn track_site(dug: [Pit]) -> Site {
     spec before = site.tracks
     site.add_as_recorded(pit, in_outline.matches(site, pit), in_outline.estimates(site))
 
-    // This is rule 8, for each pit of a season.
+    // This is rule 8 in NOTES.md, for each pit of a season.
     prove honors_names(before, pit, site.tracks)
   }
 
