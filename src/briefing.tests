@@ -474,3 +474,61 @@ test "hoar is expected on its own side of a named slab, but may hide in slabs re
 
     """
 }
+
+test "the only layer that keeps its row beyond the limit is the one that just failed" {
+  expect season_briefing([spring_pit([("CT22", 66)])], 20) == """
+    Heights are in cm above the ground, and depths in cm below the surface.
+
+    Site  Latest pit  Days old  Snow height  No failure
+    Bowl  2027-03-01         0          167
+
+    == Unnamed weak layers ==
+    Site  Layer  Height  Depth  Change  Grains  Hardness  Tests and notes
+    Bowl      3  65-66     101     new  SH      4F        CT22 on 2027-03-01
+
+    == Unnamed weak layers deeper than 20 cm ==
+    Site  Layers (depth)
+    Bowl  5 (30), 1 (152)
+
+    """
+}
+
+test "a layer that's found again by its name has its change from the pit that last located it" {
+  season = [
+    dug("Bowl", "2026-12-10", "16 RG P, 28 RG 1F, 19 DF 4F, 1 SH F Dec 4, 48 PP F"),
+    without_layer(dug("Bowl", "2026-12-12", "64 RG P, 16 DF 4F, 25 PP F"), 0),
+    without_layer(
+      dug("Bowl", "2026-12-13", "63 RG P, 16 DF 4F, 1 SH F dec 4, 24 PP F", [("CT4", 80)]),
+      0,
+    ),
+  ]
+  expect season_briefing(season) == """
+    Heights are in cm above the ground, and depths in cm below the surface.
+
+    Site  Latest pit  Days old  Snow height  No failure
+    Bowl  2026-12-13         0          104
+
+    == Dec 4 ==
+    Site  Layer  Height  Depth  Change  Grains  Hardness  Tests and notes
+    Bowl      4  79-80      24     -24  SH      F         CT4 on 2026-12-13
+
+    """
+}
+
+test "an unlocated layer is partly below a pit that reaches its top but not its base" {
+  season = [
+    dug("Bowl", "2027-01-01", "40 FC 4F Base, 60 RG P"),
+    without_layer(dug("Bowl", "2027-01-08", "5 FC 4F, 35 RG 1F, 60 RG P"), 0),
+  ]
+  expect season_briefing(season) == """
+    Heights are in cm above the ground, and depths in cm below the surface.
+
+    Site  Latest pit  Days old  Snow height  No failure
+    Bowl  2027-01-08         0          100
+
+    == Base ==
+    Site  Layer  Height     Depth  Change  Grains  Hardness  Tests and notes
+    Bowl      1  unlocated                 FC      4F        last seen 2027-01-01, expected near 40 cm, partly below the recorded layers
+
+    """
+}

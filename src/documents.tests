@@ -45,6 +45,16 @@ pub fn Document.xml(self) -> Text {
     """
 }
 
+// The same, with a unit on the snow height and on every depth and thickness.
+pub fn Document.xml_in(self, unit: Str) -> Text {
+  var xml = @xml()
+  for name in ["height", "depthTop", "thickness"] {
+    xml = xml.replace("<{name}>", "<{name} uom=\"{unit}\">")
+  }
+
+  xml
+}
+
 // Puts `c:` on every element. One that then loses it has no namespace.
 pub fn prefixed(xml: Str) -> Text {
   xml.replace("<", "<c:").replace("<c:/", "</c:").replace("xmlns", "xmlns:c")

@@ -306,3 +306,30 @@ test "a test with just noFailure and a depth gets its file refused" with scenari
     expect run_command("--briefing a b") == CommandResult { exit_code: 1, stderr }
   })
 }
+
+test "each kind of test is briefed as having held or failed, by its own scores" with scenarios {
+  cracked = nested("testScore", "ECTX") + nested("fractureCharacter", "RP")
+  tests: List<Text> = [
+    nested("PropSawTest/noFailure", ""),
+    scored_test("RBlockTest", "50", "7"),
+    nested("ShearFrameTest/noFailure", ""),
+    scored_test("ExtColumnTest", "30", "ECTN14"),
+    scored_test("ComprTest", "30", "7"),
+    failure_xml("ExtColumnTest", "30", cracked),
+  ]
+  with_tool(() => {
+    write_file("a", hoar_pit("2027-01-08", tests))
+    stdout = """
+      Heights are in cm above the ground, and depths in cm below the surface.
+
+      Site  Latest pit  Days old  Snow height  No failure
+      Bowl  2027-01-08         0           71  PST no failure, RB7, ShearFrameTest no failure
+
+      == Unnamed weak layers ==
+      Site  Layer  Height  Depth  Change  Grains  Hardness  Tests and notes
+      Bowl      2  40-41      30     new  SH      F         ECTN14, CT7, ECTX RP on 2027-01-08
+
+      """
+    expect run_command("--briefing a") == CommandResult { exit_code: 0, stdout }
+  })
+}

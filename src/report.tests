@@ -507,3 +507,138 @@ test "facets that are named in the last pit keep their history and their failure
 
     """
 }
+
+test "hoar that's found after the surface was down to it is doubtful, whatever the pits' units" {
+  first = Document {
+    time: "2027-01-01",
+    snow_height: "510",
+    layers: [
+      layer_xml("0", "100", "DF", "4F"),
+      layer_xml("100", "10", "SH", "F", nested("metaData/comment", "name: Jan 1")),
+      layer_xml("110", "400", "RG", "P"),
+    ],
+    tests: [compression_failure("100", 3)],
+  }
+
+  scoured = Document {
+    time: "2027-01-05",
+    snow_height: "39",
+    layers: [layer_xml("0", "39", "RG", "P")],
+  }
+
+  last = Document {
+    time: "2027-01-12",
+    direction: "bottom up",
+    snow_height: "0.6",
+    layers: [
+      layer_xml("0.39", "0.39", "RG", "P"),
+      layer_xml("0.4", "0.01", "SH", "F"),
+      layer_xml("0.6", "0.2", "DF", "4F"),
+    ],
+    tests: [nested("ExtColumnTest/noFailure", "")],
+  }
+
+  files = [last.xml_in("m"), first.xml_in("mm"), scoured.xml_in("cm")]
+  expect season_report(files.map(xml => reading.read_pit(xml)), 2) == """
+    Heights are in cm above the ground. * is a weak layer, and ? a doubtful match.
+
+    == Bowl ==
+
+        Layer          2027-01-01   2027-01-05
+        (snow height)  51           39
+     3                 41-51 DF 4F
+    *2  Jan 1          40-41 SH F   unlocated
+     1                 0-40 RG P    0-39 RG P
+
+        Layer          2027-01-12
+        (snow height)  60
+     3                 40-60 DF 4F ?
+    *2  Jan 1          39-40 SH F ?
+     1                 0-39 RG P
+
+    Layer 2: Jan 1
+    Pit         Height     Depth  Thickness  Grains  Hardness  Tests and notes
+    2027-01-01  40-41         10          1  SH      F         CT3
+    2027-01-05  unlocated                                      expected at or above the surface
+    2027-01-12  39-40         20          1  SH      F         doubtful match, ECTX (whole pit)
+
+    No weak layer is unlocated in the latest pit.
+
+    """
+}
+
+test "a flagged layer, a graded hardness, missing grains and each kind of failure are printed" {
+  graded = nested("hardnessTop", "F") + nested("hardnessBottom", "1F")
+  cut = nested("cutLength", "35") + nested("columnLength", "100")
+  pit = Document {
+    time: "2027-01-08T09:30:00-07:00",
+    snow_height: "90",
+    layers: [
+      layer_xml("0", "14", "PP", "F"),
+      layer_xml("14", "25", "DF", "", graded + nested("layerOfConcern", "true")),
+      layer_xml("39", "1", "SH", "F", nested("metaData/comment", "name: Dec 30")),
+      layer_xml("40", "30", "RG", "P"),
+      layer_xml("70", "20", "", ""),
+    ],
+    tests: [
+      failure_xml("ComprTest", "39", nested("testScore", "12") + nested("fractureCharacter", "SP")),
+      failure_xml("RBlockTest", "39", nested("testScore", "RB3") + nested("releaseType", "WB")),
+      failure_xml("PropSawTest", "39", nested("fracturePropagation", "End") + cut),
+      failure_xml("DeepTapTest", "40", nested("testScore", "21")),
+    ],
+  }
+
+  expect report_on([pit]) == """
+    Heights are in cm above the ground. * is a weak layer, and ? a doubtful match.
+
+    == Bowl ==
+
+        Layer          2027-01-08 09:30
+        (snow height)  90
+     5                 76-90 PP F
+    *4                 51-76 DF F/1F
+    *3  Dec 30         50-51 SH F
+    *2                 20-50 RG P
+     1                 0-20 - -
+
+    Layer 3: Dec 30
+    Pit               Height  Depth  Thickness  Grains  Hardness  Tests and notes
+    2027-01-08 09:30  50-51      39          1  SH      F         CT12 SP, RB3 WB, PST 35/100 End, DT21 (at its base)
+
+    No weak layer is unlocated in the latest pit.
+
+    """
+}
+
+test "hoar that's unchanged but has another name starts a new row" {
+  season = [
+    dug("2027-01-01", "50 RG P, 1 SH F Dec 20, 9 DF F"),
+    dug("2027-01-02", "50 RG P, 1 SH F Dec 28, 9 DF F"),
+  ]
+  expect season_report(season, 4) == """
+    Heights are in cm above the ground. * is a weak layer, and ? a doubtful match.
+
+    == Bowl ==
+
+        Layer          2027-01-01  2027-01-02
+        (snow height)  60          60
+     4                 51-60 DF F  51-60 DF F
+    *3  Dec 28                     50-51 SH F
+    *2  Dec 20         50-51 SH F  unlocated
+     1                 0-50 RG P   0-50 RG P
+
+    Layer 3: Dec 28
+    Pit         Height  Depth  Thickness  Grains  Hardness  Tests and notes
+    2027-01-02  50-51       9          1  SH      F
+
+    Layer 2: Dec 20
+    Pit         Height     Depth  Thickness  Grains  Hardness  Tests and notes
+    2027-01-01  50-51          9          1  SH      F
+    2027-01-02  unlocated                                      expected near 51 cm
+
+    Weak layers that are unlocated in the latest pit, and may still be there:
+        Layer   Last seen   As          Now
+    *2  Dec 20  2027-01-01  50-51 SH F  expected near 51 cm
+
+    """
+}
