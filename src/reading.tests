@@ -34,6 +34,12 @@ test "a time keeps the forecaster's date, and is ordered by its offset" {
   expect parse_time(each("", "2026-02-30", "2026-12-04T", "2026-12-04T25:00:00")) is none
 }
 
+test "a time of day needs its seconds" {
+  expect parse_time(each("2026-12-04T09:30", "2026-12-04T09:30Z", "2026-12-04T09:30-07:00")) is none
+}
+
+test "a space between words is part of a name" { expect Name("Dec 4").key != Name("Dec4").key }
+
 test "a name is found in a comment" {
   expect name_in("3 mm; Name:  Dec  4 hoar \nupright")?.text == "Dec 4 hoar"
   expect name_in(each("", "name:", "no name: yet", "Dec 4 hoar")) is none

@@ -72,3 +72,24 @@ test "a failure on a boundary concerns both layers" {
   expect failure.contact(Span { bottom: 70, top: 90 }) == :at_base
   expect failure.contact(Span { bottom: 0, top: 69 }) is none
 }
+
+test "noFailure with no depth is read as having held, even if it says false or has a cut" {
+  expect read_result(nested("ComprTest/noFailure", "false"))
+    == TestResult { notation: "CTN", failed_at: none }
+
+  cut = nested("failedOn/Results", nested("cutLength", "30") + nested("columnLength", "100"))
+  expect read_result(nested("PropSawTest", "<noFailure/>" + cut))
+    == TestResult { notation: "PST no failure", failed_at: none }
+}
+
+test "a saw test's score may repeat its noFailure, but isn't enough to say that it held" {
+  scored = nested("failedOn/Results/testScore", "PST no failure")
+  expect read_result(nested("PropSawTest", "<noFailure/>" + scored)).failed_at is none
+  expect read_result(nested("PropSawTest", scored)) fails BadProfile {
+    reason: "test 1: depthTop is missing",
+  }
+
+  xml = failure_xml("PropSawTest", "30", nested("testScore", "PST no failure"))
+  expect read_result(xml.replace("<failedOn>", each("", "<noFailure/>") + "<failedOn>")).failed_at
+    == 70
+}
