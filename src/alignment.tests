@@ -1,5 +1,4 @@
-import ./sketches { DrawnPit, sketch_of, stack, weekly_pits }
-import ./tracking
+import ./sketches { DrawnPit, site_of, sketch_of, stack, weekly_pits }
 
 fn next_week() -> Moment { Moment.epoch() + 168h }
 
@@ -9,7 +8,7 @@ fn sought_in(sketch: Str) -> List<Sought> {
 
 // The matches that two pits end up with, once they've been aligned in both views.
 fn aligned(before: Str, after: Str) -> List<Match> {
-  tracking.track_season(weekly_pits([before, after]))[0].tracks.filter_map(track => {
+  site_of(weekly_pits([before, after])).tracks.filter_map(track => {
     [:located(sought, _), :located(found, confidence)] = track.sightings else return none
     Match { pair: Pair { sought, found }, confidence }
   })

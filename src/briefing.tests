@@ -1,20 +1,5 @@
-import time
 import ./heights { Length }
-import ./pits { Name }
-import ./sketches { weekly_pits }
-import ./stability { TestResult }
-
-// `written` is a date, or a time in UTC. A test with no height had no failure.
-fn dug(site: Str, written: Str, sketch: Text, tests: [(Str, Length?)] = []) -> Pit {
-  (day, clock) = written.cut(' ')
-  Pit {
-    ..weekly_pits([sketch])[0],
-    site: Name(site),
-    dug_at: time.parse("{day}T{clock else "00:00"}:00Z") else panic("a pit is dug at a time"),
-    label: written,
-    tests: tests.map(((notation, failed_at)) => TestResult { notation, failed_at }),
-  }
-}
+import ./sketches { dug, short_pit, with_gap }
 
 test "each site has its own latest pit, its age in whole days, and the tests that held there" {
   season = [
@@ -217,19 +202,17 @@ test "a season with no weak layer says so" {
     .ends_with("30\n\nNo weak layer has been recorded.\n")
 }
 
-fn without_layer(pit: Pit, position: Size) -> Pit {
-  Pit { ..pit, layers: pit.layers[..position] + pit.layers[position + 1..] }
-}
-
 test "a latest pit's failures in no layer go by site, depth and the file's order" {
   sketch = "50 RG P, 30 RG 1F, 20 DF 4F"
   season = [
-    without_layer(dug("Ridge", "2027-01-08", "40 RG P, 15 PP F", [("CT2", 47.5)]), 1),
-    without_layer(dug("Bowl", "2027-01-01", sketch, [("CT28", 20)]), 0),
-    without_layer(
-      dug("Bowl", "2027-01-08", sketch, [("CT25", 30), ("ECTP14", 45), ("CT12", 45), ("CT21", 50)]),
-      0,
-    ),
+    with_gap(dug("Ridge", "2027-01-08", "40 RG P, 15 PP F", [("CT2", 47.5)]), 1),
+    short_pit(dug("Bowl", "2027-01-01", sketch, [("CT28", 20)])),
+    short_pit(dug("Bowl", "2027-01-08", sketch, [
+      ("CT25", 30),
+      ("ECTP14", 45),
+      ("CT12", 45),
+      ("CT21", 50),
+    ])),
   ]
   expect season_briefing(season) == """
     Heights are in cm above the ground, and depths in cm below the surface.
@@ -254,7 +237,7 @@ test "a latest pit's failures in no layer go by site, depth and the file's order
 
 test "a failure below a short pit is listed even if there's no weak layer" {
   pit = dug("Bowl", "2027-01-08", "50 RG P, 30 RG 1F, 20 DF 4F", [("CT24", 35), ("CTN", none)])
-  expect season_briefing([without_layer(pit, 0)]) == """
+  expect season_briefing([short_pit(pit)]) == """
     Heights are in cm above the ground, and depths in cm below the surface.
 
     Site  Latest pit  Days old  Snow height  No failure
@@ -351,7 +334,7 @@ test "a named layer keeps its row at any depth, and an earlier pit's failure kee
 
 test "the short list takes the place of an empty section, before the failures in no layer" {
   pit = dug("Bowl", "2027-03-01", "12 DH 4F, 100 RG P, 10 RG P, 18 DF F", [("CT4", 117)])
-  expect season_briefing([without_layer(pit, 2)], 50) == """
+  expect season_briefing([with_gap(pit, 2)], 50) == """
     Heights are in cm above the ground, and depths in cm below the surface.
 
     Site  Latest pit  Days old  Snow height  No failure
@@ -437,12 +420,11 @@ test "a deep layer is in the short list if each of its failures is on a row that
 }
 
 test "hoar is expected on its own side of a named slab, but may hide in slabs recorded as one" {
-  short = dug("Ridge", "2026-12-08", "60 RG P, 20 RG 1F Wind slab, 45 DF 4F")
   season = [
     dug("Bowl", "2026-12-01", "40 RG P, 20 RG 1F Nov slab, 1 SH F Dec 4, 19 DF 4F"),
     dug("Bowl", "2026-12-08", "70 RG P, 30 RG 1F Nov slab, 30 DF 4F"),
     dug("Ridge", "2026-12-01", "100 RG P, 1 SH F Dec 4, 10 RG 1F Wind slab, 30 DF 4F"),
-    Pit { ..short, layers: short.layers[1..] },
+    short_pit(dug("Ridge", "2026-12-08", "60 RG P, 20 RG 1F Wind slab, 45 DF 4F")),
     dug("Trees", "2026-12-01", "100 RG P, 1 SH F Dec 4, 20 RG P"),
     dug("Trees", "2026-12-08", "121 RG P"),
   ]
@@ -496,11 +478,8 @@ test "the only layer that keeps its row beyond the limit is the one that just fa
 test "a layer that's found again by its name has its change from the pit that last located it" {
   season = [
     dug("Bowl", "2026-12-10", "16 RG P, 28 RG 1F, 19 DF 4F, 1 SH F Dec 4, 48 PP F"),
-    without_layer(dug("Bowl", "2026-12-12", "64 RG P, 16 DF 4F, 25 PP F"), 0),
-    without_layer(
-      dug("Bowl", "2026-12-13", "63 RG P, 16 DF 4F, 1 SH F dec 4, 24 PP F", [("CT4", 80)]),
-      0,
-    ),
+    short_pit(dug("Bowl", "2026-12-12", "64 RG P, 16 DF 4F, 25 PP F")),
+    short_pit(dug("Bowl", "2026-12-13", "63 RG P, 16 DF 4F, 1 SH F dec 4, 24 PP F", [("CT4", 80)])),
   ]
   expect season_briefing(season) == """
     Heights are in cm above the ground, and depths in cm below the surface.
@@ -518,7 +497,7 @@ test "a layer that's found again by its name has its change from the pit that la
 test "an unlocated layer is partly below a pit that reaches its top but not its base" {
   season = [
     dug("Bowl", "2027-01-01", "40 FC 4F Base, 60 RG P"),
-    without_layer(dug("Bowl", "2027-01-08", "5 FC 4F, 35 RG 1F, 60 RG P"), 0),
+    short_pit(dug("Bowl", "2027-01-08", "5 FC 4F, 35 RG 1F, 60 RG P")),
   ]
   expect season_briefing(season) == """
     Heights are in cm above the ground, and depths in cm below the surface.

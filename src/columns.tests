@@ -1,8 +1,8 @@
-import ./sketches { weekly_pits }
+import ./sketches { site_of, weekly_pits }
 import ./stability { TestResult }
 
 fn tables_for(season: [Pit], per_table: PitsPerTable) -> Text {
-  side_by_side(tracking.track_season(season)[0], per_table).join("\n")
+  side_by_side(site_of(season), per_table).join("\n")
 }
 
 test "matched layers share a row, and keep their numbers in the next table" {

@@ -22,6 +22,10 @@ pub fn failure_xml(element: Str, depth_top: Str, results: Str) -> Text {
   nested("{element}/failedOn", nested("Layer/depthTop", depth_top) + nested("Results", results))
 }
 
+pub fn scored_test(element: Str, depth_top: Str, score: Str) -> Text {
+  failure_xml(element, depth_top, nested("testScore", score))
+}
+
 pub data Document {
   site: Text = "Bowl",
   time: Text = "2026-12-04T09:30:00",
@@ -67,6 +71,6 @@ pub fn sample() -> Document {
       layer_xml("30", "1", "SH", "F", nested("metaData/comment", "name: Dec hoar")),
       layer_xml("31", "69", "RG", "P"),
     ],
-    tests: [failure_xml("ComprTest", "30", nested("testScore", "12"))],
+    tests: [scored_test("ComprTest", "30", "12")],
   }
 }

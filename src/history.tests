@@ -1,7 +1,5 @@
-import ./sketches { weekly_pits }
+import ./sketches { short_pit, site_of, weekly_pits }
 import ./stability { TestResult }
-
-fn site_of(season: [Pit]) -> Site { tracking.track_season(season)[0] }
 
 test "a history reaches back before the layer was named, and has only its own tests" {
   var season = weekly_pits([
@@ -30,7 +28,7 @@ test "a history reaches back before the layer was named, and has only its own te
 
 test "weak layers that melted out or weren't dug to are listed, even with no name" {
   var season = weekly_pits(["15 DH F, 60 RG P, 1 SH F Dec, 9 DF F", "15 DH F, 50 MF 1F"])
-  season[1] = Pit { ..season[1], layers: season[1].layers[1..] }
+  season[1] = short_pit(season[1])
   expect still_unlocated(site_of(season)) == """
     Weak layers that are unlocated in the latest pit, and may still be there:
         Layer  Last seen  As          Now
@@ -42,7 +40,7 @@ test "weak layers that melted out or weren't dug to are listed, even with no nam
 
 test "a height that was dug to isn't said to be below the recorded layers" {
   var season = weekly_pits(["40 FC 4F Base, 60 RG P", "5 FC 4F, 35 RG 1F, 60 RG P"])
-  season[1] = Pit { ..season[1], layers: season[1].layers[1..] }
+  season[1] = short_pit(season[1])
   expect history_rows(site_of(season), 0)[1][6]
     == "expected near 40 cm, partly below the recorded layers"
 }

@@ -1,6 +1,6 @@
 import time
 import server/scenarios { CommandResult, run_command, write_file }
-import ./documents { Document, failure_xml, layer_xml, nested, prefixed, sample }
+import ./documents { Document, failure_xml, layer_xml, nested, prefixed, sample, scored_test }
 
 fn with_tool(scene: fn()) { scenarios.run(main, autostart: false, scene) }
 
@@ -204,10 +204,6 @@ fn hoar_pit(dug_at: Str, tests: [Text]) -> Text {
     layer_xml("31", "40", "RG", "P"),
   ]
   Document { time: dug_at, snow_height: "71", layers, tests }.xml()
-}
-
-fn scored_test(element: Str, depth_top: Str, score: Str) -> Text {
-  failure_xml(element, depth_top, nested("testScore", score))
 }
 
 test "hoar and its failure are briefed when their lists have no namespace" with scenarios {

@@ -1,14 +1,12 @@
 import ./history
-import ./sketches { weekly_pits }
-
-fn span(bottom: Length, top: Length) -> Span { Span { bottom, top } }
+import ./sketches { site_of, span, weekly_pits }
 
 // The hoar is track 2. The names settle the other matches.
 fn hoar_overlooked() -> Site {
-  tracking.track_season(weekly_pits([
+  site_of(weekly_pits([
     "10 RG P A, 10 RG 1F B, 2 SH F, 10 DF 4F C, 10 PP F D",
     "20 RG P A, 20 RG 1F B, 5 IF I, 15 DF 4F C, 20 PP F D",
-  ]))[0]
+  ]))
 }
 
 test "an estimate on the wrong side moves to the nearest layer that a pit showed on that side" {
@@ -23,10 +21,10 @@ test "an estimate inside a neighbor, or beyond a layer that no pit showed it wit
 }
 
 test "an order that only a later pit shows holds in the history too" {
-  site = tracking.track_season(weekly_pits([
+  site = site_of(weekly_pits([
     "30 RG P, 1 SH F A",
     "30 RG P, 10 MF 1F, 1 IF I B, 20 PP F",
     "30 RG P, 10 MF 1F, 1 IF I B, 1 SH F A, 20 DF 4F",
-  ]))[0]
+  ]))
   expect history.named_layers(site)[0].lines()[3].ends_with("expected near 41 cm")
 }

@@ -5,7 +5,7 @@ import random
 import unicode
 import ./briefing
 import ./depths { DepthLimit }
-import ./documents { Document, failure_xml, layer_xml, nested }
+import ./documents { Document, layer_xml, nested, scored_test }
 import ./reading
 import ./report
 import ./sketches { Drawn, Firmness, Form }
@@ -63,7 +63,7 @@ fn Entry.xml(self) -> Text {
 }
 
 fn Page.xml(self) -> Text {
-  var tests = @failures.map(at => failure_xml("ComprTest", "{at}", nested("testScore", "{at}")))
+  var tests = @failures.map(at => scored_test("ComprTest", "{at}", "{at}"))
   if @dig.has_column_that_held { tests.push(nested("ComprTest/noFailure", "")) }
   Document {
     site: @site,

@@ -1,17 +1,15 @@
-import time
-import ./documents { Document, failure_xml, layer_xml, nested, sample }
-import ./heights { Direction, Length }
+import ./documents { Document, failure_xml, layer_xml, nested, sample, scored_test }
+import ./heights { Direction }
 import ./reading
-import ./sketches { DrawnPit, weekly_pits }
-import ./stability { TestResult }
+import ./sketches { DrawnPit, dug, short_pit }
 
 // `named` and `failed` each pick one of the layers.
-data Dig { layers: DrawnPit, named: u8?, failed: u8 }
+data MarkedPit { layers: DrawnPit, named: u8?, failed: u8 }
 data Habit { direction: Direction, lists_surface_first: Bool }
-type Season = List<(Dig, Habit)> where 1 <= it.size <= 4
+type Season = List<(MarkedPit, Habit)> where 1 <= it.size <= 4
 
-fn written_up(dig: Dig, day: Int, habit: Habit) -> Pit {
-  snow_height = dig.layers.sum(layer => layer.thickness)
+fn written_up(marked: MarkedPit, day: Int, habit: Habit) -> Pit {
+  snow_height = marked.layers.sum(layer => layer.thickness)
   var document = Document {
     time: "2026-12-0{day + 1}",
     direction: if habit.direction == :top_down { "top down" } else { "bottom up" },
@@ -20,16 +18,16 @@ fn written_up(dig: Dig, day: Int, habit: Habit) -> Pit {
   }
 
   var top = 0
-  for at, layer in dig.layers {
+  for at, layer in marked.layers {
     top += layer.thickness
     position = "{if habit.direction == :top_down { snow_height - top } else { top }}"
-    is_named = dig.named is some(pick) and Int(pick) % dig.layers.size == at
+    is_named = marked.named is some(pick) and Int(pick) % marked.layers.size == at
     comment = nested("metaData/comment", if is_named { "name: Watched" } else { "" })
     document.layers.push(
       layer_xml(position, "{layer.thickness}", layer.form.code, layer.firmness.code, comment)
     )
-    if Int(dig.failed) % dig.layers.size == at {
-      document.tests.push(failure_xml("ComprTest", position, nested("testScore", "12")))
+    if Int(marked.failed) % marked.layers.size == at {
+      document.tests.push(scored_test("ComprTest", position, "12"))
     }
   }
 
@@ -53,21 +51,11 @@ test "a file can't send control characters to the terminal" {
   expect not season_report([reading.read_pit(xml)], 4).contains("\u{9b}")
 }
 
-fn dug(date: Str, sketch: Text, failures: [(Str, Length)] = []) -> Pit {
-  day = time.Date.parse(date) else panic("a pit is dug on a date")
-  Pit {
-    ..weekly_pits([sketch])[0],
-    dug_at: day.start_of_day(),
-    label: date,
-    tests: failures.map(((notation, failed_at)) => TestResult { notation, failed_at }),
-  }
-}
-
 test "a named layer keeps its row when it's found on the far side of a newer one" {
   season = [
-    dug("2027-01-01", "30 RG P, 1 SH F Dec 20 hoar, 30 RG 1F"),
-    dug("2027-01-08", "30 RG P, 1 MFcr K Rain crust, 27 RG 1F"),
-    dug("2027-01-15", "30 RG P, 1 MFcr K Rain crust, 1 SH F Dec 20 hoar, 25 RG 1F"),
+    dug("Bowl", "2027-01-01", "30 RG P, 1 SH F Dec 20 hoar, 30 RG 1F"),
+    dug("Bowl", "2027-01-08", "30 RG P, 1 MFcr K Rain crust, 27 RG 1F"),
+    dug("Bowl", "2027-01-15", "30 RG P, 1 MFcr K Rain crust, 1 SH F Dec 20 hoar, 25 RG 1F"),
   ]
   expect season_report(season, 4) == """
     Heights are in cm above the ground. * is a weak layer, and ? a doubtful match.
@@ -99,8 +87,8 @@ test "a named layer keeps its row when it's found on the far side of a newer one
 
 test "names that really cross get two histories and a warning" {
   season = [
-    dug("2027-01-01", "30 RG P, 1 SH F Dec 20 hoar, 30 RG 1F, 1 MFcr K Rain crust"),
-    dug("2027-01-08", "29 RG P, 1 MFcr K Rain crust, 1 SH F Dec 20 hoar, 28 RG 1F"),
+    dug("Bowl", "2027-01-01", "30 RG P, 1 SH F Dec 20 hoar, 30 RG 1F, 1 MFcr K Rain crust"),
+    dug("Bowl", "2027-01-08", "29 RG P, 1 MFcr K Rain crust, 1 SH F Dec 20 hoar, 28 RG 1F"),
   ]
   expect season_report(season, 4) == """
     Heights are in cm above the ground. * is a weak layer, and ? a doubtful match.
@@ -140,8 +128,8 @@ test "names that really cross get two histories and a warning" {
 
 test "buried hoar stays buried when the slabs under it are recorded as one" {
   season = [
-    dug("2026-12-26", "20 FC 4F, 70 RG P, 10 RG 1F, 1 SH F Dec 13 hoar, 18 DF 4F"),
-    dug("2027-01-02", "20 FC 4F, 80 RG P, 1 SH 4F, 12 RG 1F, 1 SH F", [("ECTP8", 101)]),
+    dug("Bowl", "2026-12-26", "20 FC 4F, 70 RG P, 10 RG 1F, 1 SH F Dec 13 hoar, 18 DF 4F"),
+    dug("Bowl", "2027-01-02", "20 FC 4F, 80 RG P, 1 SH 4F, 12 RG 1F, 1 SH F", [("ECTP8", 101)]),
   ]
   expect season_report(season, 4) == """
     Heights are in cm above the ground. * is a weak layer, and ? a doubtful match.
@@ -169,8 +157,8 @@ test "buried hoar stays buried when the slabs under it are recorded as one" {
 
 test "hoar that was named on the surface isn't taken for the new surface hoar" {
   season = [
-    dug("2026-12-19", "20 FC 4F, 40 RG P, 15 RG 1F, 1 SH F Dec 19 hoar"),
-    dug("2027-01-02", "20 FC 4F, 52 RG P, 1 SH 4F, 15 RG 1F, 1 SH F", [("CT9", 73)]),
+    dug("Bowl", "2026-12-19", "20 FC 4F, 40 RG P, 15 RG 1F, 1 SH F Dec 19 hoar"),
+    dug("Bowl", "2027-01-02", "20 FC 4F, 52 RG P, 1 SH 4F, 15 RG 1F, 1 SH F", [("CT9", 73)]),
   ]
   expect season_report(season, 4) == """
     Heights are in cm above the ground. * is a weak layer, and ? a doubtful match.
@@ -198,8 +186,8 @@ test "hoar that was named on the surface isn't taken for the new surface hoar" {
 
 test "named hoar isn't taken for newer hoar that has been buried too" {
   season = [
-    dug("2026-12-19", "20 FC 4F, 40 RG P, 15 RG 1F, 1 SH F Dec 19 hoar"),
-    dug("2027-01-02", "20 FC 4F, 52 RG P, 1 SH 4F, 15 RG 1F, 1 SH F, 25 PP F", [
+    dug("Bowl", "2026-12-19", "20 FC 4F, 40 RG P, 15 RG 1F, 1 SH F Dec 19 hoar"),
+    dug("Bowl", "2027-01-02", "20 FC 4F, 52 RG P, 1 SH 4F, 15 RG 1F, 1 SH F, 25 PP F", [
       ("ECTP14", 73),
       ("CT3", 89),
     ]),
@@ -231,8 +219,8 @@ test "named hoar isn't taken for newer hoar that has been buried too" {
 
 test "hoar that has really been uncovered is followed to the surface" {
   season = [
-    dug("2026-12-26", "20 FC 4F, 70 RG P, 10 RG 1F, 1 SH F Dec 13 hoar, 18 DF 4F"),
-    dug("2027-01-02", "20 FC 4F, 78 RG P, 1 SH F"),
+    dug("Bowl", "2026-12-26", "20 FC 4F, 70 RG P, 10 RG 1F, 1 SH F Dec 13 hoar, 18 DF 4F"),
+    dug("Bowl", "2027-01-02", "20 FC 4F, 78 RG P, 1 SH F"),
   ]
   expect season_report(season, 4) == """
     Heights are in cm above the ground. * is a weak layer, and ? a doubtful match.
@@ -261,17 +249,13 @@ fn report_on(season: [Document]) -> Text {
   season_report(season.map(document => reading.read_pit(document.xml())), 4)
 }
 
-fn compression_failure(depth_top: Str, score: Int) -> Text {
-  failure_xml("ComprTest", depth_top, nested("testScore", "{score}"))
-}
-
 test "snow that failed at the ground is unlocated in a pit that stops short of it" {
   slab = layer_xml("0", "30", "RG", "1F")
   to_the_ground = Document {
     time: "2026-03-01",
     snow_height: "40",
     layers: [slab, layer_xml("30", "10", "MF", "4F")],
-    tests: [compression_failure("40", 5)],
+    tests: [scored_test("ComprTest", "40", "5")],
   }
 
   short = Document { time: "2026-03-08", snow_height: "40", layers: [slab] }
@@ -304,10 +288,10 @@ test "a failure at a layer's base makes it weak over a gap and at the bottom of 
       layer_xml("60", "10", "MF", "4F"),
     ],
     tests: [
-      compression_failure("70", 25),
-      compression_failure("50", 18),
-      compression_failure("35", 12),
-      compression_failure("18", 8),
+      scored_test("ComprTest", "70", "25"),
+      scored_test("ComprTest", "50", "18"),
+      scored_test("ComprTest", "35", "12"),
+      scored_test("ComprTest", "18", "8"),
     ],
   }
 
@@ -339,7 +323,7 @@ test "a rounded export is read, and the hoar's history has the failure under it"
       layer_xml("31", "10", "RG", "1F"),
       layer_xml("41", "10.01", "MF", "P"),
     ],
-    tests: [compression_failure("31", 5)],
+    tests: [scored_test("ComprTest", "31", "5")],
   }
 
   expect report_on([pit]) == """
@@ -374,7 +358,7 @@ test "a base moves by exactly 0.1 cm either way, and a larger gap stays" {
       layer_xml("30", "9.9", "RG", "1F"),
       layer_xml("60", "29.89", "DF", "4F"),
     ],
-    tests: [compression_failure("0", 22), compression_failure("30.11", 9)],
+    tests: [scored_test("ComprTest", "0", "22"), scored_test("ComprTest", "30.11", "9")],
   }
 
   expect report_on([pit]) == """
@@ -399,10 +383,9 @@ test "a base moves by exactly 0.1 cm either way, and a larger gap stays" {
 }
 
 test "overlooked hoar is expected where the layers on both sides of it now meet" {
-  short = dug("2026-12-12", "64 RG P, 16 DF 4F, 25 PP F")
   season = [
-    dug("2026-12-10", "16 RG P, 28 RG 1F, 19 DF 4F, 1 SH F Dec 4, 48 PP F"),
-    Pit { ..short, layers: short.layers[1..] },
+    dug("Bowl", "2026-12-10", "16 RG P, 28 RG 1F, 19 DF 4F, 1 SH F Dec 4, 48 PP F"),
+    short_pit(dug("Bowl", "2026-12-12", "64 RG P, 16 DF 4F, 25 PP F")),
   ]
   expect season_report(season, 4) == """
     Heights are in cm above the ground. * is a weak layer, and ? a doubtful match.
@@ -431,10 +414,10 @@ test "overlooked hoar is expected where the layers on both sides of it now meet"
 
 test "two layers of hoar that are later seen as one don't take turns at it" {
   season = [
-    dug("2026-12-01", "40 RG P, 1 SH F Nov 20, 1 DF 4F, 1 SH F Nov 25, 27 PP F"),
-    dug("2026-12-08", "40 RG P, 1 RG/SH F, 24 DF 4F", [("CT5", 41)]),
-    dug("2026-12-09", "40 RG P, 1 RG/SH F, 23 DF 4F", [("CT8", 41)]),
-    dug("2026-12-10", "40 RG P, 1 RG/SH F, 23 DF 4F"),
+    dug("Bowl", "2026-12-01", "40 RG P, 1 SH F Nov 20, 1 DF 4F, 1 SH F Nov 25, 27 PP F"),
+    dug("Bowl", "2026-12-08", "40 RG P, 1 RG/SH F, 24 DF 4F", [("CT5", 41)]),
+    dug("Bowl", "2026-12-09", "40 RG P, 1 RG/SH F, 23 DF 4F", [("CT8", 41)]),
+    dug("Bowl", "2026-12-10", "40 RG P, 1 RG/SH F, 23 DF 4F"),
   ]
   expect season_report(season, 4) == """
     Heights are in cm above the ground. * is a weak layer, and ? a doubtful match.
@@ -475,9 +458,9 @@ test "two layers of hoar that are later seen as one don't take turns at it" {
 
 test "facets that are named in the last pit keep their history and their failure" {
   season = [
-    dug("2026-12-08", "36 RG P, 27 DF 4F, 13 DF 4F, 20 DF 4F Wind slab"),
-    dug("2026-12-10", "37 RG P, 25 DF 4F, 12 RG/FC 4F, 15 DF 4F", [("CT4", 70)]),
-    dug("2026-12-17", "32 RG P, 19 RG 1F, 9 FC 4F Dec facets, 15 RG 1F"),
+    dug("Bowl", "2026-12-08", "36 RG P, 27 DF 4F, 13 DF 4F, 20 DF 4F Wind slab"),
+    dug("Bowl", "2026-12-10", "37 RG P, 25 DF 4F, 12 RG/FC 4F, 15 DF 4F", [("CT4", 70)]),
+    dug("Bowl", "2026-12-17", "32 RG P, 19 RG 1F, 9 FC 4F Dec facets, 15 RG 1F"),
   ]
   expect season_report(season, 4) == """
     Heights are in cm above the ground. * is a weak layer, and ? a doubtful match.
@@ -517,7 +500,7 @@ test "hoar that's found after the surface was down to it is doubtful, whatever t
       layer_xml("100", "10", "SH", "F", nested("metaData/comment", "name: Jan 1")),
       layer_xml("110", "400", "RG", "P"),
     ],
-    tests: [compression_failure("100", 3)],
+    tests: [scored_test("ComprTest", "100", "3")],
   }
 
   scoured = Document {
@@ -584,7 +567,7 @@ test "a flagged layer, a graded hardness, missing grains and each kind of failur
       failure_xml("ComprTest", "39", nested("testScore", "12") + nested("fractureCharacter", "SP")),
       failure_xml("RBlockTest", "39", nested("testScore", "RB3") + nested("releaseType", "WB")),
       failure_xml("PropSawTest", "39", nested("fracturePropagation", "End") + cut),
-      failure_xml("DeepTapTest", "40", nested("testScore", "21")),
+      scored_test("DeepTapTest", "40", "21"),
     ],
   }
 
@@ -612,8 +595,8 @@ test "a flagged layer, a graded hardness, missing grains and each kind of failur
 
 test "hoar that's unchanged but has another name starts a new row" {
   season = [
-    dug("2027-01-01", "50 RG P, 1 SH F Dec 20, 9 DF F"),
-    dug("2027-01-02", "50 RG P, 1 SH F Dec 28, 9 DF F"),
+    dug("Bowl", "2027-01-01", "50 RG P, 1 SH F Dec 20, 9 DF F"),
+    dug("Bowl", "2027-01-02", "50 RG P, 1 SH F Dec 28, 9 DF F"),
   ]
   expect season_report(season, 4) == """
     Heights are in cm above the ground. * is a weak layer, and ? a doubtful match.

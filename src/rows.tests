@@ -2,11 +2,11 @@
 // often thin, alike, named once, overlooked or turning into something else.
 import random
 import ./pits { Name, Pit }
-import ./sketches { weekly_pits }
-import ./tracking { Sighting }
+import ./sketches { site_of, track_index, weekly_pits }
+import ./tracking { Sighting, Site }
 
 data Bed { thickness: Int, grains: Text, hardness: Size, name: Text = "" }
-data Dig { day: Int, beds: List<Bed> }
+data Snowpack { day: Int, beds: List<Bed> }
 
 const hand_scale = ["F", "4F", "1F", "P"]
 
@@ -70,26 +70,27 @@ fn with_some_names(beds: [Bed], edit rng: random.Rng) -> List<Bed> {
   beds.map(bed => if rng.chance(0.3) { bed } else { Bed { ..bed, name: "" } })
 }
 
-fn any_season(edit rng: random.Rng) -> List<Dig> {
+fn any_season(edit rng: random.Rng) -> List<Snowpack> {
   var beds = first_beds(edit rng)
-  var digs: List<Dig> = [Dig { day: 0, beds }]
+  var days: List<Snowpack> = [Snowpack { day: 0, beds }]
   for at in 0..rng.between(1, 3) {
     beds = aged(beds, edit rng)
-    digs.push(Dig { day: digs[at].day + rng.between(1, 7), beds: with_some_names(beds, edit rng) })
+    days.push(Snowpack {
+      day: days[at].day + rng.between(1, 7),
+      beds: with_some_names(beds, edit rng),
+    })
   }
 
-  digs
+  days
 }
 
-fn Dig.pit(self) -> Pit {
+fn Snowpack.pit(self) -> Pit {
   sketch =
     @beds.map(bed => "{bed.thickness} {bed.grains} {hand_scale[bed.hardness]} {bed.name}").join(",")
   Pit { ..weekly_pits([sketch])[0], dug_at: Moment.epoch() + 24h * @day }
 }
 
-fn tracks_of(digs: [Dig]) -> List<tracking.Track> {
-  tracking.track_season(digs.map(dig => dig.pit()))[0].tracks
-}
+fn tracked(days: [Snowpack]) -> Site { site_of(days.map(snowpack => snowpack.pit())) }
 
 fn position(sighting: Sighting) -> Int? {
   if sighting is :located(at, _) { at } else { none }
@@ -120,13 +121,13 @@ test "a layer that hasn't changed, among unchanged neighbors, stays on its row" 
   change = each(Change.all)
   for seed in 0..1500 {
     var rng = random.new(u64(seed))
-    digs = any_season(edit rng)
-    last = digs[digs.size - 1]
+    days = any_season(edit rng)
+    last = days[days.size - 1]
     (beds, changed) = change.apply(with_some_names(last.beds, edit rng), edit rng)
-    for track in tracks_of(digs + [Dig { day: last.day + rng.below(8), beds }]) {
-      was = position(track.sightings[digs.size - 1]) else continue
+    for track in tracked(days + [Snowpack { day: last.day + rng.below(8), beds }]).tracks {
+      was = position(track.sightings[days.size - 1]) else continue
       if changed is some(at) and (was - at).abs() <= 1 { continue }
-      expect (seed, position(track.sightings[digs.size])) == (seed, some(was))
+      expect (seed, position(track.sightings[days.size])) == (seed, some(was))
     }
   }
 }
@@ -135,25 +136,22 @@ fn Bed.is_facets_hoar_or_crust(self) -> Bool {
   @grains.cut('/').0 is "FC" | "DH" | "SH" | "MFcr" or @grains.ends_with("/SH")
 }
 
-fn row_of(tracks: [tracking.Track], pit: Size, at: Size) -> read tracking.Track {
-  tracks.first_where(track => position(track.sightings[pit]) == at)
-    else panic("every layer is on a track")
-}
-
 test "a new name for facets, hoar or a crust doesn't change its earlier matches" {
   set_time_limit(120s)
   batch = each(0..4)
   for seed in batch * 1000..(batch + 1) * 1000 {
     var rng = random.new(u64(seed))
-    digs = any_season(edit rng)
-    (now, tracks) = (digs.size - 1, tracks_of(digs))
-    for at, bed in digs[now].beds {
-      row = row_of(tracks, now, at)
+    days = any_season(edit rng)
+    (now, site) = (days.size - 1, tracked(days))
+    for at, bed in days[now].beds {
+      row = site.tracks[track_index(site, now, at)]
       if not bed.is_facets_hoar_or_crust() or row.latest.name is not none { continue }
 
-      var named = copy digs
+      var named = copy days
       named[now].beds[at].name = "New"
-      expect (seed, row_of(tracks_of(named), now, at).sightings) == (seed, row.sightings)
+      renamed = tracked(named)
+      expect (seed, renamed.tracks[track_index(renamed, now, at)].sightings)
+        == (seed, row.sightings)
     }
   }
 }
@@ -164,8 +162,9 @@ test "nor does it where only the outline would have put the layer on a named row
     "2 IF 4F, 2 IF 4F, 1 RG/FC F, 2 RG/FC F, 2 RG/SH P, 2 FC/SH 4F",
   ])
   season[1].dug_at = season[0].dug_at + 48h
-  unnamed = tracking.track_season(season)[0].tracks
+  unnamed = site_of(season)
   season[1].layers[4].name = Name("New")
-  expect row_of(tracking.track_season(season)[0].tracks, 1, 4).sightings
-    == row_of(unnamed, 1, 4).sightings
+  named = site_of(season)
+  expect named.tracks[track_index(named, 1, 4)].sightings
+    == unnamed.tracks[track_index(unnamed, 1, 4)].sightings
 }

@@ -3,8 +3,7 @@
 import random
 import ./heights { Span }
 import ./pits { Pit }
-import ./sketches { weekly_pits }
-import ./tracking
+import ./sketches { short_pit, site_of, track_index, weekly_pits }
 
 type Kind = storm | hoar | crust
 data Deposit { id: Int, kind: Kind, week: Int, thickness: F64, is_wet: Bool = false }
@@ -158,7 +157,7 @@ fn Winter.simulate(self, seed: u64) -> (List<List<Deposit>>, List<Pit>) {
   if @trouble == :short_pits {
     for week, edit pit in season {
       undug = undug_layers(pit, edit rng)
-      pit = Pit { ..pit, layers: pit.layers[undug..] }
+      pit = short_pit(pit, undug)
       truth[week].remove_range(0, undug)
     }
   }
@@ -182,15 +181,13 @@ fn Tally.percent(self, count: Int) -> F64 { 100.0 * F64(count) / F64(@total()) }
 
 fn Tally.add_season(edit self, seed: u64, winter: Winter) {
   (truth, season) = winter.simulate(seed)
-  site = tracking.track_season(season)[0]
+  site = site_of(season)
 
   hoar_ids = truth.flat_map(pit => pit.filter(each => each.kind == :hoar).map(each => each.id))
   for id in Set.of(hoar_ids) {
     positions = truth.map(pit => pit.find_where(deposit => deposit.id == id))
     first = positions.find_where(position => position is not none) else panic("it was seen")
-    track = site.tracks.first_where(each => {
-      each.sightings[first] is :located(position, _) and position == positions[first]
-    }) else panic("every layer is on a track")
+    track = site.tracks[track_index(site, first, positions[first] else panic("it was seen"))]
 
     for week in first + 1..weeks {
       if track.sightings[week] is :located(position, confidence) {
@@ -258,7 +255,7 @@ test "how a season's slabs are recorded doesn't change what becomes of its hoar"
 fn expected_hoar(seed: u64, winter: Winter) -> Map<(Int, Int), List<Span>> {
   (truth, season) = winter.simulate(seed)
   var estimates = Map<(Int, Int), List<Span>>()
-  for track in tracking.track_season(season)[0].tracks {
+  for track in site_of(season).tracks {
     first = track.sightings.count(sighting => sighting is :not_yet_seen)
     :located(position, _) = track.sightings[first] else panic("a track starts with a layer")
     if truth[first][position].kind != :hoar { continue }

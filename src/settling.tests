@@ -1,4 +1,4 @@
-fn span(bottom: Length, top: Length) -> Span { Span { bottom, top } }
+import ./sketches { span }
 
 test "a layer between two matches is compressed with them" {
   settling = Settling([(span(0, 50), span(0, 45)), (span(72, 90), span(55, 65))], 100)

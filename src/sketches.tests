@@ -1,7 +1,12 @@
-// Builds pits for the tests from a line of shorthand.
+// Builds pits for the tests from a line of shorthand, and finds their layers once they're tracked.
+import time
 import ./heights { Length, Span }
 import ./pits { Layer, Name, Pit }
 import ./snow { Grain, Hardness }
+import ./stability { TestResult }
+import ./tracking { Site }
+
+pub fn span(bottom: Length, top: Length) -> Span { Span { bottom, top } }
 
 // Reads "2 FC/SH 4F A": the thickness, the grains, the hardness and perhaps a name.
 pub fn layer(sketch: Str, bottom: Length = 0) -> Layer {
@@ -36,6 +41,35 @@ pub fn weekly_pits(sketches: [Text]) -> List<Pit> {
       tests: [],
     }
   })
+}
+
+// `written` is a date, or a time in UTC. A test with no height had no failure.
+pub fn dug(site: Str, written: Str, sketch: Text, tests: [(Str, Length?)] = []) -> Pit {
+  (day, clock) = written.cut(' ')
+  Pit {
+    ..weekly_pits([sketch])[0],
+    site: Name(site),
+    dug_at: time.parse("{day}T{clock else "00:00"}:00Z") else panic("a pit is dug at a time"),
+    label: written,
+    tests: tests.map(((notation, failed_at)) => TestResult { notation, failed_at }),
+  }
+}
+
+// The pit with `count` layers left unrecorded, from the one at `position` up.
+pub fn with_gap(pit: Pit, position: Size, count: Size = 1) -> Pit {
+  Pit { ..pit, layers: pit.layers[..position] + pit.layers[position + count..] }
+}
+
+// The pit as it would be if its lowest layers hadn't been dug.
+pub fn short_pit(pit: Pit, undug: Size = 1) -> Pit { with_gap(pit, 0, undug) }
+
+// For a season that has only one site.
+pub fn site_of(season: [Pit]) -> Site { tracking.track_season(season)[0] }
+
+// The index of the track that has the layer at `position` in the pit `at`.
+pub fn track_index(site: Site, at: Size, position: Size) -> Size {
+  site.tracks.find_where(track => track.sightings[at] is :located(found, _) and found == position)
+    else panic("every layer is on a track")
 }
 
 // For generated pits. There are few choices, so that many layers look alike.

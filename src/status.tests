@@ -1,8 +1,8 @@
-import ./sketches { weekly_pits }
+import ./sketches { site_of, weekly_pits }
 import ./stability { TestResult }
 
 // The row of the second layer from the ground, from its height on.
-fn second_layer(season: [Pit]) -> Text { cells(tracking.track_season(season)[0], 1)[2..].join("|") }
+fn second_layer(season: [Pit]) -> Text { cells(site_of(season), 1)[2..].join("|") }
 
 test "a change is signed, and is from the last earlier pit that located the layer" {
   (cover, expected) =

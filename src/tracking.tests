@@ -1,10 +1,12 @@
 import ./pits { Layer, Name }
-import ./sketches { Drawn, DrawnPit, Thickness, sketch_of, weekly_pits }
+import ./sketches {
+  Drawn, DrawnPit, Thickness, short_pit, site_of, sketch_of, track_index, weekly_pits,
+}
 import ./stability { TestResult }
 
 // Writes each track as its layer's position in each pit, with ? where it's unlocated.
 fn tracked(sketches: [Text]) -> List<Text> {
-  track_season(weekly_pits(sketches))[0].tracks.map(track => track.sightings.map(mark).join(""))
+  site_of(weekly_pits(sketches)).tracks.map(track => track.sightings.map(mark).join(""))
 }
 
 fn mark(sighting: Sighting) -> Text {
@@ -37,7 +39,7 @@ test "a layer that seems to have melted is still only unlocated" {
 test "hoar that appears where hoar melted out is only a doubtful match" {
   season =
     weekly_pits(["50 RG P, 1 SH F", "35 MF 1F", "35 MF 1F, 9 PP F", "35 MF 1F, 1 SH F, 7 DF F"])
-  expect track_season(season)[0].tracks[1].sightings[3] == :located(1, :doubtful)
+  expect site_of(season).tracks[1].sightings[3] == :located(1, :doubtful)
 }
 
 test "facets and hoar don't become plain snow by way of a layer with a few facets" {
@@ -53,8 +55,8 @@ test "a layer that I said has lost its facets is followed as plain snow" {
 test "a pit that stops short of the ground leaves the deep layers unlocated" {
   full = "15 DH F, 60 RG P, 1 SH F, 30 RG 1F"
   var season = weekly_pits([full, full, full])
-  season[1] = Pit { ..season[1], layers: season[1].layers[2..] }
-  tracks = track_season(season)[0].tracks
+  season[1] = short_pit(season[1], 2)
+  tracks = site_of(season).tracks
   expect tracks.map(track => track.sightings.map(mark).join("")) == ["0?0", "1?1", "202", "313"]
 }
 
@@ -83,7 +85,7 @@ test "a name outweighs a layer's being unchanged" {
 }
 
 test "new snow that hasn't changed in a week stays on its row, but is still doubtful" {
-  track = track_season(weekly_pits(["50 RG P, 9 PP F", "50 RG P, 9 PP F"]))[0].tracks[1]
+  track = site_of(weekly_pits(["50 RG P, 9 PP F", "50 RG P, 9 PP F"])).tracks[1]
   expect track.sightings[1] == :located(1, :doubtful)
 }
 
@@ -99,7 +101,7 @@ test "not even names can make layers cross" {
 test "names that no pit had together may turn out to be in any order" {
   last = each("ABC", "ACB", "BAC", "BCA", "CAB", "CBA")
   together = last.char_list().map(name => "1 SH F {name}").join(",")
-  site = track_season(weekly_pits(["1 SH F A", "1 SH F B", "1 SH F C", together]))[0]
+  site = site_of(weekly_pits(["1 SH F A", "1 SH F B", "1 SH F C", together]))
   expect site.tracks.filter_map(track => track.latest.name?.text).join("") == last
 }
 
@@ -124,7 +126,7 @@ test "pits are grouped by site and put in order of time" {
 type DrawnSeason = List<DrawnPit> where 1 <= it.size <= 6
 
 test "every pit can be read back from the tracks, in order" (drawn: DrawnSeason) {
-  site = track_season(weekly_pits(drawn.map(pit => sketch_of(pit))))[0]
+  site = site_of(weekly_pits(drawn.map(pit => sketch_of(pit))))
   for at, layers in drawn {
     column = site.tracks.filter_map(track => mark(track.sightings[at]).to_int())
     expect column == List.filled_by(layers.size, position => position)
@@ -170,7 +172,7 @@ fn is_shown_under(site: Site, lower: Size, upper: Size, last: Size) -> Bool {
 test "layers of one name are kept apart only by an order that the pits show" (
   drawn: LabeledSeason,
 ) {
-  site = track_season(weekly_pits(drawn.map(pit => named_sketch(pit))))[0]
+  site = site_of(weekly_pits(drawn.map(pit => named_sketch(pit))))
   first_pits = site.tracks.map(track => track.sightings.count(each => each is :not_yet_seen))
   for upper, track in site.tracks {
     for lower in 0..upper {
@@ -200,11 +202,6 @@ fn layer_on(site: Site, track: Track, pit: Size) -> Layer? {
   site.pits[pit].layers[position]
 }
 
-fn row_of(site: Site, pit: Size, layer: Layer) -> Size {
-  site.tracks.find_where(track => layer_on(site, track, pit) == layer)
-    else panic("every layer is on a track")
-}
-
 // Each match between facets or hoar in `site` is made in `other` too. If it would cross the matches
 // there, the layer is unlocated instead.
 fn expect_weak_matches_kept(site: Site, other: Site) {
@@ -214,7 +211,8 @@ fn expect_weak_matches_kept(site: Site, other: Site) {
       layer = layer_on(site, track, pit) else continue
       if not layer.is_persistent() { continue }
 
-      row = row_of(other, pit, layer)
+      position = other.pits[pit].layers.find(layer) else panic("only slabs were cut")
+      row = track_index(other, pit, position)
       from = replace(edit previous_row, row) else continue
       would_cross = is_shown_under(other, min(from, row), max(from, row), site.pits.size)
       expect from == row or (would_cross and other.tracks[from].sightings[pit] is :unlocated(_))
@@ -223,7 +221,7 @@ fn expect_weak_matches_kept(site: Site, other: Site) {
 }
 
 fn expect_same_weak_matches(whole: [Text], in_parts: [Text]) {
-  (first, second) = (track_season(weekly_pits(whole))[0], track_season(weekly_pits(in_parts))[0])
+  (first, second) = (site_of(weekly_pits(whole)), site_of(weekly_pits(in_parts)))
   expect_weak_matches_kept(first, second)
   expect_weak_matches_kept(second, first)
 }
@@ -254,5 +252,5 @@ test "a weak layer of ordinary grains is followed when the slabs under it are re
     else => season[0].tests.push(TestResult { notation: "CT3", failed_at: 103 })
   }
 
-  expect track_season(season)[0].tracks.any(track => track.sightings.map(mark).join("") == "32")
+  expect site_of(season).tracks.any(track => track.sightings.map(mark).join("") == "32")
 }
