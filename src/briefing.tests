@@ -192,7 +192,7 @@ test "a name is spelled as in the history of its first layer, not of its oldest 
     == ["== DEC A ==", "== B =="]
 }
 
-test "a file can't send control characters to the terminal" {
+test "a file can't send control characters to the terminal through the briefing" {
   season = [dug("B\u{9b}", "2027-01-08", "9 SH F h\u{9b}", [("\u{9b}", 9), ("\u{9b}", none)])]
   expect not season_briefing(season).contains("\u{9b}")
 }

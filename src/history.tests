@@ -69,7 +69,7 @@ test "overlooked hoar is expected where it was when the slabs around it are reco
   expect history_rows(site_of(season), 1).map(row => row[6]) == ["", "expected near 101 cm", ""]
 }
 
-test "a name that couldn't be honored is pointed out" {
+test "a name that has two histories gets a warning in each" {
   season = weekly_pits(["50 RG P, 1 SH F A, 9 FC F B", "50 RG P, 9 FC F B, 1 SH F A"])
   sections = named_layers(site_of(season))
   expect sections.map(section => section.contains("would make named layers cross"))

@@ -42,7 +42,7 @@ test "the report is the same whichever end each pit was measured from" (season: 
   expect season_report(mixed, 4) == season_report(from_top, 4)
 }
 
-test "a file can't send control characters to the terminal" {
+test "a file can't send control characters to the terminal through the report" {
   xml = sample()
     .xml()
     .replace("Bowl", "B&#x9b;")

@@ -156,7 +156,7 @@ test "a new name for facets, hoar or a crust doesn't change its earlier matches"
   }
 }
 
-test "nor does it where only the outline would have put the layer on a named row" {
+test "a new name keeps a match where only the outline would have put the layer on a named row" {
   var season = weekly_pits([
     "2 IF 4F, 2 IF 4F, 27 RG 1F A, 10 RG/FC F, 1 RG/FC F, 2 RG/FC F, 2 RG/SH P",
     "2 IF 4F, 2 IF 4F, 1 RG/FC F, 2 RG/FC F, 2 RG/SH P, 2 FC/SH 4F",

@@ -223,12 +223,12 @@ test "buried hoar is followed through noisy seasons" {
   expect_hoar_followed(:slow, [:separate])
 }
 
-test "buried hoar is followed as well when slabs are recorded merged and split" {
+test "buried hoar is followed through noisy seasons whose slabs are recorded merged and split" {
   set_time_limit(120s)
   expect_hoar_followed(each(Hardening.all), [:merged, :split])
 }
 
-test "buried hoar is followed no worse than it was in harder seasons" {
+test "buried hoar is followed within the limits for melt, short pits and uneven ground" {
   set_time_limit(120s)
   trouble = each(Trouble.all)
   habits: List<Habit> = if each(true, false) { [:separate] } else { [:merged, :split] }
@@ -268,7 +268,7 @@ fn expected_hoar(seed: u64, winter: Winter) -> Map<(Int, Int), List<Span>> {
   estimates
 }
 
-test "nor does it change the estimates for hoar while it's unlocated" (
+test "how a season's slabs are recorded doesn't change where unlocated hoar is looked for" (
   seed: u64,
   hardening: Hardening,
   habits: [Habit; 2],
