@@ -6,7 +6,7 @@ import ./heights { Length, Ruler, Span }
 // `failed_at` is a height above the ground, or none if the column held.
 pub data TestResult { notation: Text, failed_at: Length? }
 
-// The prefix of a test's score, and what's written when nothing fails.
+// The prefix of a test's score, and what's printed when nothing fails.
 table shorthand(element: Str) -> (Str, Str)? {
   "ComprTest"       => ("CT", "CTN")
   "ExtColumnTest"   => ("ECT", "ECTX")
@@ -33,25 +33,46 @@ fn failure_notation(record: TestRecord, prefix: Str) -> Text {
   (words + details_of(record)).join(" ")
 }
 
-// The record has a depth, or a result that only a failure has.
-spec fn tells_of_a_failure(record: TestRecord) -> Bool {
-  record.depth_top is not none
-    or record.character is not none
-    or record.release is not none
-    or record.propagation is not none
-    or (record.score is some(score) and not is_score_for_holding(record.element, score))
+// What a record's score says. A saw test has no score for holding, so a remark in its place can
+// only agree with a `noFailure`.
+type Score = missing | held | remark | failed
+
+table score_meaning(element: Str, score: Str) -> Score {
+  "ComprTest"       | "CTN" or "N"     => :held
+  "ExtColumnTest"   | "ECTX" or "X"    => :held
+  "RBlockTest"      | "RB7" or "7"     => :held
+  "ShovelShearTest" | "STN" or "N"     => :held
+  "DeepTapTest"     | "DTN" or "N"     => :held
+  "PropSawTest"     | "PST no failure" => :remark
+  _                 | _                => :failed
 }
 
-spec fn has_no_other_result(record: TestRecord) -> Bool {
-  record.character is none
-    and record.release is none
-    and record.propagation is none
-    and record.cut_length is none
+// What a record has besides its score. A fracture is a character, a release or a propagation.
+type Results = nothing | cut_alone | fracture
+
+fn results_of(record: TestRecord) -> Results {
+  if not details_of(record).is_empty() { return :fracture }
+  if record.cut_length is none { :nothing } else { :cut_alone }
 }
 
-// Its score says that it held, and it has no other result.
-spec fn plainly_held(record: TestRecord) -> Bool {
-  has_no_other_result(record) and record.score is some(score) and match record.element {
+type Outcome = held | failed | contradictory
+
+fn outcome_of(record: TestRecord) -> Outcome {
+  score = record.score.map(written => score_meaning(record.element, written)) else :missing
+  results = results_of(record)
+
+  // With such a score, a depth only says which layer was tried.
+  if score == :held and results == :nothing { return :held }
+  if not record.has_no_failure or score == :failed or results == :fracture { return :failed }
+
+  // It has `noFailure`, and only a depth can still go against that.
+  if record.depth_top is none { return :held }
+  if score == :missing and results == :nothing { :contradictory } else { :failed }
+}
+
+// The claims' own account of a record, which shares nothing with `outcome_of`.
+spec fn has_a_score_for_holding(record: TestRecord) -> Bool {
+  record.score is some(score) and match record.element {
     "ComprTest" => score == "CTN" or score == "N"
     "ExtColumnTest" => score == "ECTX" or score == "X"
     "RBlockTest" => score == "RB7" or score == "7"
@@ -61,28 +82,25 @@ spec fn plainly_held(record: TestRecord) -> Bool {
   }
 }
 
-// As in "ECTX" or just "X".
-fn is_score_for_holding(element: Str, score: Str) -> Bool {
-  shorthand(element) is some((prefix, held))
-    and score.trim_prefix(prefix) == held.trim_prefix(prefix)
+// The record has a depth, or a result that only a failure has.
+spec fn tells_of_a_failure(record: TestRecord) -> Bool {
+  is_a_remark = record.element == "PropSawTest" and record.score == "PST no failure"
+  record.depth_top is not none
+    or record.character is not none
+    or record.release is not none
+    or record.propagation is not none
+    or (record.score is not none and not has_a_score_for_holding(record) and not is_a_remark)
 }
 
-fn has_more_than_a_score(record: TestRecord) -> Bool {
-  details_of(record).size > 0 or record.cut_length is not none
+spec fn has_no_other_result(record: TestRecord) -> Bool {
+  record.character is none
+    and record.release is none
+    and record.propagation is none
+    and record.cut_length is none
 }
 
-fn has_held(record: TestRecord) -> Bool {
-  is_scored_so = record.score is some(score) and is_score_for_holding(record.element, score)
-
-  // A depth then only says which layer was tried. A saw test has no such score.
-  if is_scored_so and not has_more_than_a_score(record) and record.element != "PropSawTest" {
-    return true
-  }
-
-  record.has_no_failure
-    and record.depth_top is none
-    and details_of(record).is_empty()
-    and (is_scored_so or record.score is none)
+spec fn plainly_held(record: TestRecord) -> Bool {
+  has_a_score_for_holding(record) and has_no_other_result(record)
 }
 
 // A test with no shorthand goes by its element's name, so that its failure isn't lost.
@@ -107,15 +125,15 @@ pub fn TestResult.read(record: TestRecord, ruler: Ruler) -> TestResult {
 
   unknown_held = "{record.element} no failure"
   (prefix, held) = shorthand(record.element) else (record.element[..], unknown_held[..])
-  if has_held(record) { return TestResult { notation: held, failed_at: none } }
-
-  if record.has_no_failure and record.score is none and not has_more_than_a_score(record) {
-    fail BadProfile { reason: "it has both noFailure and a failure's depth" }
+  match outcome_of(record) {
+    :held => TestResult { notation: held, failed_at: none }
+    :contradictory => fail BadProfile { reason: "it has both noFailure and a failure's depth" }
+    :failed => {
+      height = ruler.height(fields.length("depthTop", record.depth_top))
+        else fail BadProfile { reason: "it isn't between the ground and the surface" }
+      TestResult { notation: failure_notation(record, prefix), failed_at: height }
+    }
   }
-
-  height = ruler.height(fields.length("depthTop", record.depth_top))
-    else fail BadProfile { reason: "it isn't between the ground and the surface" }
-  TestResult { notation: failure_notation(record, prefix), failed_at: height }
 }
 
 // CAAML places a failure by the top of the layer that failed. But observers also note a thin
