@@ -53,7 +53,7 @@ const firm_points = 60.0
 pub data Sought {
   layer: Layer,  // As it was last seen.
   seen_at: Moment,
-  expected: Span,                 // Where it was, or should have been, in the previous pit.
+  projected: Span,                // Where it was in the previous pit, or its projection there.
   name: Name?,                    // From whichever pit named it.
   needs_weak_grains: Bool,        // It was once facets or hoar, and has had some ever since.
   may_have_melted: Bool = false,  // The surface has been down to it since it was last seen.
@@ -61,7 +61,7 @@ pub data Sought {
 
 pub fn Sought.new(layer: Layer, seen_at: Moment) -> Sought {
   needs_weak_grains = layer.is_persistent()
-  Sought { layer, seen_at, expected: layer.span, name: layer.name, needs_weak_grains }
+  Sought { layer, seen_at, projected: layer.span, name: layer.name, needs_weak_grains }
 }
 
 pub fn Sought.found_again(self, layer: Layer, seen_at: Moment) -> Sought {
@@ -122,7 +122,7 @@ fn change_cost(before: Cm, after: Cm, slack_cm: F64) -> F64 {
   tolerance_cost * tolerances * tolerances
 }
 
-// An unlocated slab may have been expected under the match below it, with no snow between them.
+// An unlocated slab may have been projected under the match below it, with no snow between them.
 fn top_cost(before: Cm, after: Cm) -> F64 {
   growth = likeness.doublings(max(before, 0), after)
   growth.abs() * (if growth > 0.0 { top_rising_cost } else { top_sinking_cost })
@@ -243,7 +243,7 @@ fn takes_from_a_neighbor(target: Sought, layer: Layer, known: [Sought]) -> Bool 
   likeness.is_marker(second) and target.layer.primary?.class == second and known.any(other => {
     other.layer.secondary?.class == second
       and other.seen_at > target.seen_at
-      and (other.expected.top - target.expected.top).abs() <= close_neighbor
+      and (other.projected.top - target.projected.top).abs() <= close_neighbor
   })
 }
 
@@ -354,7 +354,7 @@ fn find_candidates(
 
       candidates.push(Candidate {
         pair,
-        from: target.expected,
+        from: target.projected,
         to: layer.span,
         points,
         is_by_top,

@@ -48,8 +48,8 @@ fn describe_place(pit: Pit, expected: Span) -> Text {
 }
 
 // For the track `index`, which the pit `at` left unlocated.
-pub fn where_to_look(site: Site, index: Size, at: Size, estimate: Span) -> Text {
-  describe_place(site.pits[at], placing.expected(site, index, at, estimate))
+pub fn where_to_look(site: Site, index: Size, at: Size, projected: Span) -> Text {
+  describe_place(site.pits[at], placing.expected(site, index, at, projected))
 }
 
 fn located_row(pit: Pit, layer: Layer, confidence: Confidence) -> List<Text> {
@@ -81,9 +81,9 @@ fn history_rows(site: Site, index: Size) -> List<List<Text>> {
       :not_yet_seen => at < first
       :located(position, confidence) =>
         at >= first and result[at - first] == located_row(pit, pit.layers[position], confidence)
-      :unlocated(estimate) => at >= first
+      :unlocated(projected) => at >= first
         and result[at - first]
-          == [pit.label, "unlocated", "", "", "", "", where_to_look(site, index, at, estimate)]
+          == [pit.label, "unlocated", "", "", "", "", where_to_look(site, index, at, projected)]
     }
   }
 
@@ -93,14 +93,14 @@ fn history_rows(site: Site, index: Size) -> List<List<Text>> {
       :not_yet_seen => {}
       :located(position, confidence) =>
         rows.push(located_row(pit, pit.layers[position], confidence))
-      :unlocated(estimate) => rows.push([
+      :unlocated(projected) => rows.push([
         pit.label,
         "unlocated",
         "",
         "",
         "",
         "",
-        where_to_look(site, index, at, estimate),
+        where_to_look(site, index, at, projected),
       ])
     }
   }
@@ -155,7 +155,7 @@ fn unlocated_rows(site: Site) -> List<List<Text>> {
 
   var rows = List<List<Text>>()
   for index, track in reverse site.tracks {
-    some(:unlocated(estimate)) = track.sightings.last() else continue
+    some(:unlocated(projected)) = track.sightings.last() else continue
     if not site.is_weak(track) { continue }
 
     last_seen = track.sightings.find_last_where(sighting => sighting is :located(_, _))
@@ -165,7 +165,7 @@ fn unlocated_rows(site: Site) -> List<List<Text>> {
       track.latest.name?.text else "",
       site.pits[last_seen].label,
       "{track.latest.layer}",
-      where_to_look(site, index, site.pits.size - 1, estimate),
+      where_to_look(site, index, site.pits.size - 1, projected),
     ])
   }
 

@@ -1,7 +1,7 @@
 // Reorders a site's tracks to make room for matches that would cross.
 //
 // The pits only put two tracks in order if one pit has both, or through other tracks that it has.
-// The rest of the order came from where unlocated layers were expected, and gives way to a match.
+// The rest of the order came from where unlocated layers were projected, and gives way to a match.
 import ./alignment { Pair, are_ascending }
 import ./tracking { Track, position_in }
 

@@ -2,7 +2,7 @@
 //
 // Whether such slabs are written down as one or as several is up to the observer. A pit has the
 // same outline either way, so that's where every layer that isn't a slab gets its match, or else
-// the height at which it's expected.
+// its projection.
 import ./alignment { Match, Pair }
 import ./heights { Span }
 import ./likeness
@@ -64,7 +64,7 @@ pub fn Outline.add(edit self, pit: Pit, site: Site) {
     var unnamed = copy pit, outline = copy self, rows = copy site
     for position in hidden { unnamed.layers[position].name = none }
     outline.join(unnamed)
-    rows.add_as_recorded(unnamed, outline.matches(site, unnamed), outline.estimates(site))
+    rows.add_as_recorded(unnamed, outline.matches(site, unnamed), outline.projections(site))
 
     free = hidden.filter(position => rows.tracks[rows.track_of(position)].latest.name is none)
     if free == hidden {
@@ -131,14 +131,14 @@ pub fn Outline.matches(self, site: Site, pit: Pit) -> List<Match> {
     .sorted_by(matched => slabs_in(matched.pair, site, pit))
 }
 
-// Where the outline expects the layers that it left unlocated, by their tracks' indexes. Slabs are
-// left out, since it may have one as part of a thicker slab.
-pub fn Outline.estimates(self, site: Site) -> Map<Size, Span> {
-  var estimates = Map<Size, Span>()
+// The outline's projections for the layers that it left unlocated, by their tracks' indexes.
+// Slabs are left out, since it may have one as part of a thicker slab.
+pub fn Outline.projections(self, site: Site) -> Map<Size, Span> {
+  var projections = Map<Size, Span>()
   for (index, sighting) in @latest_sightings(site) {
-    :unlocated(expected) = sighting else continue
-    if not likeness.is_slab(site.tracks[index].latest.layer) { estimates[index] = expected }
+    :unlocated(projected) = sighting else continue
+    if not likeness.is_slab(site.tracks[index].latest.layer) { projections[index] = projected }
   }
 
-  estimates
+  projections
 }

@@ -9,15 +9,15 @@ fn hoar_overlooked() -> Site {
   ]))
 }
 
-test "an estimate on the wrong side moves to the nearest layer that a pit showed on that side" {
+test "a projection on the wrong side moves to the nearest layer that a pit showed on that side" {
   site = hoar_overlooked()
   expect expected(site, 2, 1, span(0, each(0, 10, 20, 20.4))) == span(38, 40)
   expect expected(site, 2, 1, span(50, each(59.6, 60, 70, 80))) == span(43, 45)
 }
 
-test "an estimate inside a neighbor, or beyond a layer that no pit showed it with, stays" {
-  estimate = span(19, each(20.5, 30, 42, 50, 59.4))
-  expect expected(hoar_overlooked(), 2, 1, estimate) == estimate
+test "a projection inside a neighbor, or beyond a layer that no pit showed it with, stays" {
+  projected = span(19, each(20.5, 30, 42, 50, 59.4))
+  expect expected(hoar_overlooked(), 2, 1, projected) == projected
 }
 
 test "an order that only a later pit shows holds in the history too" {

@@ -250,22 +250,22 @@ test "how a season's slabs are recorded doesn't change what becomes of its hoar"
   expect redrawn == separate
 }
 
-// For each row that starts as hoar, its estimates in the pits that leave it unlocated. These are
+// For each row that starts as hoar, its projections in the pits that leave it unlocated. These are
 // what's reported, except where placing.stet moves one.
-fn expected_hoar(seed: u64, winter: Winter) -> Map<(Int, Int), List<Span>> {
+fn projected_hoar(seed: u64, winter: Winter) -> Map<(Int, Int), List<Span>> {
   (truth, season) = winter.simulate(seed)
-  var estimates = Map<(Int, Int), List<Span>>()
+  var projections = Map<(Int, Int), List<Span>>()
   for track in site_of(season).tracks {
     first = track.sightings.count(sighting => sighting is :not_yet_seen)
     :located(position, _) = track.sightings[first] else panic("a track starts with a layer")
     if truth[first][position].kind != :hoar { continue }
 
-    estimates[(first, truth[first][position].id)] = track.sightings.filter_map(sighting => {
-      if sighting is :unlocated(estimate) { estimate } else { none }
+    projections[(first, truth[first][position].id)] = track.sightings.filter_map(sighting => {
+      if sighting is :unlocated(projected) { projected } else { none }
     })
   }
 
-  estimates
+  projections
 }
 
 test "how a season's slabs are recorded doesn't change where unlocated hoar is looked for" (
@@ -273,8 +273,8 @@ test "how a season's slabs are recorded doesn't change where unlocated hoar is l
   hardening: Hardening,
   habits: [Habit; 2],
 ) {
-  expect expected_hoar(seed, Winter { hardening, habits })
-    == expected_hoar(seed, Winter { hardening, habits: [:separate] })
+  expect projected_hoar(seed, Winter { hardening, habits })
+    == projected_hoar(seed, Winter { hardening, habits: [:separate] })
 }
 
 // These are the two seasons in 10,000 where the two tests above don't hold. See README.md.

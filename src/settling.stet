@@ -1,4 +1,4 @@
-// Estimates where an unmatched layer has moved to, from the matched layers around it.
+// Projects where an unmatched layer has moved to, from the matched layers around it.
 import ./heights { Cm, Length, Span }
 
 // A height in the previous pit, and the same snow's height in the new one.
@@ -35,6 +35,6 @@ fn Settling.height(self, before: Length) -> Length {
 pub fn Settling.span(self, before: Span) -> Span {
   (bottom, top) = (@height(before.bottom), @height(before.top))
 
-  // Anchors that were themselves estimates can be out of order, and turn a span over.
+  // Anchors that were themselves projections can be out of order, and turn a span over.
   Span { bottom: min(bottom, top), top: max(bottom, top) }
 }

@@ -15,7 +15,7 @@ test "a slab that has swallowed a layer doesn't carry it to its own top" {
   expect Settling([(span(0, 50), span(0, 80))], 80).span(span(50, 51)) == span(50, 51)
 }
 
-test "an estimate is always in the snow" (
+test "a projection is always in the snow" (
   moves: List<(Span, Span)>,
   snow_height: Length,
   before: Span,

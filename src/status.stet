@@ -87,10 +87,10 @@ fn doubt_note(site: Site, track: Track) -> Text? {
 
 fn unlocated_note(site: Site, index: Size) -> Text? {
   track = site.tracks[index]
-  some(:unlocated(estimate)) = track.sightings.last() else return none
+  some(:unlocated(projected)) = track.sightings.last() else return none
   (seen, _) =
     track.last_seen_before(site.pits.size) else panic("a track starts with a layer that was seen")
-  now = history.where_to_look(site, index, site.pits.size - 1, estimate)
+  now = history.where_to_look(site, index, site.pits.size - 1, projected)
   "last seen {site.pits[seen].label}, {now}"
 }
 

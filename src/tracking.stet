@@ -12,10 +12,14 @@ import ./settling { Settling }
 import ./steady
 
 // What one pit says of a layer. There's deliberately no case for a layer that has gone.
+//
+// An unlocated layer's projection is where settling would have taken it, and where matching looks
+// for it next. The forecaster is told where it's *expected*, which placing.stet works out from
+// that.
 pub type Sighting =
   | not_yet_seen
   | located(position: Size, Confidence)  // The position is in that pit's layers.
-  | unlocated(estimate: Span)            // What's reported is checked by placing.stet.
+  | unlocated(projected: Span)
 
 // One layer through the season, with a sighting for each pit.
 pub data Track { sightings: List<Sighting>, latest: Sought }
@@ -131,7 +135,7 @@ fn Site.located_track(self, pit: Pit, matched: Match) -> Track {
   claim continues(result, @tracks[matched.pair.sought])
   claim result.sightings[@pits.size] == :located(matched.pair.found, matched.confidence)
   claim result.latest.seen_at == pit.dug_at
-    and result.latest.expected == pit.layers[matched.pair.found].span
+    and result.latest.projected == pit.layers[matched.pair.found].span
   claim is_one_layer(result, @pits + [pit])
 
   (track, layer) = (@tracks[matched.pair.sought], pit.layers[matched.pair.found])
@@ -142,19 +146,19 @@ fn Site.located_track(self, pit: Pit, matched: Match) -> Track {
   }
 }
 
-fn Site.unlocated_track(self, pit: Pit, index: Size, expected: Span) -> Track {
+fn Site.unlocated_track(self, pit: Pit, index: Size, projected: Span) -> Track {
   require index < @tracks.size
 
-  claim continues(result, @tracks[index]) and result.sightings[@pits.size] == :unlocated(expected)
+  claim continues(result, @tracks[index]) and result.sightings[@pits.size] == :unlocated(projected)
   claim result.latest.seen_at == @tracks[index].latest.seen_at
-    and result.latest.expected == expected
+    and result.latest.projected == projected
   claim is_one_layer(result, @pits + [pit])
 
   track = @tracks[index]
-  may_have_melted = track.latest.may_have_melted or pit.is_above_snow(expected)
+  may_have_melted = track.latest.may_have_melted or pit.is_above_snow(projected)
   Track {
-    sightings: track.sightings + [:unlocated(expected)],
-    latest: Sought { ..track.latest, expected, may_have_melted },
+    sightings: track.sightings + [:unlocated(projected)],
+    latest: Sought { ..track.latest, projected, may_have_melted },
   }
 }
 
@@ -193,8 +197,8 @@ spec fn joins_as_matched(track: Track, earlier: [Track], matches: [Match]) -> Bo
 }
 
 // Merges a pit's layers into the tracks. Between two matches, the tracks that weren't found and the
-// layers that are new go in order of height. `estimates` has where each track is expected.
-fn Site.merged_tracks(self, added: Pit, matches: [Match], estimates: [Span]) -> List<Track> {
+// layers that are new go in order of height. `projections` has one for each track.
+fn Site.merged_tracks(self, added: Pit, matches: [Match], projections: [Span]) -> List<Track> {
   proved require every i in 1..matches.size { matches[i - 1].pair.is_below(matches[i].pair) }
   proved require every each in matches {
     alignment.is_sound(each.pair, @tracks.map(track => track.latest), added.layers)
@@ -224,9 +228,9 @@ fn Site.merged_tracks(self, added: Pit, matches: [Match], estimates: [Span]) -> 
 
     next = matches.get(matched)?.pair else Pair { sought: @tracks.size, found: added.layers.size }
     if sought < next.sought {
-      expected = estimates[sought]
-      if found == next.found or is_centered_lower(expected, added.layers[found].span) {
-        merged.push(@unlocated_track(added, sought, expected))
+      projected = projections[sought]
+      if found == next.found or is_centered_lower(projected, added.layers[found].span) {
+        merged.push(@unlocated_track(added, sought, projected))
         sought += 1
         continue
       }
@@ -272,9 +276,9 @@ spec fn is_joined(pair: Pair, earlier: [Track], tracks: [Track]) -> Bool {
 }
 
 // The pit is aligned with every track, and not just the previous pit's, so that an unlocated layer
-// can be found again. Where the `wanted` matches clash, the earlier one is made. `placed` has where
-// some tracks are already expected, by their indexes.
-fn Site.add(edit self, take pit: Pit, view: View, wanted: [Pair], placed: Map<Size, Span>) {
+// can be found again. Where the `wanted` matches clash, the earlier one is made. `outlined` has the
+// outline's projections for some tracks, by their indexes.
+fn Site.add(edit self, take pit: Pit, view: View, wanted: [Pair], outlined: Map<Size, Span>) {
   spec before = old @tracks
   spec sought = before.map(track => track.latest)
   claim @pits == old @pits + [old pit]
@@ -293,11 +297,13 @@ fn Site.add(edit self, take pit: Pit, view: View, wanted: [Pair], placed: Map<Si
   known = @known()
   matches = alignment.align(known, pit.layers, pit.dug_at, view, fixed)
   pairs = matches.map(matched => matched.pair)
-  moves = pairs.map(pair => (known[pair.sought].expected, pit.layers[pair.found].span))
+  moves = pairs.map(pair => (known[pair.sought].projected, pit.layers[pair.found].span))
   settling = Settling(moves, pit.snow_height)
-  estimates =
-    List.filled_by(known.size, at => placed.get(order[at]) else settling.span(known[at].expected))
-  merged = @merged_tracks(pit, matches, estimates)
+  projections = List.filled_by(
+    known.size,
+    at => outlined.get(order[at]) else settling.span(known[at].projected),
+  )
+  merged = @merged_tracks(pit, matches, projections)
   prove every each in matches { is_joined(each.pair, reordered, merged) } by {
     match_is_joined(reordered, matches, merged, @pits.size, each)
   }
@@ -380,8 +386,8 @@ spec fn honors_names(earlier: [Track], pit: Pit, tracks: [Track]) -> Bool {
 }
 
 // `decided` has the matches from the pit's outline, which only give way to names and to unchanged
-// layers. `placed` has its estimates.
-pub fn Site.add_as_recorded(edit self, take pit: Pit, decided: [Match], placed: Map<Size, Span>) {
+// layers. `outlined` has its projections.
+pub fn Site.add_as_recorded(edit self, take pit: Pit, decided: [Match], outlined: Map<Size, Span>) {
   claim @pits == old @pits + [old pit]
   claim honors_names(old @tracks, old pit, @tracks)
 
@@ -390,7 +396,7 @@ pub fn Site.add_as_recorded(edit self, take pit: Pit, decided: [Match], placed: 
   staying = @staying(pit, namesakes)
   named = namesakes.sorted_by(pair => (not staying.has(pair), not pairs.has(pair)))
   view: View = :recorded(Map.of(decided, matched => (matched.pair.found, matched.confidence)))
-  @add(pit, view, named + (staying + pairs), placed)
+  @add(pit, view, named + (staying + pairs), outlined)
 }
 
 // A layer that was weak in any pit counts as weak all season.
@@ -429,7 +435,7 @@ fn track_site(dug: [Pit]) -> Site {
   for pit in dug {
     in_outline.add(pit, site)
     spec before = site.tracks
-    site.add_as_recorded(pit, in_outline.matches(site, pit), in_outline.estimates(site))
+    site.add_as_recorded(pit, in_outline.matches(site, pit), in_outline.projections(site))
 
     // This is rule 8 in NOTES.md, for each pit of a season.
     prove honors_names(before, pit, site.tracks)
