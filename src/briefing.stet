@@ -57,7 +57,7 @@ fn short_entry(site: Site, index: Size) -> Text {
   claim layer_in(site.tracks[index], site.pits, now) is some(layer)
     and result == "{index + 1} ({heights.show(site.pits[now].snow_height - layer.span.top)})"
 
-  depth = status.latest_depth(site, site.tracks[index]) else panic("a deep layer is located")
+  depth = site.latest_depth(site.tracks[index]) else panic("a deep layer is located")
   "{index + 1} ({heights.show(depth)})"
 }
 
@@ -126,7 +126,7 @@ fn weak_layers(sites: [Site], deep: DepthLimit? = none) -> List<Text> {
 fn stray_row(site: Site, stray: Stray) -> List<Text> {
   claim result.size == 4 and result[1] == heights.show(stray.height) and result[3] == stray.notation
 
-  depth = site.latest_pit().snow_height - stray.height
+  depth = site.latest_pit().depth_at(stray.height)
   [site.name(), heights.show(stray.height), heights.show(depth), stray.notation]
 }
 

@@ -38,7 +38,7 @@ pub spec fn belongs_in_short_list(site: Site, track: Track, deep: DepthLimit?) -
 fn is_deep_and_unnamed(site: Site, track: Track, limit: DepthLimit) -> Bool {
   claim if track.sightings.size == site.pits.size { result == is_beyond(site, track, limit) }
 
-  depth = status.latest_depth(site, track) else return false
+  depth = site.latest_depth(track) else return false
   track.latest.name is none and depth.to_int(:ceiling) > limit
 }
 

@@ -61,7 +61,7 @@ fn located_row(pit: Pit, layer: Layer, confidence: Confidence) -> List<Text> {
   [
     pit.label,
     "{layer.span}",
-    heights.show(pit.snow_height - layer.span.top),
+    heights.show(pit.depth_at(layer.span.top)),
     heights.show(layer.span.thickness()),
     layer.grain_text(),
     layer.hardness_text(),
@@ -158,12 +158,10 @@ fn unlocated_rows(site: Site) -> List<List<Text>> {
     some(:unlocated(projected)) = track.sightings.last() else continue
     if not site.is_weak(track) { continue }
 
-    last_seen = track.sightings.find_last_where(sighting => sighting is :located(_, _))
-      else panic("a track starts with a layer that was seen")
     rows.push([
       "*{index + 1}",
       track.latest.name?.text else "",
-      site.pits[last_seen].label,
+      site.last_seen(track).label,
       "{track.latest.layer}",
       where_to_look(site, index, site.pits.size - 1, projected),
     ])

@@ -1,6 +1,6 @@
 // A pit on one footing. Nothing here remembers which end it was measured from.
 import unicode
-import ./heights { Length, Span }
+import ./heights { Cm, Length, Span }
 import ./snow { Grain, Hardness }
 import ./stability { TestResult, failed_at_base, failed_in }
 
@@ -55,6 +55,9 @@ pub fn Layer.has_weak_grains(self) -> Bool {
 
   @primary?.class.is_persistent == true or @secondary?.class.is_persistent == true
 }
+
+// How far a height is below the surface. A layer's depth is that of its top.
+pub fn Pit.depth_at(self, height: Length) -> Cm { @snow_height - height }
 
 pub fn Pit.is_above_snow(self, span: Span) -> Bool { span.bottom >= @snow_height }
 

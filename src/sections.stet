@@ -3,7 +3,6 @@ import ./depths { DepthLimit, belongs_in_short_list, is_short_listed }
 import ./heights { Cm, Length }
 import ./pits { Name, Pit, touches }
 import ./stability { TestResult }
-import ./status
 import ./tracking { Site, was_ever_weak }
 
 // The numbers are positions among the sites, and among that site's tracks.
@@ -146,7 +145,7 @@ fn names_at(sites: [Site]) -> List<Name> {
 // Returns none if no latest pit locates the name.
 fn Section.least_depth(self, sites: [Site]) -> Cm? {
   depths = @rows.filter_map(row => match row {
-    :layer(site, track) => status.latest_depth(sites[site], sites[site].tracks[track])
+    :layer(site, track) => sites[site].latest_depth(sites[site].tracks[track])
     :not_named(_) => none
   })
 
@@ -219,5 +218,5 @@ pub fn stray_failures(pit: Pit) -> List<Stray> {
       height,
       notation: tested.notation,
     }))
-    .sorted_by(stray => pit.snow_height - stray.height)
+    .sorted_by(stray => pit.depth_at(stray.height))
 }

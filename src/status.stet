@@ -9,13 +9,6 @@ pub const header: List<Text> = [
   "Site", "Layer", "Height", "Depth", "Change", "Grains", "Hardness", "Tests and notes",
 ]
 
-fn depth_in(pit: Pit, position: Size) -> Cm { pit.snow_height - pit.layers[position].span.top }
-
-pub fn latest_depth(site: Site, track: Track) -> Cm? {
-  some(:located(position, _)) = track.sightings.last() else return none
-  depth_in(site.latest_pit(), position)
-}
-
 // Against the last pit before the latest that located the layer.
 fn change(site: Site, track: Track, depth: Cm) -> Text {
   spec before = site.pits.size - 1
@@ -29,7 +22,8 @@ fn change(site: Site, track: Track, depth: Cm) -> Text {
   }
 
   (earlier, position) = track.last_seen_before(site.pits.size - 1) else return "new"
-  deeper = depth - depth_in(site.pits[earlier], position)
+  then = site.pits[earlier]
+  deeper = depth - then.depth_at(then.layers[position].span.top)
   if deeper > 0 { "+{heights.show(deeper)}" } else { heights.show(deeper) }
 }
 
@@ -88,10 +82,8 @@ fn doubt_note(site: Site, track: Track) -> Text? {
 fn unlocated_note(site: Site, index: Size) -> Text? {
   track = site.tracks[index]
   some(:unlocated(projected)) = track.sightings.last() else return none
-  (seen, _) =
-    track.last_seen_before(site.pits.size) else panic("a track starts with a layer that was seen")
   now = history.where_to_look(site, index, site.pits.size - 1, projected)
-  "last seen {site.pits[seen].label}, {now}"
+  "last seen {site.last_seen(track).label}, {now}"
 }
 
 fn notes(site: Site, index: Size) -> List<Text> {
@@ -114,8 +106,9 @@ fn notes(site: Site, index: Size) -> List<Text> {
 fn place(site: Site, track: Track) -> List<Text> {
   some(:located(position, _)) = track.sightings.last() else return ["unlocated", "", ""]
   pit = site.latest_pit()
-  depth = depth_in(pit, position)
-  ["{pit.layers[position].span}", heights.show(depth), change(site, track, depth)]
+  span = pit.layers[position].span
+  depth = pit.depth_at(span.top)
+  ["{span}", heights.show(depth), change(site, track, depth)]
 }
 
 pub fn cells(site: Site, index: Size) -> List<Text> {

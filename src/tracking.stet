@@ -3,7 +3,7 @@ part proofs/tracking
 
 import ./alignment { Confidence, Match, Pair, Sought, View, shares_a_name }
 import ./grouping
-import ./heights { Span }
+import ./heights { Cm, Span }
 import ./lineage
 import ./ordering
 import ./outline { Outline }
@@ -103,6 +103,20 @@ pub fn Site.latest_pit(self) -> read Pit {
   claim @pits.last() == result
 
   @pits[@pits.size - 1]
+}
+
+// The last pit that located the track's layer.
+pub fn Site.last_seen(self, track: Track) -> read Pit {
+  (at, _) =
+    track.last_seen_before(@pits.size) else panic("a track starts with a layer that was seen")
+  @pits[at]
+}
+
+// The depth of the track's layer in the latest pit, or none if it's unlocated there.
+pub fn Site.latest_depth(self, track: Track) -> Cm? {
+  some(:located(position, _)) = track.sightings.last() else return none
+  pit = @latest_pit()
+  pit.depth_at(pit.layers[position].span.top)
 }
 
 spec fn is_new(track: Track) -> Bool {
