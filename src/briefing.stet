@@ -1,11 +1,11 @@
 // Puts the morning briefing together, from the same matches as the report.
 import printf
 import unicode
-import ./depths { DepthLimit, belongs_in_short_list }
 import ./grouping
 import ./heights
 import ./pits { Pit }
 import ./sections { Row, Stray }
+import ./short_list { DepthLimit, belongs_in_short_list }
 import ./status
 import ./tracking { Site, layer_in, was_ever_weak }
 
@@ -68,10 +68,10 @@ fn short_row(site: Site, deep: DepthLimit?) -> List<Text>? {
     cells.size == 2
       and cells[0] == site.name()
       and cells[1]
-        == sections.short_list(site, deep).map(index => short_entry(site, index)).join(", ")
+        == short_list.listed_tracks(site, deep).map(index => short_entry(site, index)).join(", ")
   }
 
-  entries = sections.short_list(site, deep).map(index => short_entry(site, index))
+  entries = short_list.listed_tracks(site, deep).map(index => short_entry(site, index))
   if entries.is_empty() { none } else { [site.name(), entries.join(", ")] }
 }
 

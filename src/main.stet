@@ -4,11 +4,11 @@ import system
 import ./briefing
 import ./caaml { BadProfile }
 import ./columns { PitsPerTable }
-import ./depths { DepthLimit }
 import ./grouping { max_days }
 import ./pits { Pit }
 import ./reading
 import ./report
+import ./short_list { DepthLimit }
 
 // Follows buried snow layers through a season's CAAML snow profiles.
 data Options {

@@ -3,11 +3,11 @@
 import random
 import unicode
 import ./briefing
-import ./depths { DepthLimit }
 import ./field_book { Dig, Digs, Entry, Label, Page, long_season }
 import ./printed_report { Row, cell_at, column_of, read_rows, split_report }
 import ./reading
 import ./report
+import ./short_list { DepthLimit }
 
 // What the briefing should say of one of the report's starred rows. `failed_at` has the heights of
 // the latest pit's failures in or against it.

@@ -1,7 +1,7 @@
 // Decides which section of the briefing each weak layer or stray failure is in, and in what order.
-import ./depths { DepthLimit, belongs_in_short_list, is_short_listed }
 import ./heights { Cm, Length }
 import ./pits { Name, Pit, touches }
+import ./short_list { DepthLimit, belongs_in_short_list, is_short_listed }
 import ./stability { TestResult }
 import ./tracking { Site, was_ever_weak }
 
@@ -100,29 +100,6 @@ pub fn unnamed_rows(sites: [Site], deep: DepthLimit?) -> List<Row> {
   )
 }
 
-// The positions of a site's tracks that are in the short list, from the surface down.
-pub fn short_list(site: Site, deep: DepthLimit?) -> List<Size> {
-  claim every index, track in site.tracks {
-    result.count(each => each == index)
-      == if belongs_in_short_list(site, track, deep) { 1 } else { 0 }
-  }
-
-  claim every index in result { index < site.tracks.size }
-  claim every at in 1..result.size { result[at - 1] > result[at] }
-
-  var listed = List<Size>()
-  for index, track in reverse site.tracks {
-    invariant every other, layer in site.tracks {
-      listed.count(each => each == other)
-        == if other >= index and belongs_in_short_list(site, layer, deep) { 1 } else { 0 }
-    }
-
-    if is_short_listed(site, track, deep) { listed.push(index) }
-  }
-
-  listed
-}
-
 // Each name once. The layers are visited in the order of the rows, so the first row spells it.
 fn names_at(sites: [Site]) -> List<Name> {
   claim every site in sites {
@@ -188,7 +165,7 @@ pub proof fn each_weak_layer_has_one_row(sites: [Site], at: Size, index: Size, d
 
   claim if named_sections(sites) returns named
       and unnamed_rows(sites, deep) returns unnamed
-      and short_list(sites[at], deep) returns listed {
+      and short_list.listed_tracks(sites[at], deep) returns listed {
     named.sum(section => rows_for(section.rows, at, index))
         + rows_for(unnamed, at, index)
         + listed.count(each => each == index)

@@ -73,6 +73,29 @@ pub fn is_short_listed(site: Site, track: Track, deep: DepthLimit?) -> Bool {
       .all(tested => is_shown_anyway(site, tested, limit))
 }
 
+// The positions of a site's tracks that are in the short list, from the surface down.
+pub fn listed_tracks(site: Site, deep: DepthLimit?) -> List<Size> {
+  claim every index, track in site.tracks {
+    result.count(each => each == index)
+      == if belongs_in_short_list(site, track, deep) { 1 } else { 0 }
+  }
+
+  claim every index in result { index < site.tracks.size }
+  claim every at in 1..result.size { result[at - 1] > result[at] }
+
+  var listed = List<Size>()
+  for index, track in reverse site.tracks {
+    invariant every other, layer in site.tracks {
+      listed.count(each => each == other)
+        == if other >= index and belongs_in_short_list(site, layer, deep) { 1 } else { 0 }
+    }
+
+    if is_short_listed(site, track, deep) { listed.push(index) }
+  }
+
+  listed
+}
+
 // Whatever the limit, a failure in the latest pit that touches a recorded layer touches a weak one
 // that keeps its row. That row has the latest pit's failures, as `status.failure_note` claims.
 pub proof fn no_latest_failure_is_shortened_away(
