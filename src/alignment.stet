@@ -7,6 +7,7 @@
 // and surface melt.
 import ./heights { Cm, Span }
 import ./likeness
+import ./naming { is_same_name, shares_a_name }
 import ./pits { Layer, Name, has_no_facets_or_hoar }
 import ./snow { Class }
 
@@ -76,15 +77,13 @@ pub fn Sought.renamed(self, name: Name) -> Sought {
   Sought { ..self, layer: Layer { ..@layer, name }, name }
 }
 
-// A position in each of the two lists.
+// A track's index, and the position of a layer in the new pit.
 pub data Pair { sought: Size, found: Size }
 
 pub data Match { pair: Pair, confidence: Confidence }
 pub type Confidence = firm | doubtful
 
 pub fn Pair.is_below(self, other: Pair) -> Bool { @sought < other.sought and @found < other.found }
-
-pub fn Pair.overlaps(self, other: Pair) -> Bool { @sought == other.sought or @found == other.found }
 
 pub spec fn are_ascending(pairs: [Pair]) -> Bool {
   every upper in 0..pairs.size {
@@ -161,56 +160,13 @@ fn Candidate.gain(self, below: Candidate?) -> F64 {
   if passes_over { @evidence(below) - passing_cost } else { @evidence(below) }
 }
 
-fn is_same_name(a: Name?, b: Name?) -> Bool {
-  a is some(first) and b is some(second) and first.key == second.key
-}
-
-pub spec fn shares_a_name(pair: Pair, known: [Sought], layers: [Layer]) -> Bool {
-  known.get(pair.sought)?.name is some(known_as)
-    and layers.get(pair.found)?.name is some(called)
-    and known_as.key == called.key
-}
-
-// This is true of every named layer that's read, since a file that repeats a name is refused.
-pub spec fn is_first_of_its_name(layers: [Layer], position: Size) -> Bool {
-  every at, layer in layers {
-    at >= position or layer.name?.key != layers.get(position)?.name?.key
-  }
-}
-
-// The pairs that share a name, in the order of `known`.
-pub fn namesakes(known: [Sought], layers: [Layer]) -> List<Pair> {
-  claim every pair in result { shares_a_name(pair, known, layers) }
-  claim every pair: Pair {
-    if shares_a_name(pair, known, layers) and is_first_of_its_name(layers, pair.found) {
-      result.has(pair)
-    }
-  }
-
-  var pairs = List<Pair>()
-  for sought, target in known {
-    found = layers.find_where(layer => is_same_name(target.name, layer.name)) else continue
-    pairs.push(Pair { sought, found })
-  }
-
-  pairs
-}
-
-// Whether names keep the two apart. `named` has the pairs that share one.
-pub fn Pair.goes_against_a_name(self, known: [Sought], layers: [Layer], named: [Pair]) -> Bool {
-  are_both_named = known[@sought].name is not none and layers[@found].name is not none
-  is_spoken_for = named.any(other => @overlaps(other))
-  (are_both_named or is_spoken_for) and not named.has(self)
-}
-
-// Returns none if the two can't be the same layer. `is_spoken_for` says that one of them has a
-// namesake on the other side.
+// Returns none if the two can't be the same layer.
 fn match_points(
   target: Sought,
   layer: Layer,
   bed: Class?,
   dug_at: Moment,
-  is_spoken_for: Bool,
+  names_in_common: Set<Text>,
   is_by_top: Bool,
   is_fixed: Bool,
 ) -> F64? {
@@ -218,7 +174,7 @@ fn match_points(
   claim if result is not none { may_be_matched(target, layer) }
 
   if is_same_name(target.name, layer.name) { return fixed_points }
-  if is_spoken_for or (target.name is not none and layer.name is not none) { return none }
+  if naming.keeps_apart(target.name, layer.name, names_in_common) { return none }
   if target.needs_weak_grains and not layer.has_weak_grains() { return none }
 
   elapsed = dug_at - target.seen_at
@@ -301,7 +257,7 @@ fn find_candidates(
 
   var candidates = List<Candidate>()
   is_in_outline = view is :outline
-  is_known_by_name = layers.map(layer => known.any(target => is_same_name(target.name, layer.name)))
+  names_in_common = naming.in_common(known, layers)
   for sought, target in known {
     invariant leave_room(candidates)
 
@@ -312,7 +268,6 @@ fn find_candidates(
       }
     }
 
-    is_named_here = layers.any(layer => is_same_name(target.name, layer.name))
     below = fixed.last_where(pair => pair.sought <= sought)
     above = fixed.first_where(pair => pair.sought >= sought)
     for found, layer in layers {
@@ -337,11 +292,10 @@ fn find_candidates(
       are_slabs = likeness.are_slabs(target.layer, layer)
       if not (is_in_outline or is_fixed or are_slabs) { continue }
 
-      is_spoken_for = is_named_here or is_known_by_name[found]
       bed = layers.get(found - 1)?.primary?.class
       is_by_top = is_in_outline and are_slabs
       earned =
-        match_points(target, layer, bed, dug_at, is_spoken_for, is_by_top, is_fixed) else continue
+        match_points(target, layer, bed, dug_at, names_in_common, is_by_top, is_fixed) else continue
 
       // An unchanged layer's match is fixed too, but it's only as firm as its evidence.
       points = if is_fixed and view.decided(found) is not none {

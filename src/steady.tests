@@ -2,7 +2,7 @@ import ./sketches { stack }
 
 // Writes each pair as its two positions, counted from the ground.
 fn kept(before: Str, after: Str) -> Text {
-  unchanged(stack(before), stack(after)).map(pair => "{pair.sought}>{pair.found}").join(" ")
+  unchanged(stack(before), stack(after)).map(pair => "{pair.before}>{pair.after}").join(" ")
 }
 
 test "a layer is only unchanged if it and its neighbors have the same looks and thickness" {

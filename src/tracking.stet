@@ -1,10 +1,11 @@
 // Follows every layer at one site through its pits.
 part proofs/tracking
 
-import ./alignment { Confidence, Match, Pair, Sought, View, shares_a_name }
+import ./alignment { Confidence, Match, Pair, Sought, View }
 import ./grouping
 import ./heights { Cm, Span }
 import ./lineage
+import ./naming { shares_a_name }
 import ./ordering
 import ./outline { Outline }
 import ./pits { Layer, Name, Pit, is_weak_in }
@@ -327,12 +328,19 @@ fn Site.add(edit self, take pit: Pit, view: View, wanted: [Pair], outlined: Map<
 }
 
 // The matches that keep the pit's unchanged layers on their tracks, unless a name says otherwise.
-fn Site.staying(self, pit: Pit, named: [Pair]) -> List<Pair> {
+fn Site.staying(self, pit: Pit) -> List<Pair> {
   previous = @pits.last() else return []
   known = @known()
+  in_common = naming.in_common(known, pit.layers)
   steady.unchanged(previous.layers, pit.layers)
-    .map(pair => Pair { ..pair, sought: @track_of(pair.sought) })
-    .filter(pair => not pair.goes_against_a_name(known, pit.layers, named))
+    .map(same => Pair { sought: @track_of(same.before), found: same.after })
+    .filter(
+      pair => not naming.keeps_apart(
+        known[pair.sought].name,
+        pit.layers[pair.found].name,
+        in_common,
+      )
+    )
 }
 
 // The index of the track that has one of the latest pit's layers.
@@ -344,8 +352,8 @@ pub fn Site.track_of(self, position: Size) -> Size {
 // If names cross, the ones that suit the rest of the pit are joined.
 pub fn Site.add_in_outline(edit self, take pit: Pit) {
   known = @known()
-  var named = alignment.namesakes(known, pit.layers)
-  staying = @staying(pit, named)
+  var named = naming.namesakes(known, pit.layers)
+  staying = @staying(pit)
   if not every i in 1..named.size { named[i - 1].is_below(named[i]) } {
     best = alignment.align(known, pit.layers, pit.dug_at, :outline, []).map(matched => matched.pair)
     named.sort_by(pair => (not staying.has(pair), not best.has(pair)))
@@ -389,7 +397,7 @@ spec fn honors_names(earlier: [Track], pit: Pit, tracks: [Track]) -> Bool {
   known = earlier.map(track => track.latest)
   every pair: Pair {
     if shares_a_name(pair, known, pit.layers)
-        and alignment.is_first_of_its_name(pit.layers, pair.found) {
+        and naming.is_first_of_its_name(pit.layers, pair.found) {
       is_joined(pair, earlier, tracks) or any other: Pair {
         shares_a_name(other, known, pit.layers)
           and is_joined(other, earlier, tracks)
@@ -406,8 +414,8 @@ pub fn Site.add_as_recorded(edit self, take pit: Pit, decided: [Match], outlined
   claim honors_names(old @tracks, old pit, @tracks)
 
   pairs = decided.map(matched => matched.pair)
-  namesakes = alignment.namesakes(@known(), pit.layers)
-  staying = @staying(pit, namesakes)
+  namesakes = naming.namesakes(@known(), pit.layers)
+  staying = @staying(pit)
   named = namesakes.sorted_by(pair => (not staying.has(pair), not pairs.has(pair)))
   view: View = :recorded(Map.of(decided, matched => (matched.pair.found, matched.confidence)))
   @add(pit, view, named + (staying + pairs), outlined)
