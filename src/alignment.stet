@@ -5,11 +5,14 @@
 // more than settling explains. So a shift of the whole pack, as from melting at its base, is paid
 // for only once. Leaving a layer unmatched above the last match is free, which allows for new snow
 // and surface melt.
+//
+// The caller may *pin* some pairs. No match crosses a pinned pair, and the chain has each one that
+// can be matched at all. What such a match is worth is a separate question, which its Basis
+// answers.
 import ./heights { Cm, Span }
 import ./likeness
 import ./naming { is_same_name, shares_a_name }
 import ./pits { Layer, Name, has_no_facets_or_hoar }
-import ./snow { Class }
 
 // How far a distance may change, in cm and as a share of itself, for `tolerance_cost` points.
 // The cost grows with the square of the change.
@@ -45,7 +48,7 @@ const close_neighbor: Cm = 10
 
 // The forecaster's word, or a match that's already decided, outweighs any number of matches by
 // looks.
-const fixed_points = 1e12
+const certain_points = 1e12
 
 // A match with less evidence than this is shown as doubtful.
 const firm_points = 60.0
@@ -108,7 +111,7 @@ data Candidate {
   to: Span,
   points: F64,
   is_by_top: Bool,
-  is_fixed: Bool,
+  is_pinned: Bool,
   familiar_below: Size? = none,  // The nearest layer under this one that it costs to pass over.
 }
 
@@ -160,38 +163,69 @@ fn Candidate.gain(self, below: Candidate?) -> F64 {
   if passes_over { @evidence(below) - passing_cost } else { @evidence(below) }
 }
 
-// Returns none if the two can't be the same layer.
-fn match_points(
-  target: Sought,
-  layer: Layer,
-  bed: Class?,
+// What a possible match rests on.
+type Basis =
+  | name       // The two have the same name.
+  | outline    // They're pinned, and the outline has matched the layer.
+  | unchanged  // They're pinned only because the layer hasn't changed.
+  | looks
+
+// What one alignment has to go on.
+data Search {
+  known: [Sought],
+  layers: [Layer],
   dug_at: Moment,
+  view: read View,
   names_in_common: Set<Text>,
-  is_by_top: Bool,
-  is_fixed: Bool,
-) -> F64? {
-  claim if is_same_name(target.name, layer.name) { result is not none }
-  claim if result is not none { may_be_matched(target, layer) }
+}
 
-  if is_same_name(target.name, layer.name) { return fixed_points }
-  if naming.keeps_apart(target.name, layer.name, names_in_common) { return none }
-  if target.needs_weak_grains and not layer.has_weak_grains() { return none }
+fn Search.basis(self, pair: Pair, is_pinned: Bool) -> Basis {
+  if is_same_name(@known[pair.sought].name, @layers[pair.found].name) { return :name }
+  if not is_pinned { return :looks }
+  if @view.decided(pair.found) is none { :unchanged } else { :outline }
+}
 
-  elapsed = dug_at - target.seen_at
+fn Search.is_by_top(self, pair: Pair) -> Bool {
+  @view is :outline and likeness.are_slabs(@known[pair.sought].layer, @layers[pair.found])
+}
+
+fn Search.points_by_looks(self, pair: Pair) -> F64? {
+  (target, layer) = (@known[pair.sought], @layers[pair.found])
+  elapsed = @dug_at - target.seen_at
+  bed = @layers.get(pair.found - 1)?.primary?.class
+  if @is_by_top(pair) {
+    return likeness.score_tops(target.layer, layer, elapsed, bed)
+  }
+
   shared_snow = min(target.layer.span.thickness(), layer.span.thickness())
-  points = if is_by_top {
-    likeness.score_tops(target.layer, layer, elapsed, bed)
-  } else {
-    likeness.score(target.layer, layer, elapsed, bed)
-      .map(looks => looks + points_per_cm * F64(shared_snow))
+  (try likeness.score(target.layer, layer, elapsed, bed)) + points_per_cm * F64(shared_snow)
+}
+
+// Returns none if the two can't be the same layer.
+fn Search.match_points(self, pair: Pair, basis: Basis) -> F64? {
+  proved require (basis == :name) == shares_a_name(pair, @known, @layers)
+
+  claim if basis == :name { result is not none }
+  claim if result is not none { is_sound(pair, @known, @layers) }
+
+  (target, layer) = (@known[pair.sought], @layers[pair.found])
+  if basis != :name {
+    if naming.keeps_apart(target.name, layer.name, @names_in_common) { return none }
+    if target.needs_weak_grains and not layer.has_weak_grains() { return none }
   }
 
-  // An unchanged layer keeps its row even where its looks earn nothing.
-  if points is none and is_fixed and likeness.look_the_same(target.layer, layer) {
-    0.0
-  } else {
-    points
+  match basis {
+    :name => certain_points
+    :outline => @pinned_points(pair).map(_ => certain_points)
+    :unchanged => @pinned_points(pair)
+    :looks => @points_by_looks(pair)
   }
+}
+
+// A pinned layer that looks the same keeps its row, even where its looks earn nothing.
+fn Search.pinned_points(self, pair: Pair) -> F64? {
+  if @points_by_looks(pair) is some(points) { return points }
+  if likeness.look_the_same(@known[pair.sought].layer, @layers[pair.found]) { 0.0 } else { none }
 }
 
 fn takes_from_a_neighbor(target: Sought, layer: Layer, known: [Sought]) -> Bool {
@@ -203,11 +237,36 @@ fn takes_from_a_neighbor(target: Sought, layer: Layer, known: [Sought]) -> Bool 
   })
 }
 
+fn Search.candidate(self, pair: Pair, is_pinned: Bool) -> Candidate? {
+  claim if is_pinned and shares_a_name(pair, @known, @layers) { result is not none }
+  claim if result is some(candidate) {
+    candidate.pair == pair and candidate.is_pinned == is_pinned and is_sound(pair, @known, @layers)
+  }
+
+  (target, layer) = (@known[pair.sought], @layers[pair.found])
+  is_open = @view is :outline or likeness.are_slabs(target.layer, layer)
+  if not (is_open or is_pinned) { return none }
+
+  basis = @basis(pair, is_pinned)
+  earned = try @match_points(pair, basis)
+
+  // The outline has already weighed this cost.
+  is_taking = basis != :outline and takes_from_a_neighbor(target, layer, @known)
+  Candidate {
+    pair,
+    from: target.projected,
+    to: layer.span,
+    points: if is_taking { earned - taking_cost } else { earned },
+    is_by_top: @is_by_top(pair),
+    is_pinned,
+  }
+}
+
 // A layer is familiar if it would be a firm match with no other to support it.
 fn with_familiar_layers(candidates: [Candidate], layer_count: Size) -> List<Candidate> {
   claim result.size == candidates.size
   claim every at, marked in result {
-    marked.pair == candidates[at].pair and marked.is_fixed == candidates[at].is_fixed
+    marked.pair == candidates[at].pair and marked.is_pinned == candidates[at].is_pinned
   }
 
   var is_familiar = List.filled(layer_count, false)
@@ -221,19 +280,19 @@ fn with_familiar_layers(candidates: [Candidate], layer_count: Size) -> List<Cand
   })
 }
 
-// The candidates before a fixed one are all below it, and those after it are all above.
+// The candidates before a pinned one are all below it, and those after it are all above.
 spec fn leave_room(candidates: [Candidate]) -> Bool {
   every upper in 0..candidates.size {
     every lower in 0..upper {
-      if candidates[lower].is_fixed or candidates[upper].is_fixed {
+      if candidates[lower].is_pinned or candidates[upper].is_pinned {
         candidates[lower].pair.is_below(candidates[upper].pair)
       }
     }
   }
 }
 
-spec fn crosses_none(pair: Pair, fixed: [Pair]) -> Bool {
-  every limit in fixed {
+spec fn crosses_none(pair: Pair, pinned: [Pair]) -> Bool {
+  every limit in pinned {
     limit == pair or limit.is_below(pair) or pair.is_below(limit)
   }
 }
@@ -243,44 +302,43 @@ fn find_candidates(
   layers: [Layer],
   dug_at: Moment,
   view: View,
-  fixed: [Pair],
+  pinned: [Pair],
 ) -> List<Candidate> {
-  proved require are_ascending(fixed)
+  proved require are_ascending(pinned)
 
   claim every candidate in result { is_sound(candidate.pair, known, layers) }
   claim leave_room(result)
-  claim every pair in fixed {
+  claim every pair in pinned {
     if shares_a_name(pair, known, layers) {
-      any candidate in result { candidate.pair == pair and candidate.is_fixed }
+      any candidate in result { candidate.pair == pair and candidate.is_pinned }
     }
   }
 
   var candidates = List<Candidate>()
-  is_in_outline = view is :outline
-  names_in_common = naming.in_common(known, layers)
-  for sought, target in known {
+  search = Search { known, layers, dug_at, view, names_in_common: naming.in_common(known, layers) }
+  for sought in 0..known.size {
     invariant leave_room(candidates)
 
-    // No pair that's fixed by a name has been passed over.
-    invariant every pair in fixed {
+    // No pair that's pinned by a name has been passed over.
+    invariant every pair in pinned {
       if pair.sought < sought and shares_a_name(pair, known, layers) {
-        any each in candidates { each.pair == pair and each.is_fixed }
+        any each in candidates { each.pair == pair and each.is_pinned }
       }
     }
 
-    below = fixed.last_where(pair => pair.sought <= sought)
-    above = fixed.first_where(pair => pair.sought >= sought)
-    for found, layer in layers {
+    below = pinned.last_where(pair => pair.sought <= sought)
+    above = pinned.first_where(pair => pair.sought >= sought)
+    for found in 0..layers.size {
       invariant every each in candidates {
         (each.pair.sought < sought or (each.pair.sought == sought and each.pair.found < found))
-          and crosses_none(each.pair, fixed)
-          and (not each.is_fixed or fixed.has(each.pair))
+          and crosses_none(each.pair, pinned)
+          and (not each.is_pinned or pinned.has(each.pair))
       }
 
-      invariant every pair in fixed {
+      invariant every pair in pinned {
         if (pair.sought < sought or (pair.sought == sought and pair.found < found))
             and shares_a_name(pair, known, layers) {
-          any each in candidates { each.pair == pair and each.is_fixed }
+          any each in candidates { each.pair == pair and each.is_pinned }
         }
       }
 
@@ -288,36 +346,13 @@ fn find_candidates(
       if below is some(limit) and limit != pair and not limit.is_below(pair) { continue }
       if above is some(limit) and limit != pair and not pair.is_below(limit) { continue }
 
-      is_fixed = below == pair
-      are_slabs = likeness.are_slabs(target.layer, layer)
-      if not (is_in_outline or is_fixed or are_slabs) { continue }
-
-      bed = layers.get(found - 1)?.primary?.class
-      is_by_top = is_in_outline and are_slabs
-      earned =
-        match_points(target, layer, bed, dug_at, names_in_common, is_by_top, is_fixed) else continue
-
-      // An unchanged layer's match is fixed too, but it's only as firm as its evidence.
-      points = if is_fixed and view.decided(found) is not none {
-        fixed_points
-      } else if takes_from_a_neighbor(target, layer, known) {
-        earned - taking_cost
-      } else {
-        earned
+      if search.candidate(pair, is_pinned: below == pair) is some(candidate) {
+        candidates.push(candidate)
       }
-
-      candidates.push(Candidate {
-        pair,
-        from: target.projected,
-        to: layer.span,
-        points,
-        is_by_top,
-        is_fixed,
-      })
     }
   }
 
-  if is_in_outline { with_familiar_layers(candidates, layers.size) } else { candidates }
+  if view is :outline { with_familiar_layers(candidates, layers.size) } else { candidates }
 }
 
 fn best_chains(candidates: [Candidate]) -> List<Chain> {
@@ -330,23 +365,23 @@ fn best_chains(candidates: [Candidate]) -> List<Chain> {
     }
   }
 
-  // No chain passes over a fixed candidate.
+  // No chain passes over a pinned candidate.
   claim every at, chain in result {
-    every skipped in (chain.previous else -1) + 1..at { not candidates[skipped].is_fixed }
+    every skipped in (chain.previous else -1) + 1..at { not candidates[skipped].is_pinned }
   }
 
-  var chains = List<Chain>(), last_fixed: Size? = none
+  var chains = List<Chain>(), last_pinned: Size? = none
   for candidate in candidates {
-    invariant if last_fixed is some(at) { at < chains.size and candidates[at].is_fixed }
-    invariant every later in (last_fixed else -1) + 1..chains.size {
-      not candidates[later].is_fixed
+    invariant if last_pinned is some(at) { at < chains.size and candidates[at].is_pinned }
+    invariant every later in (last_pinned else -1) + 1..chains.size {
+      not candidates[later].is_pinned
     }
 
-    from_ground = if last_fixed is none { candidate.gain(none) } else { -F64.infinity() }
-    var best = Chain { total: from_ground, previous: last_fixed }
+    from_ground = if last_pinned is none { candidate.gain(none) } else { -F64.infinity() }
+    var best = Chain { total: from_ground, previous: last_pinned }
 
     // The longest chains come last, and once one is found most of the others can't beat it.
-    for at in reverse (last_fixed else 0)..chains.size {
+    for at in reverse (last_pinned else 0)..chains.size {
       chain = chains[at]
       if chain.total + candidate.points <= best.total { continue }
       if not candidates[at].pair.is_below(candidate.pair) { continue }
@@ -354,24 +389,24 @@ fn best_chains(candidates: [Candidate]) -> List<Chain> {
       if total > best.total { best = Chain { total, previous: at } }
     }
 
-    if candidate.is_fixed { last_fixed = chains.size }
+    if candidate.is_pinned { last_pinned = chains.size }
     chains.push(best)
   }
 
   chains
 }
 
-// Where the best chain ends, if any is better than matching nothing. It has every fixed candidate.
+// Where the best chain ends, if any is better than matching nothing. It has every pinned candidate.
 fn best_end(candidates: [Candidate], chains: [Chain]) -> Size? {
   require chains.size == candidates.size
 
   claim if result is some(top) { top < candidates.size }
-  claim every later in (result else -1) + 1..candidates.size { not candidates[later].is_fixed }
+  claim every later in (result else -1) + 1..candidates.size { not candidates[later].is_pinned }
 
-  last_fixed = candidates.find_last_where(candidate => candidate.is_fixed)
-  start = last_fixed else 0
+  last_pinned = candidates.find_last_where(candidate => candidate.is_pinned)
+  start = last_pinned else 0
   top = start + (try chains[start..].find_max_by(chain => chain.total))
-  if last_fixed is none and chains[top].total <= 0.0 { none } else { top }
+  if last_pinned is none and chains[top].total <= 0.0 { none } else { top }
 }
 
 fn confidence_in(target: Sought, layer: Layer, has_thin_evidence: Bool) -> Confidence {
@@ -394,26 +429,26 @@ pub spec fn may_be_matched(target: Sought, layer: Layer) -> Bool {
     and not (target.needs_weak_grains and has_no_facets_or_hoar(layer))
 }
 
-// The lists, and the matches, run from the ground up. No match crosses one of the `fixed` pairs.
+// The lists, and the matches, run from the ground up. No match crosses one of the `pinned` pairs.
 pub fn align(
   known: [Sought],
   layers: [Layer],
   dug_at: Moment,
   view: View,
-  fixed: [Pair],
+  pinned: [Pair],
 ) -> List<Match> {
-  proved require are_ascending(fixed)
+  proved require are_ascending(pinned)
 
   claim every i in 1..result.size { result[i - 1].pair.is_below(result[i].pair) }
 
   claim every matched in result { is_sound(matched.pair, known, layers) }
-  claim every pair in fixed {
+  claim every pair in pinned {
     if shares_a_name(pair, known, layers) {
       any matched in result { matched.pair == pair }
     }
   }
 
-  candidates = find_candidates(known, layers, dug_at, view, fixed)
+  candidates = find_candidates(known, layers, dug_at, view, pinned)
   chains = best_chains(candidates)
   var matches = List<Match>(), next = best_end(candidates, chains)
   while next is some(at) {
@@ -422,7 +457,7 @@ pub fn align(
     }
 
     invariant every done in (next else -1) + 1..candidates.size {
-      if candidates[done].is_fixed {
+      if candidates[done].is_pinned {
         any matched in matches { matched.pair == candidates[done].pair }
       }
     }

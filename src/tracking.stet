@@ -305,12 +305,12 @@ fn Site.add(edit self, take pit: Pit, view: View, wanted: [Pair], outlined: Map<
     }
   }
 
-  (order, fixed) = ordering.make_room(@tracks, wanted)
+  (order, pinned) = ordering.make_room(@tracks, wanted)
   @reorder(order)
   spec reordered = @tracks
 
   known = @known()
-  matches = alignment.align(known, pit.layers, pit.dug_at, view, fixed)
+  matches = alignment.align(known, pit.layers, pit.dug_at, view, pinned)
   pairs = matches.map(matched => matched.pair)
   moves = pairs.map(pair => (known[pair.sought].projected, pit.layers[pair.found].span))
   settling = Settling(moves, pit.snow_height)
