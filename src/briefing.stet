@@ -4,10 +4,12 @@ import unicode
 import ./grouping
 import ./heights
 import ./pits { Pit }
+import ./seasons
 import ./sections { Row, Stray }
 import ./short_list { DepthLimit, belongs_in_short_list }
 import ./status
-import ./tracking { Site, layer_in, was_ever_weak }
+import ./tracking { Site, layer_in }
+import ./weakness { was_ever_weak }
 
 const legend = "Heights are in cm above the ground, and depths in cm below the surface.\n"
 
@@ -158,7 +160,7 @@ pub fn season_briefing(season: [Pit], deep: DepthLimit? = none) -> Text {
   require season.size > 0
   proved require every dug in grouping.by_site(season) { grouping.is_one_winter(dug) }
 
-  sites = tracking.track_season(season)
+  sites = seasons.track_season(season)
   var parts: List<Text> = [legend, sites_table(sites)]
   parts += weak_layers(sites, deep)
   if strays_table(sites) is some(strays) { parts.push(strays) }

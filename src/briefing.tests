@@ -8,7 +8,7 @@ test "each site has its own latest pit, its age in whole days, and the tests tha
     dug("BOWL", "2027-01-06 16:30", "27 RG P"),
     dug("Bowl", "2027-01-01", "30 RG P", [("CTN", none)]),
   ]
-  expect sites_table(tracking.track_season(season)) == """
+  expect sites_table(seasons.track_season(season)) == """
     Site    Latest pit        Days old  Snow height  No failure
     Bowl    2027-01-06 16:30         2           27
     glades  2027-01-08 16:30         0           77
@@ -24,7 +24,7 @@ test "unnamed weak layers go by site and from the surface down, and other layers
     dug("Bowl", "2027-01-01", "20 FC 4F, 30 RG P, 1 SH F, 20 DF 4F"),
     dug("Bowl", "2027-01-08", "19 FC 4F, 30 RG P, 25 DF 4F"),
   ]
-  expect weak_layers(tracking.track_season(season)).join("\n") == """
+  expect weak_layers(seasons.track_season(season)).join("\n") == """
     == Unnamed weak layers ==
     Site   Layer  Height     Depth  Change  Grains  Hardness  Tests and notes
     Bowl       3  unlocated                 SH      F         last seen 2027-01-01, expected near 50 cm
@@ -280,7 +280,7 @@ test "a layer at just the limit keeps its row, and each table is lined up by its
     dug("Bowl", "2027-03-01", "20 RG P, 0.5 SH 4F, {crust} MFcr K, 100 RG 1F"),
     dug("Ridge", "2027-03-01", "20 RG P, 30 FC 4F, 100 RG 1F"),
   ]
-  expect weak_layers(tracking.track_season(season), 100).join("\n") == """
+  expect weak_layers(seasons.track_season(season), 100).join("\n") == """
     == Unnamed weak layers ==
     Site   Layer  Height  Depth  Change  Grains  Hardness  Tests and notes
     Ridge      2  20-50     100     new  FC      4F
@@ -390,7 +390,7 @@ test "an unlocated layer keeps its row, however deep it was or is expected" {
 
 test "a deep layer keeps its row if a failure in the latest pit would be lost with it" {
   height: Length = each(66, 65.5)
-  expect weak_layers(tracking.track_season([spring_pit([("CT22", height)])]), 20).join("\n") == """
+  expect weak_layers(seasons.track_season([spring_pit([("CT22", height)])]), 20).join("\n") == """
     == Unnamed weak layers ==
     Site  Layer  Height  Depth  Change  Grains  Hardness  Tests and notes
     Bowl      3  65-66     101     new  SH      4F        CT22 on 2027-03-01
@@ -403,7 +403,7 @@ test "a deep layer keeps its row if a failure in the latest pit would be lost wi
 }
 
 test "a failure between two deep weak layers keeps both rows, and one at the ground keeps one" {
-  sites = tracking.track_season([spring_pit([("CT22", 65), ("CT29", 0)])])
+  sites = seasons.track_season([spring_pit([("CT22", 65), ("CT29", 0)])])
   expect weak_layers(sites, 100) == weak_layers(sites)
 }
 

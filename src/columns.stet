@@ -2,7 +2,8 @@
 import unicode
 import ./heights
 import ./pits { Pit }
-import ./tracking { Sighting, Site, Track, was_ever_weak }
+import ./tracking { Sighting, Site, Track }
+import ./weakness { was_ever_weak }
 
 pub type PitsPerTable = Int where it >= 1
 
@@ -36,7 +37,7 @@ fn row_of(site: Site, index: Size, start: Size, end: Size) -> List<Text> {
   }
 
   track = site.tracks[index]
-  is_weak = site.is_weak(track)
+  is_weak = weakness.is_weak(site, track)
   star = if is_weak { "*" } else { "" }
   ["{star}{index + 1}", track.latest.name?.text else ""] + List.filled_by(
     end - start,
@@ -64,7 +65,7 @@ fn shown_tracks(site: Site, start: Size, end: Size) -> List<Size> {
 
   var shown = List<Size>()
   for index, track in reverse site.tracks {
-    is_weak = site.is_weak(track)
+    is_weak = weakness.is_weak(site, track)
     has_cell = track.sightings[start..end].any(sighting => {
       sighting is :located(_, _) or (is_weak and sighting is :unlocated(_))
     })

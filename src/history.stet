@@ -6,7 +6,8 @@ import ./heights { Span }
 import ./pits { Layer, Name, Pit }
 import ./placing
 import ./stability { TestResult, failed_at_base, failed_in }
-import ./tracking { Site, Track, was_ever_weak }
+import ./tracking { Site, Track }
+import ./weakness { was_ever_weak }
 
 // A column that held says nothing of any one layer, so it's marked as the whole pit's.
 pub fn test_note(tested: TestResult, span: Span) -> Text? {
@@ -156,7 +157,7 @@ fn unlocated_rows(site: Site) -> List<List<Text>> {
   var rows = List<List<Text>>()
   for index, track in reverse site.tracks {
     some(:unlocated(projected)) = track.sightings.last() else continue
-    if not site.is_weak(track) { continue }
+    if not weakness.is_weak(site, track) { continue }
 
     rows.push([
       "*{index + 1}",

@@ -8,6 +8,7 @@ import ./heights { Span }
 import ./likeness
 import ./pits { Layer, Pit }
 import ./tracking { Sighting, Site }
+import ./weakness
 
 // For each pit, `tops` has the position of the highest recorded layer in each of the outline's.
 pub type Outline { joined: Site, tops: List<List<Size>> = [] }
@@ -93,7 +94,7 @@ fn is_binding(matched: Match, site: Site, pit: Pit) -> Bool {
 
   matched.confidence == :firm
     and likeness.has_like_thickness(before, after)
-    and (pit.is_weak(matched.pair.found) or site.is_weak(track))
+    and (pit.is_weak(matched.pair.found) or weakness.is_weak(site, track))
 }
 
 fn slabs_in(pair: Pair, site: Site, pit: Pit) -> Int {

@@ -2,7 +2,6 @@
 // often the tracker follows the buried hoar correctly.
 import random
 import ./heights { Span }
-import ./pits { Pit }
 import ./sketches { short_pit, site_of, track_index, weekly_pits }
 
 type Kind = storm | hoar | crust

@@ -3,7 +3,8 @@ import ./heights { Cm, Length }
 import ./pits { Name, Pit, touches }
 import ./short_list { DepthLimit, belongs_in_short_list, is_short_listed }
 import ./stability { TestResult }
-import ./tracking { Site, was_ever_weak }
+import ./tracking { Site }
+import ./weakness { was_ever_weak }
 
 // The numbers are positions among the sites, and among that site's tracks.
 pub type Row = layer(site: Size, track: Size) | not_named(site: Size)
@@ -36,7 +37,7 @@ fn rows_at(site: Site, at: Size, key: Text?) -> List<Row> {
   prove every index in 0..site.tracks.size {
     if site.tracks[index].latest.name is not none { was_ever_weak(site.tracks[index], site.pits) }
   } by {
-    tracking.a_named_layer_is_weak(site, index)
+    weakness.a_named_layer_is_weak(site, index)
   }
 
   var rows = List<Row>()
@@ -46,7 +47,9 @@ fn rows_at(site: Site, at: Size, key: Text?) -> List<Row> {
         == if other == at and each >= index and is_listed_under(key, site, each) { 1 } else { 0 }
     }
 
-    if track.latest.name?.key == key and site.is_weak(track) { rows.push(:layer(at, index)) }
+    if track.latest.name?.key == key and weakness.is_weak(site, track) {
+      rows.push(:layer(at, index))
+    }
   }
 
   rows

@@ -2,7 +2,8 @@
 import ./pits { touches }
 import ./stability { TestResult }
 import ./status
-import ./tracking { Site, Track, layer_in, was_ever_weak }
+import ./tracking { Site, Track, layer_in }
+import ./weakness { was_ever_weak }
 
 // In cm below the surface.
 pub type DepthLimit = Int where it >= 1
@@ -53,7 +54,7 @@ fn is_touched_in_latest_pit(site: Site, track: Track, tested: TestResult) -> Boo
 fn is_shown_anyway(site: Site, tested: TestResult, limit: DepthLimit) -> Bool {
   site.tracks.any(
     track => is_touched_in_latest_pit(site, track, tested)
-      and site.is_weak(track)
+      and weakness.is_weak(site, track)
       and not is_deep_and_unnamed(site, track, limit)
   )
 }
@@ -67,7 +68,7 @@ pub fn is_short_listed(site: Site, track: Track, deep: DepthLimit?) -> Bool {
 
   limit = deep else return false
   is_deep_and_unnamed(site, track, limit)
-    and site.is_weak(track)
+    and weakness.is_weak(site, track)
     and site.latest_pit().tests
       .filter(tested => is_touched_in_latest_pit(site, track, tested))
       .all(tested => is_shown_anyway(site, tested, limit))

@@ -2,6 +2,7 @@
 import time
 import ./heights { Length, Span }
 import ./pits { Layer, Name, Pit }
+import ./seasons
 import ./snow { Grain, Hardness }
 import ./stability { TestResult }
 import ./tracking { Site }
@@ -64,7 +65,7 @@ pub fn with_gap(pit: Pit, position: Size, count: Size = 1) -> Pit {
 pub fn short_pit(pit: Pit, undug: Size = 1) -> Pit { with_gap(pit, 0, undug) }
 
 // For a season that has only one site.
-pub fn site_of(season: [Pit]) -> Site { tracking.track_season(season)[0] }
+pub fn site_of(season: [Pit]) -> Site { seasons.track_season(season)[0] }
 
 // The index of the track that has the layer at `position` in the pit `at`.
 pub fn track_index(site: Site, at: Size, position: Size) -> Size {

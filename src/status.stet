@@ -3,7 +3,8 @@ import ./heights { Cm }
 import ./history
 import ./pits { Pit, touches }
 import ./stability { TestResult }
-import ./tracking { Sighting, Site, Track, layer_in, position_in, was_ever_weak }
+import ./tracking { Sighting, Site, Track, layer_in, position_in }
+import ./weakness { was_ever_weak }
 
 pub const header: List<Text> = [
   "Site", "Layer", "Height", "Depth", "Change", "Grains", "Hardness", "Tests and notes",

@@ -2,13 +2,11 @@
 part proofs/tracking
 
 import ./alignment { Confidence, Match, Pair, Sought, View }
-import ./grouping
 import ./heights { Cm, Span }
 import ./lineage
 import ./naming { shares_a_name }
 import ./ordering
-import ./outline { Outline }
-import ./pits { Layer, Name, Pit, is_weak_in }
+import ./pits { Layer, Name, Pit }
 import ./settling { Settling }
 import ./steady
 
@@ -49,7 +47,7 @@ pub spec fn layer_in(track: Track, dug: [Pit], pit: Int) -> Layer? {
 }
 
 // The layers that were located, in order of time.
-spec fn layers_on(sightings: [Sighting], dug: [Pit]) -> [Layer] {
+pub spec fn layers_on(sightings: [Sighting], dug: [Pit]) -> [Layer] {
   (some(sighting), some(pit)) = (sightings.last(), dug.last()) else return []
   earlier = layers_on(sightings[..sightings.size - 1], dug[..dug.size - 1])
   if sighting is :located(position, _) and pit.layers.get(position) is some(layer) {
@@ -393,7 +391,7 @@ pub fn Site.rename(edit self, position: Size, name: Name) {
 
 // Each track whose name is in the pit is joined to a layer of that name, unless that clashes with
 // another pair that was joined by name. So no match by looks stands in the way of a name.
-spec fn honors_names(earlier: [Track], pit: Pit, tracks: [Track]) -> Bool {
+pub spec fn honors_names(earlier: [Track], pit: Pit, tracks: [Track]) -> Bool {
   known = earlier.map(track => track.latest)
   every pair: Pair {
     if shares_a_name(pair, known, pit.layers)
@@ -419,69 +417,4 @@ pub fn Site.add_as_recorded(edit self, take pit: Pit, decided: [Match], outlined
   named = namesakes.sorted_by(pair => (not staying.has(pair), not pairs.has(pair)))
   view: View = :recorded(Map.of(decided, matched => (matched.pair.found, matched.confidence)))
   @add(pit, view, named + (staying + pairs), outlined)
-}
-
-// A layer that was weak in any pit counts as weak all season.
-pub spec fn was_ever_weak(track: Track, dug: [Pit]) -> Bool {
-  any at, pit in dug {
-    layer_in(track, dug, at) is some(layer) and is_weak_in(pit, layer)
-  }
-}
-
-pub fn Site.is_weak(self, track: Track) -> Bool {
-  claim result == was_ever_weak(track, @pits)
-
-  for at, sighting in track.sightings {
-    if sighting is :located(position, _) and @pits[at].is_weak(position) { return true }
-  }
-
-  false
-}
-
-pub proof fn a_named_layer_is_weak(site: Site, index: Size) {
-  require index < site.tracks.size
-
-  claim if site.tracks[index].latest.name is not none {
-    was_ever_weak(site.tracks[index], site.pits)
-  }
-
-  each_layer_was_located(site.tracks[index].sightings, site.pits)
-}
-
-fn track_site(dug: [Pit]) -> Site {
-  proved require grouping.is_one_winter(dug)
-
-  claim result.pits == dug
-
-  var in_outline = Outline(), site = Site()
-  for pit in dug {
-    in_outline.add(pit, site)
-    spec before = site.tracks
-    site.add_as_recorded(pit, in_outline.matches(site, pit), in_outline.projections(site))
-
-    // This is rule 8 in NOTES.md, for each pit of a season.
-    prove honors_names(before, pit, site.tracks)
-  }
-
-  site
-}
-
-// Every pit is at one site, once, in order of time. The sites are in order of name.
-pub fn track_season(season: [Pit]) -> List<Site> {
-  proved require every dug in grouping.by_site(season) { grouping.is_one_winter(dug) }
-
-  claim is_permutation(result.flat_map(site => site.pits), season)
-  claim every site in result { grouping.is_one_site_in_order(site.pits) }
-  claim every i in 1..result.size { result[i - 1].pits[0].site.key < result[i].pits[0].site.key }
-
-  grouped = grouping.by_site(season)
-  var sites = List<Site>()
-  for at, dug in grouped {
-    invariant sites.size == at and every i in 0..at { sites[i].pits == grouped[i] }
-    invariant sites.flat_map(site => site.pits) == grouped[..at].flat_map(each => each)
-
-    sites.push(track_site(dug))
-  }
-
-  sites
 }

@@ -1,4 +1,5 @@
 import ./pits { Layer, Name }
+import ./seasons { track_season }
 import ./sketches {
   Drawn, DrawnPit, Thickness, short_pit, site_of, sketch_of, track_index, weekly_pits,
 }

@@ -45,16 +45,6 @@ proof fn reordering_keeps_a_pit(
   }
 }
 
-proof fn each_layer_was_located(sightings: [Sighting], dug: [Pit]) {
-  require sightings.size == dug.size
-
-  claim every layer in layers_on(sightings, dug) {
-    any at, pit in dug {
-      sightings[at] is :located(position, _) and pit.layers.get(position) == layer
-    }
-  }
-}
-
 spec fn layer_at(sighting: Sighting, pit: Pit) -> Layer? {
   if sighting is :located(position, _) { pit.layers.get(position) } else { none }
 }
