@@ -67,7 +67,9 @@ pub fn Outline.add(edit self, pit: Pit, site: Site) {
     outline.join(unnamed)
     rows.add_as_recorded(unnamed, outline.matches(site, unnamed), outline.projections(site))
 
-    free = hidden.filter(position => rows.tracks[rows.track_of(position)].latest.name is none)
+    free = hidden.filter(
+      position => rows.tracks[tracking.track_of(rows.tracks, position)].latest.name is none
+    )
     if free == hidden {
       for at, top in outline.tops[site.pits.size] {
         if pit.layers[top].name is some(name) and hidden.has(top) {

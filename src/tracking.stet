@@ -6,9 +6,9 @@ import ./heights { Cm, Span }
 import ./lineage
 import ./naming { shares_a_name }
 import ./ordering
+import ./pinning
 import ./pits { Layer, Name, Pit }
 import ./settling { Settling }
-import ./steady
 
 // What one pit says of a layer. There's deliberately no case for a layer that has gone.
 //
@@ -279,7 +279,7 @@ fn Site.reorder(edit self, order: [Size]) {
   @tracks = reordered
 }
 
-fn Site.known(self) -> List<Sought> { @tracks.map(track => track.latest) }
+pub fn known_from(tracks: [Track]) -> List<Sought> { tracks.map(track => track.latest) }
 
 // One of `tracks` continues the pair's track among the `earlier` ones, with the pair's layer.
 spec fn is_joined(pair: Pair, earlier: [Track], tracks: [Track]) -> Bool {
@@ -307,7 +307,7 @@ fn Site.add(edit self, take pit: Pit, view: View, wanted: [Pair], outlined: Map<
   @reorder(order)
   spec reordered = @tracks
 
-  known = @known()
+  known = known_from(@tracks)
   matches = alignment.align(known, pit.layers, pit.dug_at, view, pinned)
   pairs = matches.map(matched => matched.pair)
   moves = pairs.map(pair => (known[pair.sought].projected, pit.layers[pair.found].span))
@@ -325,45 +325,21 @@ fn Site.add(edit self, take pit: Pit, view: View, wanted: [Pair], outlined: Map<
   @pits.push(pit)
 }
 
-// The matches that keep the pit's unchanged layers on their tracks, unless a name says otherwise.
-fn Site.staying(self, pit: Pit) -> List<Pair> {
-  previous = @pits.last() else return []
-  known = @known()
-  in_common = naming.in_common(known, pit.layers)
-  steady.unchanged(previous.layers, pit.layers)
-    .map(same => Pair { sought: @track_of(same.before), found: same.after })
-    .filter(
-      pair => not naming.keeps_apart(
-        known[pair.sought].name,
-        pit.layers[pair.found].name,
-        in_common,
-      )
-    )
-}
-
 // The index of the track that has one of the latest pit's layers.
-pub fn Site.track_of(self, position: Size) -> Size {
-  @tracks.find_where(track => track.sightings.last() is some(:located(at, _)) and at == position)
+pub fn track_of(tracks: [Track], position: Size) -> Size {
+  tracks.find_where(track => track.sightings.last() is some(:located(at, _)) and at == position)
     else panic("every layer is on a track")
 }
 
-// If names cross, the ones that suit the rest of the pit are joined.
 pub fn Site.add_in_outline(edit self, take pit: Pit) {
-  known = @known()
-  var named = naming.namesakes(known, pit.layers)
-  staying = @staying(pit)
-  if not every i in 1..named.size { named[i - 1].is_below(named[i]) } {
-    best = alignment.align(known, pit.layers, pit.dug_at, :outline, []).map(matched => matched.pair)
-    named.sort_by(pair => (not staying.has(pair), not best.has(pair)))
-  }
-
-  @add(pit, :outline, named + staying, Map())
+  wanted = pinning.wanted_matches(@tracks, pit, pinning.best_if_names_cross(@tracks, pit))
+  @add(pit, :outline, wanted, Map())
 }
 
 // Gives this name to a layer of the latest pit, and to all the others on its track. It's only for
 // the outline, whose names are partly guesses.
 pub fn Site.rename(edit self, position: Size, name: Name) {
-  index = @track_of(position)
+  index = track_of(@tracks, position)
   spec before = @pits
   spec tracks = @tracks
   for at, sighting in @tracks[index].sightings {
@@ -412,9 +388,6 @@ pub fn Site.add_as_recorded(edit self, take pit: Pit, decided: [Match], outlined
   claim honors_names(old @tracks, old pit, @tracks)
 
   pairs = decided.map(matched => matched.pair)
-  namesakes = naming.namesakes(@known(), pit.layers)
-  staying = @staying(pit)
-  named = namesakes.sorted_by(pair => (not staying.has(pair), not pairs.has(pair)))
   view: View = :recorded(Map.of(decided, matched => (matched.pair.found, matched.confidence)))
-  @add(pit, view, named + (staying + pairs), outlined)
+  @add(pit, view, pinning.wanted_matches(@tracks, pit, pairs) + pairs, outlined)
 }
