@@ -76,10 +76,6 @@ pub fn Sought.found_again(self, layer: Layer, seen_at: Moment) -> Sought {
   }
 }
 
-pub fn Sought.renamed(self, name: Name) -> Sought {
-  Sought { ..self, layer: Layer { ..@layer, name }, name }
-}
-
 // A track's index, and the position of a layer in the new pit.
 pub data Pair { sought: Size, found: Size }
 

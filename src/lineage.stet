@@ -1,6 +1,6 @@
 // What has to be true of the layers that share a row. `seen` has them in order of time.
 import ./alignment { Sought, may_be_matched }
-import ./pits { Layer, Name, has_no_facets_or_hoar, is_made_of_facets_or_hoar }
+import ./pits { Layer, has_no_facets_or_hoar, is_made_of_facets_or_hoar }
 
 // One of the first `end` was facets or hoar, and all of them since have had some.
 spec fn is_still_weak(seen: [Layer], end: Int) -> Bool {
@@ -32,14 +32,4 @@ pub proof fn joins_a_row(sought: Sought, seen: [Layer], layer: Layer, seen_at: M
 
   claim sums_up(sought.found_again(layer, seen_at), seen + [layer])
   claim is_never_passed_off(seen + [layer])
-}
-
-pub spec fn are_renamed(seen: [Layer], renamed: [Layer], name: Name) -> Bool {
-  renamed.size == seen.size and every at, layer in seen { renamed[at] == Layer { ..layer, name } }
-}
-
-pub proof fn renames_a_row(sought: Sought, seen: [Layer], renamed: [Layer], name: Name) {
-  require sums_up(sought, seen) and are_renamed(seen, renamed, name)
-
-  claim sums_up(sought.renamed(name), renamed) and is_never_passed_off(renamed)
 }

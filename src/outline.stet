@@ -6,14 +6,18 @@
 import ./alignment { Match, Pair }
 import ./heights { Span }
 import ./likeness
+import ./pinning
 import ./pits { Layer, Pit }
-import ./tracking { Sighting, Site }
+import ./tracking { Decisions, Sighting, Site, Track, are_in_order, holds_layers }
 import ./weakness
 
-// For each pit, `tops` has the position of the highest recorded layer in each of the outline's.
-pub type Outline { joined: Site, tops: List<List<Size>> = [] }
+// For each pit, `tops` has the position of the highest recorded layer in each of the outline's. The
+// tracks are never printed, and their names are partly guesses.
+pub type Outline { tracks: List<Track> = [], tops: List<List<Size>> = [] }
+  claim are_in_order(@tracks, @tops.size)
+  claim every pit in 0..@tops.size { holds_layers(@tracks, pit, @tops[pit].size) }
 
-pub fn Outline.new() -> Outline { Outline { joined: Site() } }
+pub fn Outline.new() -> Outline { Outline {} }
 
 // A slab that the forecaster singled out stays a layer of its own.
 fn is_plain_slab(layer: Layer) -> Bool {
@@ -27,7 +31,10 @@ fn are_one_slab(lower: Layer, upper: Layer) -> Bool {
     and likeness.look_the_same(lower, upper)
 }
 
-fn Outline.join(edit self, pit: Pit) {
+// Returns the pit with its like slabs joined, and the position of each layer's highest part.
+fn with_slabs_joined(pit: Pit) -> (Pit, List<Size>) {
+  claim result.0.layers.size == result.1.size
+
   var layers = List<Layer>(), tops = List<Size>(), start: Size = 0
   for position, layer in pit.layers {
     if pit.layers.get(position + 1) is some(next) and are_one_slab(layer, next) { continue }
@@ -38,8 +45,18 @@ fn Outline.join(edit self, pit: Pit) {
     start = position + 1
   }
 
-  @joined.add_in_outline(Pit { ..pit, layers })
-  @tops.push(tops)
+  (Pit { ..pit, layers }, tops)
+}
+
+// Matches one more pit, with all of its names in force.
+fn Outline.extended(self, pit: Pit) -> Outline {
+  (joined, tops) = with_slabs_joined(pit)
+  likely = pinning.best_if_names_cross(@tracks, joined)
+  wanted = pinning.wanted_matches(@tracks, joined, likely)
+  Outline {
+    tracks: tracking.with_pit(@tracks, @tops.size, joined, :outline, wanted, Map()),
+    tops: (copy @tops) + [tops],
+  }
 }
 
 // The positions of the layers, other than slabs, whose names no track has yet.
@@ -54,37 +71,45 @@ fn newly_named(pit: Pit, site: Site) -> List<Size> {
   positions
 }
 
-// `site` has the earlier pits, as they were recorded.
+fn without_names(pit: Pit, positions: [Size]) -> Pit {
+  var unnamed = copy pit
+  for position in positions { unnamed.layers[position].name = none }
+  unnamed
+}
+
+// Puts the names that the latest pit has at `positions` on those layers' tracks, in place of any
+// that the outline had guessed.
+fn Outline.give_names(edit self, pit: Pit, positions: [Size]) {
+  for at, top in @tops[@tops.size - 1] {
+    if not positions.has(top) { continue }
+    index = tracking.track_of(@tracks, at)
+    @tracks[index].latest.name = pit.layers[top].name
+  }
+}
+
+// Returns the outline with one more pit. `site` has the earlier pits, as they were recorded.
 //
-// A layer with a new name is matched as if it had none, and the name then replaces any that the
-// outline had guessed for it. But if that would put it on a row of `site` with another name, the
-// pit is matched again with the new name in force.
-pub fn Outline.add(edit self, pit: Pit, site: Site) {
+// A layer with a new name is matched as if it had none, so that it keeps its history. But if that
+// would put it on a row of `site` with another name, its name is put back for another try.
+pub fn Outline.with_pit(self, pit: Pit, site: Site) -> Outline {
   var hidden = newly_named(pit, site)
   while not hidden.is_empty() {
-    var unnamed = copy pit, outline = copy self, rows = copy site
-    for position in hidden { unnamed.layers[position].name = none }
-    outline.join(unnamed)
-    rows.add_as_recorded(unnamed, outline.matches(site, unnamed), outline.projections(site))
+    // Each try that fails puts back at least one name, and none is ever hidden again.
+    decreases hidden.size
 
-    free = hidden.filter(
-      position => rows.tracks[tracking.track_of(rows.tracks, position)].latest.name is none
-    )
-    if free == hidden {
-      for at, top in outline.tops[site.pits.size] {
-        if pit.layers[top].name is some(name) and hidden.has(top) {
-          outline.joined.rename(at, name)
-        }
-      }
-
-      self = outline
-      return
+    unnamed = without_names(pit, hidden)
+    var tried = @extended(unnamed)
+    rows = site.tracks_with(unnamed, tried.decisions(site, unnamed))
+    free = hidden.filter(position => rows[tracking.track_of(rows, position)].latest.name is none)
+    if free.size == hidden.size {
+      tried.give_names(pit, hidden)
+      return tried
     }
 
     hidden = free
   }
 
-  @join(pit)
+  @extended(pit)
 }
 
 // Two slabs that are matched in outline only share a top. That's taken for their match if either is
@@ -111,7 +136,7 @@ fn Outline.latest_sightings(self, site: Site) -> List<(Size, Sighting)> {
 
   now = site.pits.size
   last_seen = site.tracks.map(track => track.last_seen_before(now))
-  @joined.tracks.filter_map(track => {
+  @tracks.filter_map(track => {
     (then, earlier) = try track.last_seen_before(now)
 
     // A slab may have been followed further as it was recorded than it could be in outline.
@@ -119,29 +144,27 @@ fn Outline.latest_sightings(self, site: Site) -> List<(Size, Sighting)> {
   })
 }
 
-// The matches that the outline has decided for its latest pit. Those with slabs come last, so that
-// a guess at part of one can't stand in the way of hoar.
-pub fn Outline.matches(self, site: Site, pit: Pit) -> List<Match> {
+// What the outline has decided for its latest pit.
+pub fn Outline.decisions(self, site: Site, pit: Pit) -> Decisions {
   tops = @tops[site.pits.size]
-  var matches = List<Match>()
+  var matches = List<Match>(), projections = Map<Size, Span>()
   for (sought, sighting) in @latest_sightings(site) {
-    :located(position, confidence) = sighting else continue
-    matches.push(Match { pair: Pair { sought, found: tops[position] }, confidence })
+    match sighting {
+      :located(position, confidence) => {
+        matched = Match { pair: Pair { sought, found: tops[position] }, confidence }
+        if is_binding(matched, site, pit) { matches.push(matched) }
+      }
+      :unlocated(projected) => {
+        // The outline may have a slab as part of a thicker one, so it can't project it.
+        if not likeness.is_slab(site.tracks[sought].latest.layer) {
+          projections[sought] = projected
+        }
+      }
+      :not_yet_seen => panic("an earlier pit located this track")
+    }
   }
 
-  matches
-    .filter(matched => is_binding(matched, site, pit))
-    .sorted_by(matched => slabs_in(matched.pair, site, pit))
-}
-
-// The outline's projections for the layers that it left unlocated, by their tracks' indexes.
-// Slabs are left out, since it may have one as part of a thicker slab.
-pub fn Outline.projections(self, site: Site) -> Map<Size, Span> {
-  var projections = Map<Size, Span>()
-  for (index, sighting) in @latest_sightings(site) {
-    :unlocated(projected) = sighting else continue
-    if not likeness.is_slab(site.tracks[index].latest.layer) { projections[index] = projected }
-  }
-
-  projections
+  // Matches with slabs come last, so that a guess at part of one can't stand in the way of hoar.
+  matches.sort_by(matched => slabs_in(matched.pair, site, pit))
+  Decisions { matches, projections }
 }

@@ -1,8 +1,8 @@
 // Lists the matches that are wanted before any search by looks. Where two of them clash, the one
 // that's listed first is pinned.
-import ./alignment { Pair }
-import ./naming
-import ./pits { Pit }
+import ./alignment { Pair, Sought }
+import ./naming { shares_a_name }
+import ./pits { Layer, Pit }
 import ./steady
 import ./tracking { Track, known_from }
 
@@ -18,9 +18,22 @@ fn unchanged_matches(tracks: [Track], pit: Pit) -> List<Pair> {
     .map(same => Pair { sought: indexes[same.before], found: same.after })
 }
 
+// Each pair that shares a name is listed before any pair that doesn't.
+pub spec fn puts_names_first(wanted: [Pair], known: [Sought], layers: [Layer]) -> Bool {
+  every pair: Pair {
+    if shares_a_name(pair, known, layers) and naming.is_first_of_its_name(layers, pair.found) {
+      any at, listed in wanted {
+        listed == pair and every each in wanted[..=at] { shares_a_name(each, known, layers) }
+      }
+    }
+  }
+}
+
 // Repeated names come first, and then the unchanged layers that no name forbids. In case names
 // cross, those of unchanged layers lead, and then those among the `likely` matches.
 pub fn wanted_matches(tracks: [Track], pit: Pit, likely: [Pair]) -> List<Pair> {
+  claim puts_names_first(result, tracks.map(track => track.latest), pit.layers)
+
   known = known_from(tracks)
   in_common = naming.in_common(known, pit.layers)
   staying = unchanged_matches(tracks, pit).filter(

@@ -12,9 +12,9 @@ fn track_site(dug: [Pit]) -> Site {
 
   var in_outline = Outline(), site = Site()
   for pit in dug {
-    in_outline.add(pit, site)
+    in_outline = in_outline.with_pit(pit, site)
     spec before = site.tracks
-    site.add_as_recorded(pit, in_outline.matches(site, pit), in_outline.projections(site))
+    site.add(pit, in_outline.decisions(site, pit))
 
     // This is rule 8 in NOTES.md, for each pit of a season.
     prove honors_names(before, pit, site.tracks)

@@ -7,7 +7,7 @@ import ./lineage
 import ./naming { shares_a_name }
 import ./ordering
 import ./pinning
-import ./pits { Layer, Name, Pit }
+import ./pits { Layer, Pit }
 import ./settling { Settling }
 
 // What one pit says of a layer. There's deliberately no case for a layer that has gone.
@@ -25,10 +25,7 @@ pub data Track { sightings: List<Sighting>, latest: Sought }
 
 // The pits are in the order they were added, and the tracks run from the ground up.
 pub type Site { pub readonly pits: List<Pit> = [], pub readonly tracks: List<Track> = [] }
-  claim every track in @tracks {
-    track.sightings.size == @pits.size and is_never_dropped(track)
-  }
-  claim every pit in 0..@pits.size { never_cross(@tracks, pit) }
+  claim are_in_order(@tracks, @pits.size)
   claim every pit in 0..@pits.size { holds_layers(@tracks, pit, @pits[pit].layers.size) }
   claim every track in @tracks { is_one_layer(track, @pits) }
 
@@ -75,7 +72,7 @@ spec fn never_cross(tracks: [Track], pit: Int) -> Bool {
 }
 
 // The tracks hold each of a pit's first `count` layers, and no others.
-spec fn holds_layers(tracks: [Track], pit: Int, count: Int) -> Bool {
+pub spec fn holds_layers(tracks: [Track], pit: Int, count: Int) -> Bool {
   (every position in 0..count {
     any track in tracks { position_in(track, pit) == position }
   })
@@ -91,6 +88,13 @@ spec fn is_never_dropped(track: Track) -> Bool {
       if track.sightings[later] is :not_yet_seen { track.sightings[earlier] is :not_yet_seen }
     }
   }
+}
+
+// Each track has a sighting for each pit, none is dropped, and no two cross.
+pub spec fn are_in_order(tracks: [Track], pit_count: Int) -> Bool {
+  (every track in tracks {
+    track.sightings.size == pit_count and is_never_dropped(track)
+  }) and every pit in 0..pit_count { never_cross(tracks, pit) }
 }
 
 pub fn Site.new() -> Site { Site {} }
@@ -128,50 +132,64 @@ spec fn continues(track: Track, earlier: Track) -> Bool {
     and every at, sighting in earlier.sightings { track.sightings[at] == sighting }
 }
 
-fn Site.new_track(self, pit: Pit, position: Size) -> Track {
+// What's looked for next, once `pit` has added its sighting to the track `earlier`.
+spec fn carries_on(track: Track, earlier: Track, pit: Pit) -> Bool {
+  continues(track, earlier) and match track.sightings.last() {
+    some(:located(position, _)) => pit.layers.get(position) is some(layer)
+      and alignment.may_be_matched(earlier.latest, layer)
+      and track.latest == earlier.latest.found_again(layer, pit.dug_at)
+    else => track.latest.layer == earlier.latest.layer
+      and track.latest.name == earlier.latest.name
+      and track.latest.needs_weak_grains == earlier.latest.needs_weak_grains
+  }
+}
+
+spec fn starts_in(track: Track, pit: Pit) -> Bool {
+  is_new(track)
+    and track.sightings.last() is some(:located(position, _))
+    and pit.layers.get(position) is some(layer)
+    and track.latest == Sought(layer, pit.dug_at)
+}
+
+// The track is one of the `earlier` ones after this pit, or else is one of the pit's new layers.
+pub spec fn comes_from(track: Track, earlier: [Track], pit: Pit) -> Bool {
+  starts_in(track, pit) or any each in earlier { carries_on(track, each, pit) }
+}
+
+fn new_track(pit_count: Size, pit: Pit, position: Size) -> Track {
   require position < pit.layers.size
 
-  claim result.sightings.size == @pits.size + 1 and is_new(result)
-  claim result.sightings[@pits.size] == :located(position, :firm)
-  claim is_one_layer(result, @pits + [pit])
+  claim result.sightings.size == pit_count + 1 and starts_in(result, pit)
+  claim result.sightings[pit_count] == :located(position, :firm)
 
-  proof nothing_is_on(List.filled(@pits.size, Sighting.not_yet_seen), @pits)
   Track {
-    sightings: List.filled(@pits.size, Sighting.not_yet_seen) + [:located(position, :firm)],
+    sightings: List.filled(pit_count, Sighting.not_yet_seen) + [:located(position, :firm)],
     latest: Sought(pit.layers[position], pit.dug_at),
   }
 }
 
-fn Site.located_track(self, pit: Pit, matched: Match) -> Track {
-  proved require alignment.is_sound(matched.pair, @tracks.map(track => track.latest), pit.layers)
+fn Track.located(self, pit: Pit, position: Size, confidence: Confidence) -> Track {
+  proved require position < pit.layers.size
+    and alignment.may_be_matched(@latest, pit.layers[position])
 
-  claim continues(result, @tracks[matched.pair.sought])
-  claim result.sightings[@pits.size] == :located(matched.pair.found, matched.confidence)
-  claim result.latest.seen_at == pit.dug_at
-    and result.latest.projected == pit.layers[matched.pair.found].span
-  claim is_one_layer(result, @pits + [pit])
+  claim carries_on(result, self, pit)
+  claim result.sightings[@sightings.size] == :located(position, confidence)
+  claim result.latest.seen_at == pit.dug_at and result.latest.projected == pit.layers[position].span
 
-  (track, layer) = (@tracks[matched.pair.sought], pit.layers[matched.pair.found])
-  proof lineage.joins_a_row(track.latest, layers_on(track.sightings, @pits), layer, pit.dug_at)
   Track {
-    sightings: track.sightings + [:located(matched.pair.found, matched.confidence)],
-    latest: track.latest.found_again(layer, pit.dug_at),
+    sightings: @sightings + [:located(position, confidence)],
+    latest: @latest.found_again(pit.layers[position], pit.dug_at),
   }
 }
 
-fn Site.unlocated_track(self, pit: Pit, index: Size, projected: Span) -> Track {
-  require index < @tracks.size
+fn Track.unlocated(self, pit: Pit, projected: Span) -> Track {
+  claim carries_on(result, self, pit) and result.sightings[@sightings.size] == :unlocated(projected)
+  claim result.latest.seen_at == @latest.seen_at and result.latest.projected == projected
 
-  claim continues(result, @tracks[index]) and result.sightings[@pits.size] == :unlocated(projected)
-  claim result.latest.seen_at == @tracks[index].latest.seen_at
-    and result.latest.projected == projected
-  claim is_one_layer(result, @pits + [pit])
-
-  track = @tracks[index]
-  may_have_melted = track.latest.may_have_melted or pit.is_above_snow(projected)
+  may_have_melted = @latest.may_have_melted or pit.is_above_snow(projected)
   Track {
-    sightings: track.sightings + [:unlocated(projected)],
-    latest: Sought { ..track.latest, projected, may_have_melted },
+    sightings: @sightings + [:unlocated(projected)],
+    latest: Sought { ..@latest, projected, may_have_melted },
   }
 }
 
@@ -187,7 +205,7 @@ pub fn Track.last_seen_before(self, end: Size) -> (Size, Size)? {
 fn is_centered_lower(a: Span, b: Span) -> Bool { a.bottom + a.top <= b.bottom + b.top }
 
 // For an earlier pit, `merged` has the same layers as the first `count` tracks.
-spec fn carries_over(merged: [Track], tracks: [Track], count: Int, pit: Int) -> Bool {
+pub spec fn carries_over(merged: [Track], tracks: [Track], count: Int, pit: Int) -> Bool {
   (every at in 0..count {
     any track in merged { position_in(track, pit) == position_in(tracks[at], pit) }
   })
@@ -211,48 +229,51 @@ spec fn joins_as_matched(track: Track, earlier: [Track], matches: [Match]) -> Bo
 
 // Merges a pit's layers into the tracks. Between two matches, the tracks that weren't found and the
 // layers that are new go in order of height. `projections` has one for each track.
-fn Site.merged_tracks(self, added: Pit, matches: [Match], projections: [Span]) -> List<Track> {
+fn merged_tracks(
+  tracks: [Track],
+  pit_count: Size,
+  added: Pit,
+  matches: [Match],
+  projections: [Span],
+) -> List<Track> {
+  proved require are_in_order(tracks, pit_count)
   proved require every i in 1..matches.size { matches[i - 1].pair.is_below(matches[i].pair) }
   proved require every each in matches {
-    alignment.is_sound(each.pair, @tracks.map(track => track.latest), added.layers)
+    alignment.is_sound(each.pair, tracks.map(track => track.latest), added.layers)
   }
 
-  claim every track in result {
-    track.sightings.size == @pits.size + 1 and is_never_dropped(track)
-  }
-
-  claim every pit in 0..=@pits.size { never_cross(result, pit) }
-  claim every pit in 0..@pits.size { holds_layers(result, pit, @pits[pit].layers.size) }
-  claim holds_layers(result, @pits.size, added.layers.size)
-  claim every track in result { is_one_layer(track, @pits + [added]) }
-  claim every track in result { joins_as_matched(track, @tracks, matches) }
+  claim are_in_order(result, pit_count + 1)
+  claim every pit in 0..pit_count { carries_over(result, tracks, tracks.size, pit) }
+  claim holds_layers(result, pit_count, added.layers.size)
+  claim every track in result { comes_from(track, tracks, added) }
+  claim every track in result { joins_as_matched(track, tracks, matches) }
 
   var merged = List<Track>(), sought: Size = 0, found: Size = 0, matched: Size = 0
-  while sought < @tracks.size or found < added.layers.size {
-    invariant sought <= @tracks.size and found <= added.layers.size and matched <= matches.size
+  while sought < tracks.size or found < added.layers.size {
+    invariant sought <= tracks.size and found <= added.layers.size and matched <= matches.size
 
-    invariant holds_layers(merged, @pits.size, found)
-    invariant every pit in 0..@pits.size { carries_over(merged, @tracks, sought, pit) }
-    invariant every track in merged { is_one_layer(track, @pits + [added]) }
-    invariant every track in merged { joins_as_matched(track, @tracks, matches) }
+    invariant holds_layers(merged, pit_count, found)
+    invariant every pit in 0..pit_count { carries_over(merged, tracks, sought, pit) }
+    invariant every track in merged { comes_from(track, tracks, added) }
+    invariant every track in merged { joins_as_matched(track, tracks, matches) }
     invariant every at, each in matches {
       (at < matched) == (each.pair.found < found) and (at < matched) == (each.pair.sought < sought)
     }
 
-    next = matches.get(matched)?.pair else Pair { sought: @tracks.size, found: added.layers.size }
+    next = matches.get(matched)?.pair else Pair { sought: tracks.size, found: added.layers.size }
     if sought < next.sought {
       projected = projections[sought]
       if found == next.found or is_centered_lower(projected, added.layers[found].span) {
-        merged.push(@unlocated_track(added, sought, projected))
+        merged.push(tracks[sought].unlocated(added, projected))
         sought += 1
         continue
       }
     }
 
     if found < next.found {
-      merged.push(@new_track(added, found))
+      merged.push(new_track(pit_count, added, found))
     } else {
-      merged.push(@located_track(added, matches[matched]))
+      merged.push(tracks[sought].located(added, found, matches[matched].confidence))
       sought += 1
       matched += 1
     }
@@ -263,20 +284,21 @@ fn Site.merged_tracks(self, added: Pit, matches: [Match], projections: [Span]) -
   merged
 }
 
-fn Site.reorder(edit self, order: [Size]) {
-  proved require ordering.is_allowed(order, @tracks)
+fn in_new_order(tracks: [Track], pit_count: Size, order: [Size]) -> List<Track> {
+  proved require are_in_order(tracks, pit_count) and ordering.is_allowed(order, tracks)
 
-  claim @pits == old @pits and @tracks.size == order.size
-  claim every at, index in order { identical(@tracks[at], (old @tracks)[index]) }
+  claim result.size == order.size and are_in_order(result, pit_count)
+  claim every at, index in order { identical(result[at], tracks[index]) }
+  claim every pit in 0..pit_count { carries_over(result, tracks, tracks.size, pit) }
 
-  reordered = order.map(index => @tracks[index])
-  prove every pit in 0..@pits.size {
-    never_cross(reordered, pit) and holds_layers(reordered, pit, @pits[pit].layers.size)
+  reordered = order.map(index => tracks[index])
+  prove every pit in 0..pit_count {
+    never_cross(reordered, pit) and carries_over(reordered, tracks, tracks.size, pit)
   } by {
-    reordering_keeps_a_pit(@tracks, order, reordered, pit, @pits[pit].layers.size)
+    reordering_keeps_a_pit(tracks, order, reordered, pit)
   }
 
-  @tracks = reordered
+  reordered
 }
 
 pub fn known_from(tracks: [Track]) -> List<Sought> { tracks.map(track => track.latest) }
@@ -285,83 +307,6 @@ pub fn known_from(tracks: [Track]) -> List<Sought> { tracks.map(track => track.l
 spec fn is_joined(pair: Pair, earlier: [Track], tracks: [Track]) -> Bool {
   earlier.get(pair.sought) is some(sought) and any track in tracks {
     continues(track, sought) and position_in(track, sought.sightings.size) == pair.found
-  }
-}
-
-// The pit is aligned with every track, and not just the previous pit's, so that an unlocated layer
-// can be found again. Where the `wanted` matches clash, the earlier one is made. `outlined` has the
-// outline's projections for some tracks, by their indexes.
-fn Site.add(edit self, take pit: Pit, view: View, wanted: [Pair], outlined: Map<Size, Span>) {
-  spec before = old @tracks
-  spec sought = before.map(track => track.latest)
-  claim @pits == old @pits + [old pit]
-  claim every at, pair in wanted {
-    if every each in wanted[..=at] { shares_a_name(each, sought, (old pit).layers) } {
-      is_joined(pair, before, @tracks) or any earlier in wanted[..at] {
-        is_joined(earlier, before, @tracks) and ordering.clash(earlier, pair, before)
-      }
-    }
-  }
-
-  (order, pinned) = ordering.make_room(@tracks, wanted)
-  @reorder(order)
-  spec reordered = @tracks
-
-  known = known_from(@tracks)
-  matches = alignment.align(known, pit.layers, pit.dug_at, view, pinned)
-  pairs = matches.map(matched => matched.pair)
-  moves = pairs.map(pair => (known[pair.sought].projected, pit.layers[pair.found].span))
-  settling = Settling(moves, pit.snow_height)
-  projections = List.filled_by(
-    known.size,
-    at => outlined.get(order[at]) else settling.span(known[at].projected),
-  )
-  merged = @merged_tracks(pit, matches, projections)
-  prove every each in matches { is_joined(each.pair, reordered, merged) } by {
-    match_is_joined(reordered, matches, merged, @pits.size, each)
-  }
-
-  @tracks = merged
-  @pits.push(pit)
-}
-
-// The index of the track that has one of the latest pit's layers.
-pub fn track_of(tracks: [Track], position: Size) -> Size {
-  tracks.find_where(track => track.sightings.last() is some(:located(at, _)) and at == position)
-    else panic("every layer is on a track")
-}
-
-pub fn Site.add_in_outline(edit self, take pit: Pit) {
-  wanted = pinning.wanted_matches(@tracks, pit, pinning.best_if_names_cross(@tracks, pit))
-  @add(pit, :outline, wanted, Map())
-}
-
-// Gives this name to a layer of the latest pit, and to all the others on its track. It's only for
-// the outline, whose names are partly guesses.
-pub fn Site.rename(edit self, position: Size, name: Name) {
-  index = track_of(@tracks, position)
-  spec before = @pits
-  spec tracks = @tracks
-  for at, sighting in @tracks[index].sightings {
-    invariant every pit in 0..before.size {
-      @pits[pit].layers.size == before[pit].layers.size
-        and every found, layer in before[pit].layers {
-          is_done = pit < at and position_in(tracks[index], pit) == found
-          @pits[pit].layers[found] == if is_done { Layer { ..layer, name } } else { layer }
-        }
-    }
-
-    if sighting is :located(found, _) { @pits[at].layers[found].name = name }
-  }
-
-  @tracks[index].latest = @tracks[index].latest.renamed(name)
-
-  prove every other, track in @tracks { is_one_layer(track, @pits) } by {
-    if other == index {
-      a_renamed_track_is_one_layer(tracks[other], track, before, @pits, name)
-    } else {
-      the_same_layers_are_on(track.sightings, before, @pits)
-    }
   }
 }
 
@@ -381,13 +326,91 @@ pub spec fn honors_names(earlier: [Track], pit: Pit, tracks: [Track]) -> Bool {
   }
 }
 
-// `decided` has the matches from the pit's outline, which only give way to names and to unchanged
-// layers. `outlined` has its projections.
-pub fn Site.add_as_recorded(edit self, take pit: Pit, decided: [Match], outlined: Map<Size, Span>) {
+// Returns the tracks, which have `pit_count` pits so far, with one more. The pit is aligned with
+// every track, and not just the previous pit's, so that an unlocated layer can be found again.
+// Where the `wanted` matches clash, the earlier one is made. `outlined` has the outline's
+// projections for some tracks, by their indexes.
+pub fn with_pit(
+  tracks: [Track],
+  pit_count: Size,
+  pit: Pit,
+  view: View,
+  wanted: [Pair],
+  outlined: Map<Size, Span>,
+) -> List<Track> {
+  proved require are_in_order(tracks, pit_count)
+
+  spec sought = tracks.map(track => track.latest)
+  claim are_in_order(result, pit_count + 1)
+  claim every earlier in 0..pit_count { carries_over(result, tracks, tracks.size, earlier) }
+  claim holds_layers(result, pit_count, pit.layers.size)
+  claim every track in result { comes_from(track, tracks, pit) }
+  claim every at, pair in wanted {
+    if every each in wanted[..=at] { shares_a_name(each, sought, pit.layers) } {
+      is_joined(pair, tracks, result) or any earlier in wanted[..at] {
+        is_joined(earlier, tracks, result) and ordering.clash(earlier, pair, tracks)
+      }
+    }
+  }
+
+  claim if pinning.puts_names_first(wanted, sought, pit.layers) {
+    honors_names(tracks, pit, result)
+  }
+
+  (order, pinned) = ordering.make_room(tracks, wanted)
+  reordered = in_new_order(tracks, pit_count, order)
+
+  known = known_from(reordered)
+  matches = alignment.align(known, pit.layers, pit.dug_at, view, pinned)
+  pairs = matches.map(matched => matched.pair)
+  moves = pairs.map(pair => (known[pair.sought].projected, pit.layers[pair.found].span))
+  settling = Settling(moves, pit.snow_height)
+  projections = List.filled_by(
+    known.size,
+    at => outlined.get(order[at]) else settling.span(known[at].projected),
+  )
+  merged = merged_tracks(reordered, pit_count, pit, matches, projections)
+  prove every each in matches { is_joined(each.pair, reordered, merged) } by {
+    match_is_joined(reordered, matches, merged, pit_count, each)
+  }
+
+  merged
+}
+
+// The index of the track that has one of the latest pit's layers.
+pub fn track_of(tracks: [Track], position: Size) -> Size {
+  tracks.find_where(track => track.sightings.last() is some(:located(at, _)) and at == position)
+    else panic("every layer is on a track")
+}
+
+// What a pit's outline has decided for a site's tracks. Its matches only give way to names and to
+// unchanged layers. Its projections are by the tracks' indexes.
+pub data Decisions { matches: List<Match>, projections: Map<Size, Span> }
+
+// The tracks that the site would have with one more pit.
+pub fn Site.tracks_with(self, pit: Pit, decided: Decisions) -> List<Track> {
+  claim are_in_order(result, @pits.size + 1)
+  claim every at in 0..@pits.size { holds_layers(result, at, @pits[at].layers.size) }
+  claim holds_layers(result, @pits.size, pit.layers.size)
+  claim every track in result { comes_from(track, @tracks, pit) }
+  claim honors_names(@tracks, pit, result)
+
+  pairs = decided.matches.map(matched => matched.pair)
+  wanted = pinning.wanted_matches(@tracks, pit, pairs) + pairs
+  view: View =
+    :recorded(Map.of(decided.matches, matched => (matched.pair.found, matched.confidence)))
+  with_pit(@tracks, @pits.size, pit, view, wanted, decided.projections)
+}
+
+pub fn Site.add(edit self, take pit: Pit, decided: Decisions) {
   claim @pits == old @pits + [old pit]
   claim honors_names(old @tracks, old pit, @tracks)
 
-  pairs = decided.map(matched => matched.pair)
-  view: View = :recorded(Map.of(decided, matched => (matched.pair.found, matched.confidence)))
-  @add(pit, view, pinning.wanted_matches(@tracks, pit, pairs) + pairs, outlined)
+  extended = @tracks_with(pit, decided)
+  prove every track in extended { is_one_layer(track, @pits + [pit]) } by {
+    stays_one_layer(track, @tracks, @pits, pit)
+  }
+
+  @tracks = extended
+  @pits.push(pit)
 }

@@ -22,18 +22,12 @@ proof fn match_is_joined(
   claim is_joined(matched.pair, earlier, tracks)
 }
 
-proof fn reordering_keeps_a_pit(
-  tracks: [Track],
-  order: [Size],
-  reordered: [Track],
-  pit: Int,
-  count: Int,
-) {
+proof fn reordering_keeps_a_pit(tracks: [Track], order: [Size], reordered: [Track], pit: Int) {
   require ordering.is_allowed(order, tracks) and reordered.size == order.size
   require every at, index in order { identical(reordered[at], tracks[index]) }
-  require never_cross(tracks, pit) and holds_layers(tracks, pit, count)
+  require never_cross(tracks, pit)
 
-  claim never_cross(reordered, pit) and holds_layers(reordered, pit, count)
+  claim never_cross(reordered, pit) and carries_over(reordered, tracks, tracks.size, pit)
 
   // Without this step the search is slow, and may give up.
   prove every index, track in tracks {
@@ -45,58 +39,23 @@ proof fn reordering_keeps_a_pit(
   }
 }
 
-spec fn layer_at(sighting: Sighting, pit: Pit) -> Layer? {
-  if sighting is :located(position, _) { pit.layers.get(position) } else { none }
-}
+proof fn stays_one_layer(track: Track, earlier: [Track], dug: [Pit], pit: Pit) {
+  require track.sightings.size == dug.size + 1 and comes_from(track, earlier, pit)
+  require every each in earlier { is_one_layer(each, dug) }
 
-proof fn the_same_layers_are_on(sightings: [Sighting], before: [Pit], after: [Pit]) {
-  require before.size == sightings.size and after.size == sightings.size
-  require every at, each in sightings { layer_at(each, after[at]) == layer_at(each, before[at]) }
+  claim is_one_layer(track, dug + [pit])
 
-  claim layers_on(sightings, after) == layers_on(sightings, before)
-  decreases sightings.size
-
-  spec last = sightings.size - 1
-  if last >= 0 {
-    the_same_layers_are_on(sightings[..last], before[..last], after[..last])
+  if earlier.first_where(each => carries_on(track, each, pit)) is some(was) {
+    prove track.sightings[..dug.size] == was.sightings
+    if track.sightings[dug.size] is :located(position, _) {
+      lineage.joins_a_row(
+        was.latest,
+        layers_on(was.sightings, dug),
+        pit.layers[position],
+        pit.dug_at,
+      )
+    }
+  } else {
+    nothing_is_on(track.sightings[..dug.size], dug)
   }
-}
-
-spec fn is_renamed(sightings: [Sighting], before: [Pit], after: [Pit], name: Name) -> Bool {
-  before.size == sightings.size and after.size == sightings.size and every at, each in sightings {
-    layer_at(each, after[at]) == layer_at(each, before[at]).map(layer => Layer { ..layer, name })
-  }
-}
-
-proof fn renamed_layers_are_on(sightings: [Sighting], before: [Pit], after: [Pit], name: Name) {
-  require is_renamed(sightings, before, after, name)
-
-  claim lineage.are_renamed(layers_on(sightings, before), layers_on(sightings, after), name)
-  decreases sightings.size
-
-  spec last = sightings.size - 1
-  if last >= 0 {
-    renamed_layers_are_on(sightings[..last], before[..last], after[..last], name)
-  }
-}
-
-proof fn a_renamed_track_is_one_layer(
-  was: Track,
-  track: Track,
-  before: [Pit],
-  after: [Pit],
-  name: Name,
-) {
-  require is_one_layer(was, before) and is_renamed(was.sightings, before, after, name)
-  require track.sightings == was.sightings and track.latest == was.latest.renamed(name)
-
-  claim is_one_layer(track, after)
-
-  renamed_layers_are_on(was.sightings, before, after, name)
-  lineage.renames_a_row(
-    was.latest,
-    layers_on(was.sightings, before),
-    layers_on(was.sightings, after),
-    name,
-  )
 }
