@@ -7,8 +7,8 @@ import ./pits { Pit }
 import ./seasons
 import ./sections { Row, Stray }
 import ./short_list { DepthLimit, belongs_in_short_list }
+import ./site { Site, layer_in }
 import ./status
-import ./tracking { Site, layer_in }
 import ./weakness { was_ever_weak }
 
 const legend = "Heights are in cm above the ground, and depths in cm below the surface.\n"

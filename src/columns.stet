@@ -2,7 +2,8 @@
 import unicode
 import ./heights
 import ./pits { Pit }
-import ./tracking { Sighting, Site, Track }
+import ./site { Site }
+import ./tracking { Sighting, Track }
 import ./weakness { was_ever_weak }
 
 pub type PitsPerTable = Int where it >= 1

@@ -5,8 +5,9 @@ import ./alignment { Confidence }
 import ./heights { Span }
 import ./pits { Layer, Name, Pit }
 import ./placing
+import ./site { Site }
 import ./stability { TestResult, failed_at_base, failed_in }
-import ./tracking { Site, Track }
+import ./tracking { Track }
 import ./weakness { was_ever_weak }
 
 // A column that held says nothing of any one layer, so it's marked as the whole pit's.

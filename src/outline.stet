@@ -8,7 +8,8 @@ import ./heights { Span }
 import ./likeness
 import ./pinning
 import ./pits { Layer, Pit }
-import ./tracking { Decisions, Sighting, Site, Track, are_in_order, holds_layers }
+import ./site { Decisions, Site }
+import ./tracking { Sighting, Track, are_in_order, holds_layers }
 import ./weakness
 
 // For each pit, `tops` has the position of the highest recorded layer in each of the outline's. The

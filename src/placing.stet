@@ -7,7 +7,7 @@
 import ./heights { Cm, Length, Span }
 import ./ordering
 import ./pits { Pit }
-import ./tracking { Site, layer_in }
+import ./site { Site, layer_in }
 
 // The height that a layer is said to be near.
 pub fn near(span: Span) -> Cm {

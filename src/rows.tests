@@ -2,8 +2,9 @@
 // often thin, alike, named once, overlooked or turning into something else.
 import random
 import ./pits { Name, Pit }
+import ./site { Site }
 import ./sketches { site_of, track_index, weekly_pits }
-import ./tracking { Sighting, Site }
+import ./tracking { Sighting }
 
 data Bed { thickness: Int, grains: Text, hardness: Size, name: Text = "" }
 data Snowpack { day: Int, beds: List<Bed> }

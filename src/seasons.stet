@@ -3,7 +3,8 @@
 import ./grouping
 import ./outline { Outline }
 import ./pits { Pit }
-import ./tracking { Site, honors_names }
+import ./site { Site }
+import ./tracking { honors_names }
 
 fn track_site(dug: [Pit]) -> Site {
   proved require grouping.is_one_winter(dug)

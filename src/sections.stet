@@ -2,8 +2,8 @@
 import ./heights { Cm, Length }
 import ./pits { Name, Pit, touches }
 import ./short_list { DepthLimit, belongs_in_short_list, is_short_listed }
+import ./site { Site }
 import ./stability { TestResult }
-import ./tracking { Site }
 import ./weakness { was_ever_weak }
 
 // The numbers are positions among the sites, and among that site's tracks.

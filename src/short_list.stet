@@ -1,8 +1,9 @@
 // Decides which weak layers `--deep` moves from their rows to the briefing's short list.
 import ./pits { touches }
+import ./site { Site, layer_in }
 import ./stability { TestResult }
 import ./status
-import ./tracking { Site, Track, layer_in }
+import ./tracking { Track }
 import ./weakness { was_ever_weak }
 
 // In cm below the surface.

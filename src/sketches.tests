@@ -3,9 +3,9 @@ import time
 import ./heights { Length, Span }
 import ./pits { Layer, Name, Pit }
 import ./seasons
+import ./site { Site }
 import ./snow { Grain, Hardness }
 import ./stability { TestResult }
-import ./tracking { Site }
 
 pub fn span(bottom: Length, top: Length) -> Span { Span { bottom, top } }
 

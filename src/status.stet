@@ -2,8 +2,9 @@
 import ./heights { Cm }
 import ./history
 import ./pits { Pit, touches }
+import ./site { Site, layer_in }
 import ./stability { TestResult }
-import ./tracking { Sighting, Site, Track, layer_in, position_in }
+import ./tracking { Sighting, Track, position_in }
 import ./weakness { was_ever_weak }
 
 pub const header: List<Text> = [

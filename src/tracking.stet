@@ -1,13 +1,13 @@
-// Follows every layer at one site through its pits.
+// Follows layers from pit to pit. A site (site.stet) and its outline (outline.stet) each keep a
+// list of tracks, from the ground up, and add a pit to it by `with_pit`.
 part proofs/tracking
 
 import ./alignment { Confidence, Match, Pair, Sought, View }
-import ./heights { Cm, Span }
-import ./lineage
+import ./heights { Span }
 import ./naming { shares_a_name }
 import ./ordering
 import ./pinning
-import ./pits { Layer, Pit }
+import ./pits { Pit }
 import ./settling { Settling }
 
 // What one pit says of a layer. There's deliberately no case for a layer that has gone.
@@ -23,41 +23,9 @@ pub type Sighting =
 // One layer through the season, with a sighting for each pit.
 pub data Track { sightings: List<Sighting>, latest: Sought }
 
-// The pits are in the order they were added, and the tracks run from the ground up.
-pub type Site { pub readonly pits: List<Pit> = [], pub readonly tracks: List<Track> = [] }
-  claim are_in_order(@tracks, @pits.size)
-  claim every pit in 0..@pits.size { holds_layers(@tracks, pit, @pits[pit].layers.size) }
-  claim every track in @tracks { is_one_layer(track, @pits) }
-
 // The position of a track's layer in a pit, if it was located there.
 pub spec fn position_in(track: Track, pit: Int) -> Int? {
   if track.sightings.get(pit) is some(:located(position, _)) { position } else { none }
-}
-
-// The same, for the layer as that pit recorded it.
-pub spec fn layer_in(track: Track, dug: [Pit], pit: Int) -> Layer? {
-  if position_in(track, pit) is some(position) and dug.get(pit) is some(recorded) {
-    recorded.layers.get(position)
-  } else {
-    none
-  }
-}
-
-// The layers that were located, in order of time.
-pub spec fn layers_on(sightings: [Sighting], dug: [Pit]) -> [Layer] {
-  (some(sighting), some(pit)) = (sightings.last(), dug.last()) else return []
-  earlier = layers_on(sightings[..sightings.size - 1], dug[..dug.size - 1])
-  if sighting is :located(position, _) and pit.layers.get(position) is some(layer) {
-    earlier + [layer]
-  } else {
-    earlier
-  }
-}
-
-spec fn is_one_layer(track: Track, dug: [Pit]) -> Bool {
-  opaque
-  seen = layers_on(track.sightings, dug)
-  lineage.sums_up(track.latest, seen) and lineage.is_never_passed_off(seen)
 }
 
 // Of two tracks, the lower has the lower layer. This holds in every pit, so they can't cross.
@@ -97,31 +65,6 @@ pub spec fn are_in_order(tracks: [Track], pit_count: Int) -> Bool {
   }) and every pit in 0..pit_count { never_cross(tracks, pit) }
 }
 
-pub fn Site.new() -> Site { Site {} }
-
-// As its first pit spells it.
-pub fn Site.name(self) -> Str { @pits[0].site.text }
-
-pub fn Site.latest_pit(self) -> read Pit {
-  claim @pits.last() == result
-
-  @pits[@pits.size - 1]
-}
-
-// The last pit that located the track's layer.
-pub fn Site.last_seen(self, track: Track) -> read Pit {
-  (at, _) =
-    track.last_seen_before(@pits.size) else panic("a track starts with a layer that was seen")
-  @pits[at]
-}
-
-// The depth of the track's layer in the latest pit, or none if it's unlocated there.
-pub fn Site.latest_depth(self, track: Track) -> Cm? {
-  some(:located(position, _)) = track.sightings.last() else return none
-  pit = @latest_pit()
-  pit.depth_at(pit.layers[position].span.top)
-}
-
 spec fn is_new(track: Track) -> Bool {
   every at in 0..track.sightings.size - 1 { track.sightings[at] is :not_yet_seen }
 }
@@ -133,7 +76,7 @@ spec fn continues(track: Track, earlier: Track) -> Bool {
 }
 
 // What's looked for next, once `pit` has added its sighting to the track `earlier`.
-spec fn carries_on(track: Track, earlier: Track, pit: Pit) -> Bool {
+pub spec fn carries_on(track: Track, earlier: Track, pit: Pit) -> Bool {
   continues(track, earlier) and match track.sightings.last() {
     some(:located(position, _)) => pit.layers.get(position) is some(layer)
       and alignment.may_be_matched(earlier.latest, layer)
@@ -205,7 +148,7 @@ pub fn Track.last_seen_before(self, end: Size) -> (Size, Size)? {
 fn is_centered_lower(a: Span, b: Span) -> Bool { a.bottom + a.top <= b.bottom + b.top }
 
 // For an earlier pit, `merged` has the same layers as the first `count` tracks.
-pub spec fn carries_over(merged: [Track], tracks: [Track], count: Int, pit: Int) -> Bool {
+spec fn carries_over(merged: [Track], tracks: [Track], count: Int, pit: Int) -> Bool {
   (every at in 0..count {
     any track in merged { position_in(track, pit) == position_in(tracks[at], pit) }
   })
@@ -381,36 +324,4 @@ pub fn with_pit(
 pub fn track_of(tracks: [Track], position: Size) -> Size {
   tracks.find_where(track => track.sightings.last() is some(:located(at, _)) and at == position)
     else panic("every layer is on a track")
-}
-
-// What a pit's outline has decided for a site's tracks. Its matches only give way to names and to
-// unchanged layers. Its projections are by the tracks' indexes.
-pub data Decisions { matches: List<Match>, projections: Map<Size, Span> }
-
-// The tracks that the site would have with one more pit.
-pub fn Site.tracks_with(self, pit: Pit, decided: Decisions) -> List<Track> {
-  claim are_in_order(result, @pits.size + 1)
-  claim every at in 0..@pits.size { holds_layers(result, at, @pits[at].layers.size) }
-  claim holds_layers(result, @pits.size, pit.layers.size)
-  claim every track in result { comes_from(track, @tracks, pit) }
-  claim honors_names(@tracks, pit, result)
-
-  pairs = decided.matches.map(matched => matched.pair)
-  wanted = pinning.wanted_matches(@tracks, pit, pairs) + pairs
-  view: View =
-    :recorded(Map.of(decided.matches, matched => (matched.pair.found, matched.confidence)))
-  with_pit(@tracks, @pits.size, pit, view, wanted, decided.projections)
-}
-
-pub fn Site.add(edit self, take pit: Pit, decided: Decisions) {
-  claim @pits == old @pits + [old pit]
-  claim honors_names(old @tracks, old pit, @tracks)
-
-  extended = @tracks_with(pit, decided)
-  prove every track in extended { is_one_layer(track, @pits + [pit]) } by {
-    stays_one_layer(track, @tracks, @pits, pit)
-  }
-
-  @tracks = extended
-  @pits.push(pit)
 }

@@ -1,5 +1,6 @@
 import ./pits { Layer, Name }
 import ./seasons { track_season }
+import ./site { Site }
 import ./sketches {
   Drawn, DrawnPit, Thickness, short_pit, site_of, sketch_of, track_index, weekly_pits,
 }

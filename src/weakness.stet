@@ -1,6 +1,7 @@
 // Decides which of a site's tracks are weak layers.
 import ./pits { Pit, is_weak_in }
-import ./tracking { Sighting, Site, Track, layer_in, layers_on }
+import ./site { Site, layer_in, layers_on }
+import ./tracking { Sighting, Track }
 
 // A layer that was weak in any pit counts as weak all season.
 pub spec fn was_ever_weak(track: Track, dug: [Pit]) -> Bool {

@@ -1,11 +1,6 @@
 // Lemmas for the claims in tracking.stet.
 part of tracking
 
-proof fn nothing_is_on(sightings: [Sighting], dug: [Pit]) {
-  require every sighting in sightings { sighting is :not_yet_seen }
-  claim layers_on(sightings, dug).size == 0
-}
-
 proof fn match_is_joined(
   earlier: [Track],
   matches: [Match],
@@ -36,26 +31,5 @@ proof fn reordering_keeps_a_pit(tracks: [Track], order: [Size], reordered: [Trac
     if order.find_where(listed => listed == index) is some(at) {
       prove identical(reordered[at], track)
     }
-  }
-}
-
-proof fn stays_one_layer(track: Track, earlier: [Track], dug: [Pit], pit: Pit) {
-  require track.sightings.size == dug.size + 1 and comes_from(track, earlier, pit)
-  require every each in earlier { is_one_layer(each, dug) }
-
-  claim is_one_layer(track, dug + [pit])
-
-  if earlier.first_where(each => carries_on(track, each, pit)) is some(was) {
-    prove track.sightings[..dug.size] == was.sightings
-    if track.sightings[dug.size] is :located(position, _) {
-      lineage.joins_a_row(
-        was.latest,
-        layers_on(was.sightings, dug),
-        pit.layers[position],
-        pit.dug_at,
-      )
-    }
-  } else {
-    nothing_is_on(track.sightings[..dug.size], dug)
   }
 }
