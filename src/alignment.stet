@@ -448,6 +448,7 @@ pub fn align(
   chains = best_chains(candidates)
   var matches = List<Match>(), next = best_end(candidates, chains)
   while next is some(at) {
+    decreases (next else -1) + 1
     invariant if next is some(below) and matches.size > 0 {
       below < candidates.size and candidates[below].pair.is_below(matches[0].pair)
     }

@@ -93,6 +93,8 @@ fn Outline.give_names(edit self, pit: Pit, positions: [Size]) {
 // A layer with a new name is matched as if it had none, so that it keeps its history. But if that
 // would put it on a row of `site` with another name, its name is put back for another try.
 pub fn Outline.with_pit(self, pit: Pit, site: Site) -> Outline {
+  claim terminates
+
   var hidden = newly_named(pit, site)
   while not hidden.is_empty() {
     // Each try that fails puts back at least one name, and none is ever hidden again.
