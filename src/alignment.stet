@@ -240,8 +240,10 @@ fn Search.candidate(self, pair: Pair, is_pinned: Bool) -> Candidate? {
   }
 
   (target, layer) = (@known[pair.sought], @layers[pair.found])
-  is_open = @view is :outline or likeness.are_slabs(target.layer, layer)
-  if not (is_open or is_pinned) { return none }
+
+  // After the outline, only slabs are left to search for.
+  is_searched_for = @view is :outline or likeness.are_slabs(target.layer, layer)
+  if not (is_searched_for or is_pinned) { return none }
 
   basis = @basis(pair, is_pinned)
   earned = try @match_points(pair, basis)

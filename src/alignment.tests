@@ -6,7 +6,8 @@ fn sought_in(sketch: Str) -> List<Sought> {
   stack(sketch).map(layer => Sought(layer, Moment.epoch()))
 }
 
-// The matches that two pits end up with, once they've been aligned in both views.
+// The matches that two pits end up with, once they've been aligned in both views. After one pit, a
+// track's index is its layer's position.
 fn aligned(before: Str, after: Str) -> List<Match> {
   site_of(weekly_pits([before, after])).tracks.filter_map(track => {
     [:located(sought, _), :located(found, confidence)] = track.sightings else return none

@@ -147,7 +147,7 @@ fn Outline.latest_sightings(self, site: Site) -> List<(Size, Sighting)> {
   })
 }
 
-// What the outline has decided for its latest pit.
+// What the outline has decided for its latest pit, which was recorded as `pit`.
 pub fn Outline.decisions(self, site: Site, pit: Pit) -> Decisions {
   tops = @tops[site.pits.size]
   var matches = List<Match>(), projections = Map<Size, Span>()

@@ -75,7 +75,8 @@ spec fn continues(track: Track, earlier: Track) -> Bool {
     and every at, sighting in earlier.sightings { track.sightings[at] == sighting }
 }
 
-// What's looked for next, once `pit` has added its sighting to the track `earlier`.
+// `track` is `earlier` with this pit's sighting. What's looked for next only changes its looks or
+// its name if the pit located it, at a layer that it may be matched to.
 pub spec fn carries_on(track: Track, earlier: Track, pit: Pit) -> Bool {
   continues(track, earlier) and match track.sightings.last() {
     some(:located(position, _)) => pit.layers.get(position) is some(layer)
@@ -244,6 +245,7 @@ fn in_new_order(tracks: [Track], pit_count: Size, order: [Size]) -> List<Track> 
   reordered
 }
 
+// What to look for in the next pit, for each track.
 pub fn known_from(tracks: [Track]) -> List<Sought> { tracks.map(track => track.latest) }
 
 // One of `tracks` continues the pair's track among the `earlier` ones, with the pair's layer.
