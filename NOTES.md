@@ -34,23 +34,31 @@ None.
 - Pits that were dug at the same moment go in the order of their files' names, and only the last is a
   site's latest. So a file that's given twice gets two columns, and its changes in the briefing are `0`.
 - Pits are only checked for different winters once every file has been read, since one that can't be
-  read may fill the gap.
+  read may fill the gap. The days are of 24 hours, and both files of each such pair are named.
+- The profile itself needs CAAML's namespace. Inside it, an element with none is read as CAAML's own.
 - A pit may stop short of the ground, have gaps or have no layers. So its snow height is never guessed.
 - A file is refused if a layer or a failure is outside the snow, two layers share a name, a layer has
   two names, a grain or hardness code is unknown, a single element is repeated, or it has a DOCTYPE.
-- A layer with no thickness goes over another that has the same top, and the next base can move to it.
-  A refusal gives the heights of overlapping layers as they were recorded.
+- Layers are taken in the order of their tops, and a base that's moved is used everywhere. A gap of more
+  than 0.1 cm stays. A file is refused for a larger overlap, a base further under the ground, or a move
+  that would leave a layer no thickness. The refusal gives overlapping layers' heights as recorded.
+- A layer with no thickness never moves. It goes over another that has the same top, and the next base
+  can move to it.
 - Lengths are read to nine decimal places of a cm, and can't be over 1,000 m. The heights that are
-  worked out from them are rounded to 0.001 cm. Slope angle isn't allowed for.
+  worked out from them are rounded to 0.001 cm, before any base is moved. Slope angle isn't allowed for.
 
 ### Tests
-- A score only counts as holding on its own kind of test, as ECTX does on an extended column. A test
-  with a depth and any other score, or a character, release, propagation or cut length, failed there,
-  even if it has `noFailure`. With no depth it's refused, except as README.md says of a cut.
+- A score for holding may leave out its prefix, and only counts on its own kind of test. If the test has
+  no other result, it needs no `noFailure`, and any depth is ignored.
+- A test with a depth and any other score, or a character, release, propagation or cut length, failed
+  there, even if it has `noFailure`. One with `noFailure` and a depth but no results is refused.
+- A test with no depth is refused unless it held. With `noFailure`, a cut length doesn't count against
+  that, and nor does a saw test's score of "PST no failure".
 - A failure at a layer's base makes it weak, unless another recorded layer has its top at that height.
   So it's weak at the ground, at the bottom of a short pit and over a gap. Between layers that touch,
   only the lower one is made weak. A failure that touches no layer makes none weak.
 - A failure is in the history of each layer that it touches, and is marked "at its base" where it was.
+  A test that held is marked "whole pit". An unlocated layer gets no tests.
 
 ### Matching
 - A layer is made of facets or hoar if that's its main grain, or its second grain is surface hoar.
@@ -71,11 +79,20 @@ None.
 - An unmatched layer that isn't weak gets a blank cell, and is looked for again all the same.
 - An unlocated layer is "expected near" the height of its top. It's "partly below the recorded layers"
   if the pit reaches that height but not its base.
+- It's expected where settling would have taken it, which may be inside a neighbor. But if that's at or
+  under the base of a located layer that a pit showed below it, it's expected near the top of the highest
+  such layer. If it's at or over the top of one shown above it, it's expected near the base of the lowest.
 - For rule 12, a later pit's order counts too, so adding a pit can move an expected height in a history.
   A height is on the wrong side if it is so either exactly or as it's printed, to the nearest cm.
 - The briefing spells a site as its first pit does, like the report. It spells a name as the history of
   its section's first layer does.
-- The briefing's ties between names go by their lowercase characters, so "Dec 10" is before "Dec 4".
-- In the briefing, "from the surface down" is the order of the report's rows, even for unlocated layers.
+- The briefing has one section for a name across all sites. Names go by the least depth at which a latest
+  pit locates them, and those that none locates come last. Ties go by their lowercase characters, so
+  "Dec 10" is before "Dec 4".
+- The briefing's sections for unnamed layers, the short list and failures in no layer are left out if
+  they're empty. An unlocated layer's row has its last looks. "Days old" is in whole days, and `--columns`
+  has no effect.
+- The briefing and its short list give a site's layers in the order of the report's rows, even those
+  that are unlocated.
 - If a failure in a latest pit is between two deep, unnamed weak layers, both keep their rows.
 - `--deep`'s N is read as a 64-bit integer, like that of `--columns`, so one beyond that is refused.

@@ -6,3 +6,5 @@ examples="$(dirname "$0")/../examples"
 diff "$examples/report.txt" report.txt
 "$PROGRAM" --briefing "$examples"/*.xml "$examples"/ridge/*.xml > briefing.txt
 diff "$examples/briefing.txt" briefing.txt
+"$PROGRAM" --briefing --deep 60 "$examples"/bowl-2026-12-*.xml > shortened.txt
+diff "$examples/shortened.txt" shortened.txt
