@@ -327,6 +327,8 @@ fn find_candidates(
     below = pinned.last_where(pair => pair.sought <= sought)
     above = pinned.first_where(pair => pair.sought >= sought)
     for found in 0..layers.size {
+      // Without this invariant the search is slow.
+      invariant every each in candidates { is_sound(each.pair, known, layers) }
       invariant every each in candidates {
         (each.pair.sought < sought or (each.pair.sought == sought and each.pair.found < found))
           and crosses_none(each.pair, pinned)

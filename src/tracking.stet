@@ -198,8 +198,8 @@ fn merged_tracks(
 
     invariant holds_layers(merged, pit_count, found)
     invariant every pit in 0..pit_count { carries_over(merged, tracks, sought, pit) }
-    invariant every track in merged { comes_from(track, tracks, added) }
-    invariant every track in merged { joins_as_matched(track, tracks, matches) }
+
+    // The matches that are done are just those below both positions.
     invariant every at, each in matches {
       (at < matched) == (each.pair.found < found) and (at < matched) == (each.pair.sought < sought)
     }
@@ -235,14 +235,7 @@ fn in_new_order(tracks: [Track], pit_count: Size, order: [Size]) -> List<Track> 
   claim every at, index in order { identical(result[at], tracks[index]) }
   claim every pit in 0..pit_count { carries_over(result, tracks, tracks.size, pit) }
 
-  reordered = order.map(index => tracks[index])
-  prove every pit in 0..pit_count {
-    never_cross(reordered, pit) and carries_over(reordered, tracks, tracks.size, pit)
-  } by {
-    reordering_keeps_a_pit(tracks, order, reordered, pit)
-  }
-
-  reordered
+  order.map(index => tracks[index])
 }
 
 // What to look for in the next pit, for each track.

@@ -13,7 +13,6 @@ proof fn stays_one_layer(track: Track, earlier: [Track], dug: [Pit], pit: Pit) {
   claim is_one_layer(track, dug + [pit])
 
   if earlier.first_where(each => carries_on(track, each, pit)) is some(was) {
-    prove track.sightings[..dug.size] == was.sightings
     if track.sightings[dug.size] is :located(position, _) {
       lineage.joins_a_row(
         was.latest,

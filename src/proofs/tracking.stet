@@ -16,20 +16,3 @@ proof fn match_is_joined(
 
   claim is_joined(matched.pair, earlier, tracks)
 }
-
-proof fn reordering_keeps_a_pit(tracks: [Track], order: [Size], reordered: [Track], pit: Int) {
-  require ordering.is_allowed(order, tracks) and reordered.size == order.size
-  require every at, index in order { identical(reordered[at], tracks[index]) }
-  require never_cross(tracks, pit)
-
-  claim never_cross(reordered, pit) and carries_over(reordered, tracks, tracks.size, pit)
-
-  // Without this step the search is slow, and may give up.
-  prove every index, track in tracks {
-    any moved in reordered { identical(moved, track) }
-  } by {
-    if order.find_where(listed => listed == index) is some(at) {
-      prove identical(reordered[at], track)
-    }
-  }
-}
